@@ -1,0 +1,34 @@
+// These tests break each rule in `State.rules` on purpose. The routes never do, so nothing else
+// would notice if a rule were weakened or removed.
+import ./model { Field, Shape }
+
+// Version 1 has articles, which need a title.
+fn sample() -> State {
+  var state = State {}
+  add_version(edit state, 1, Field { kind: :text, required: true })
+  state
+}
+
+fn add_version(edit state: State, number: Int, title: Field) {
+  shape: Shape = Map.of_pairs([("title", title)])
+  model: Model = Map.of_pairs([("article", shape)])
+  state.versions.put(number, Version { model, published_at: Moment.epoch() })
+}
+
+// Returns the name of the rule that `user_id` would break by making this edit, or "".
+fn broken_rule(user_id: Str, make_edit: fn(edit State)) -> Text {
+  before = sample()
+  var after = copy before, tx = saved_state.fake_tx(user_id, Moment.epoch())
+  make_edit(edit after)
+  saved_state.run_rules(before, after, edit tx)
+  if tx.broken_rule is some(failure) { "{failure.text()}" } else { "" }
+}
+
+test "model versions are added one at a time, and never altered" {
+  title = Field { kind: :text }
+  rule = "model versions are added one at a time, and never altered"
+  expect broken_rule("admin", state => add_version(edit state, 2, title)) == ""
+  expect broken_rule("admin", state => add_version(edit state, 3, title)) == rule
+  expect broken_rule("admin", state => add_version(edit state, 1, title)) == rule
+  expect broken_rule("admin", state => state.versions.remove(1)) == rule
+}
