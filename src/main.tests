@@ -1,7 +1,6 @@
 // These tests run the real server on a simulated network, disk and clock.
 import server/scenarios { anonymous }
-
-fn with_server(scene: fn()) { scenarios.run(main, scene) }
+import ./scenes { with_server }
 
 test "a new server has the empty model" with scenarios {
   with_server(() => {

@@ -3,6 +3,9 @@ import server/saved_state { Tx }
 import server/store
 import ./model { Model }
 
+// Every other member of the team is an editor.
+pub const admin_role = 1
+
 // One published model.
 pub data Version { model: Model, published_at: Moment }
 
