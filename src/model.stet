@@ -1,5 +1,6 @@
 // The content model: which types of entry there are, and which fields each has.
 import json { Json }
+import time
 
 // The name of a type or a field. It's safe to put in a path.
 pub type Name = Text
@@ -12,6 +13,23 @@ fn is_name(text: Str) -> Bool {
 }
 
 pub type Kind = text | integer | boolean | date | text_list
+
+// A value as it's written in JSON. A date is a text, such as "2027-03-01".
+pub type Value = text(Text) | integer(Int) | boolean(Bool) | list(List<Text>)
+pub Value is Json { tag = :untagged }
+
+// No kind accepts an empty text or list, so the only way for a field to be empty is to be absent.
+pub fn Kind.accepts(self, value: Value) -> Bool {
+  match (self, value) {
+    (:text, :text(text)) => not text.is_empty()
+    (:date, :text(text)) => is_date(text)
+    (:integer, :integer(_)) | (:boolean, :boolean(_)) => true
+    (:text_list, :list(items)) => not items.is_empty() and items.all(item => not item.is_empty())
+    else => false
+  }
+}
+
+fn is_date(text: Str) -> Bool { text.size == 10 and time.Date.parse(text) is not none }
 
 pub data Field is Json { kind: Kind, required: Bool = false }
 

@@ -1,0 +1,116 @@
+// The steps that a model change is made of, and what they do to the shape of one type of entry.
+import json { Json }
+import ./model { Field, Kind, Name, Shape, Value }
+
+// In JSON, "op" names the step, as in {"op":"rename","field":"name","to":"title"}.
+pub type Step =
+  | add(Add)
+  | remove(OneField)
+  | rename(Rename)
+  | split(Split)
+  | change_type(ChangeType)
+  | make_required(MakeRequired)
+  | make_optional(OneField)
+
+pub Step is Json { tag = :member("op") }
+
+// A new field is optional, until a later step makes it required.
+pub data Add { field: Name, kind: Kind }
+pub data OneField { field: Name }
+pub data Rename { field: Name, to: Name }
+pub data ChangeType { field: Name, to: Kind }
+
+// Live entries that have no value get the default.
+pub data MakeRequired { field: Name, default: Value? = none }
+
+pub type Separator = Text where 1 <= it.size <= 64
+
+// Replaces a text field with two: what's before the separator, and what's after it.
+pub data Split { field: Name, separator: Separator, first: Name, second: Name }
+
+// The field that the step works on, by the name that it has before the step.
+pub fn Step.field(self) -> Str {
+  match self {
+    :add(step) => step.field
+    :remove(step) | :make_optional(step) => step.field
+    :rename(step) => step.field
+    :split(step) => step.field
+    :change_type(step) => step.field
+    :make_required(step) => step.field
+  }
+}
+
+// Why a step can't be taken from some shape.
+pub type Misfit = no_such_field | name_taken | not_text | bad_default | too_many_fields
+
+pub const max_fields = 200
+
+pub fn Step.misfit(self, shape: Shape) -> Misfit? {
+  field = shape.get(@field()) else {
+    if self is not :add(_) { return :no_such_field }
+    return if shape.size >= max_fields { :too_many_fields } else { none }
+  }
+
+  match self {
+    :add(_) => return :name_taken
+    :rename(rename) => if shape.has(rename.to) { return :name_taken }
+    :split(split) => {
+      if field.kind is not :text { return :not_text }
+      if split.first == split.second { return :name_taken }
+
+      // Either part may keep the name of the field that's split.
+      if split.first != split.field and shape.has(split.first) { return :name_taken }
+      if split.second != split.field and shape.has(split.second) { return :name_taken }
+      if shape.size >= max_fields { return :too_many_fields }
+    }
+    :make_required(step) => {
+      if step.default is some(value) and not field.kind.accepts(value) { return :bad_default }
+    }
+    :remove(_) | :change_type(_) | :make_optional(_) => {}
+  }
+
+  none
+}
+
+// Returns the shape after this step.
+fn Step.reshape(self, before: Shape) -> Shape {
+  require @misfit(before) is none
+
+  var shape = copy before
+  match self {
+    :add(add) => shape[add.field] = Field { kind: add.kind }
+    :remove(remove) => shape.swap_remove(remove.field)
+    :rename(rename) => {
+      shape.swap_remove(rename.field)
+      shape[rename.to] = before[rename.field]
+    }
+    :split(split) => {
+      shape.swap_remove(split.field)
+      shape[split.first] = before[split.field]
+      shape[split.second] = Field { kind: :text }
+    }
+    :change_type(change) => shape[change.field].kind = change.to
+    :make_required(step) => shape[step.field].required = true
+    :make_optional(step) => shape[step.field].required = false
+  }
+
+  shape
+}
+
+// Steps that are known to fit, with the shape before and after each. `steps[i]` leads from
+// `shapes[i]` to `shapes[i + 1]`.
+pub type Plan { pub readonly steps: List<Step>, pub readonly shapes: List<Shape> }
+
+pub data BadStep { index: Int, misfit: Misfit }
+
+pub fn Plan.new(start: Shape, steps: [Step]) -> Plan {
+  var shapes: List<Shape> = [start]
+  for index, step in steps {
+    if step.misfit(shapes[index]) is some(misfit) { fail BadStep { index, misfit } }
+    shapes.push(step.reshape(shapes[index]))
+  }
+
+  Plan { steps, shapes }
+}
+
+pub fn Plan.final_shape(self) -> read Shape { @shapes[@steps.size] }
