@@ -9,12 +9,14 @@ import server/config
 import server/http
 import server/members
 import server/saved_state
+import ./changes
 import ./delivery
 import ./state { admin_role, database }
 import ./team
 
 fn add_routes(edit router: http.Router<Text>) {
   team.add_routes(edit router)
+  changes.add_routes(edit router)
   delivery.add_routes(edit router)
   router.health("/healthz", () => true)
 }

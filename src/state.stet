@@ -1,6 +1,8 @@
 // The stored data, and the rules that every change to it has to follow.
+import error
 import server/saved_state { Tx }
 import server/store
+import ./migration { Migration, Steps }
 import ./model { Model }
 
 // Every other member of the team is an editor.
@@ -9,9 +11,13 @@ pub const admin_role = 1
 // One published model.
 pub data Version { model: Model, published_at: Moment }
 
+// A model change that's still being drafted. `revision` counts the edits of its steps.
+pub data Change { base_version: Int, revision: Int, steps: Steps }
+
 pub type State {
   // Versions are numbered from 1. Version 0 is the empty model, which has no row.
   pub versions: store.Table<Int, Version> = store.Table(),
+  pub changes: store.Table<Text, Change> = store.Table(),
 }
 
 pub State is store.Tables
@@ -26,16 +32,38 @@ pub fn State.model_at(self, version: Int) -> Model? {
   @versions.read(version, row => copy row.model)
 }
 
+// Whether another change has been published since this one's steps were written.
+pub fn State.is_outdated(self, change: Change) -> Bool { change.base_version != @model_version() }
+
+pub fn State.migration(self, change: Change) -> Migration {
+  start = @model_at(change.base_version) else panic("a change starts from a published model")
+  Migration(start, change.steps)
+}
+
+// Refuses a write whose sender hasn't seen the latest revision of what it affects.
+pub fn require_revision(current: Int, seen: Int) {
+  if seen != current {
+    fail error.conflict("It has changed since you read it. Read it again.", code: "stale_revision")
+  }
+}
+
 pub State is saved_state.Stored {
   keeps_members = true
 
   fn rules(before: State, after: State, edit tx: Tx) {
-    State { versions } = after  // A new table won't compile until it's listed here.
+    State { versions, changes } = after  // A new table won't compile until it's listed here.
 
     only_appended = versions.all_changes(before.versions, (number, was, _) => {
       was is none and number == before.model_version() + 1
     })
 
     tx.guard_rule("model versions are added one at a time, and never altered", only_appended)
+
+    model_untouched = versions.all_changes(before.versions, (_, _, _) => false)
+      and changes.all_changes(before.changes, (_, _, _) => false)
+    tx.guard_rule(
+      "only an administrator changes the model",
+      tx.role >= admin_role or model_untouched,
+    )
   }
 }

@@ -18,7 +18,8 @@ fn add_version(edit state: State, number: Int, title: Field) {
 // Returns the name of the rule that `user_id` would break by making this edit, or "".
 fn broken_rule(user_id: Str, make_edit: fn(edit State)) -> Text {
   before = sample()
-  var after = copy before, tx = saved_state.fake_tx(user_id, Moment.epoch())
+  role = if user_id == "admin" { admin_role } else { 0 }
+  var after = copy before, tx = saved_state.fake_tx(user_id, Moment.epoch(), role)
   make_edit(edit after)
   saved_state.run_rules(before, after, edit tx)
   if tx.broken_rule is some(failure) { "{failure.text()}" } else { "" }
@@ -31,4 +32,12 @@ test "model versions are added one at a time, and never altered" {
   expect broken_rule("admin", state => add_version(edit state, 3, title)) == rule
   expect broken_rule("admin", state => add_version(edit state, 1, title)) == rule
   expect broken_rule("admin", state => state.versions.remove(1)) == rule
+}
+
+test "only an administrator changes the model" {
+  rule = "only an administrator changes the model"
+  change = Change { base_version: 1, revision: 1, steps: Map() }
+  expect broken_rule("admin", state => state.changes.put("c", change)) == ""
+  expect broken_rule("ann", state => state.changes.put("c", change)) == rule
+  expect broken_rule("ann", state => add_version(edit state, 2, Field { kind: :text })) == rule
 }

@@ -1,0 +1,97 @@
+// The routes with which an administrator drafts a model change.
+import error
+import json { Json }
+import server/http { Created, Reply, Request, Response, SignedIn, Staff }
+import server/verbs { Verbs }
+import ./migration { Steps }
+import ./model { Model }
+import ./state { Change, State, database, require_revision }
+
+pub fn add_routes(edit router: http.Router<Text>) {
+  router.read("GET /changes", list)
+  router.read("GET /changes/:id", show)
+  router.write("POST /changes", create)
+  router.write("PUT /changes/:id", replace_steps)
+  router.write("DELETE /changes/:id", abandon)
+}
+
+data ChangeSummary is Json { id: Text, revision: Int, base_version: Int, is_outdated: Bool }
+data ChangeList is Json { changes: List<ChangeSummary> }
+
+fn list(_: SignedIn<Text>, request: Request) -> ChangeList {
+  database.read(request, state => {
+    changes = state.changes.all().to_list().map(((id, change)) => ChangeSummary {
+      id,
+      revision: change.revision,
+      base_version: change.base_version,
+      is_outdated: state.is_outdated(change),
+    })
+
+    ChangeList { changes }
+  })
+}
+
+data ChangeView is Json {
+  id: Text,
+  revision: Int,
+  base_version: Int,
+  is_outdated: Bool,
+  steps: Steps,
+  types: Model,  // the model that the steps lead to
+}
+
+// Fails with 422 if the change's steps don't fit the model that it starts from.
+fn view(state: State, id: Str, change: Change) -> ChangeView {
+  Change { revision, base_version, steps } = change
+  types = state.migration(change).model
+  ChangeView { id, revision, base_version, is_outdated: state.is_outdated(change), steps, types }
+}
+
+fn show(_: SignedIn<Text>, request: Request, id: Str) -> ChangeView {
+  database.read(request, state => view(state, id, error.found(state.changes.get(id))))
+}
+
+const max_open_changes = 100
+
+data NewChange is Json { steps: Steps }
+
+fn create(caller: Staff<Text>, request: Request, new: NewChange) -> Response {
+  database.write(request, caller, (state, tx) => {
+    if state.changes.size() >= max_open_changes {
+      fail error.conflict("There are 100 open changes already.", code: "too_many_changes")
+    }
+
+    id = tx.new_id()
+    change = Change { base_version: state.model_version(), revision: 1, steps: new.steps }
+    reply = view(state, id, change)
+    state.changes.insert(id, change)
+    Created(reply).respond()
+  })
+}
+
+data NewSteps is Json { revision: Int, steps: Steps }
+
+// The new steps start from the published model, so this also brings an outdated change up to date.
+fn replace_steps(caller: Staff<Text>, request: Request, id: Str, new: NewSteps) -> Response {
+  database.write(request, caller, (state, _) => {
+    revision = error.found(state.changes.get(id)).revision
+    require_revision(revision, new.revision)
+    change = Change {
+      base_version: state.model_version(),
+      revision: revision + 1,
+      steps: new.steps,
+    }
+
+    reply = view(state, id, change)
+    state.changes.put(id, change)
+    http.json_of(200, reply)
+  })
+}
+
+fn abandon(caller: Staff<Text>, request: Request, id: Str) -> Response {
+  database.write(request, caller, (state, _) => {
+    if not state.changes.has(id) { fail error.not_found() }
+    state.changes.remove(id)
+    http.empty(204)
+  })
+}

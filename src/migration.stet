@@ -1,0 +1,43 @@
+// A model change's steps, checked against the model that they start from.
+import error
+import ./model { Model, Name, Shape }
+import ./steps { Misfit, Plan, Step }
+
+pub type TypeSteps = List<Step> where 1 <= it.size <= 500, "must have 1 to 500 steps"
+
+// The steps for each type of entry, in order. Adding a field to an unknown type creates the type.
+pub type Steps = Map<Name, TypeSteps>
+
+pub type Migration {
+  pub readonly plans: Map<Text, Plan>,  // only for the types that have steps
+  pub readonly model: Model,            // the model that results
+}
+
+const max_types = 200
+
+// Fails with a 422 that names the first step that doesn't fit.
+pub fn Migration.new(start: Model, steps: Steps) -> Migration {
+  var plans = Map<Text, Plan>(), model = copy start
+  for content_type, type_steps in steps {
+    plan = Plan(start.get(content_type) else Shape(), type_steps) catch bad {
+      fail error.with_field(misfit_error(bad.misfit), "steps.{content_type}[{bad.index}]")
+    }
+
+    model[content_type] = plan.final_shape()
+    plans[content_type] = plan
+  }
+
+  if model.size > max_types {
+    fail error.new(422, "A model has at most 200 types.", code: "too_many_types")
+  }
+
+  Migration { plans, model }
+}
+
+table misfit_error(misfit: Misfit) -> error.Error {
+  :no_such_field   => error.new(422, "There's no such field at this step.", code: "no_such_field")
+  :name_taken      => error.new(422, "Another field has that name.", code: "name_taken")
+  :not_text        => error.new(422, "Only a text field can be split.", code: "not_text")
+  :bad_default     => error.new(422, "The default isn't of the field's kind.", code: "bad_default")
+  :too_many_fields => error.new(422, "A type has at most 200 fields.", code: "too_many_fields")
+}
