@@ -8,8 +8,8 @@ import ./model { Model }
 // Every other member of the team is an editor.
 pub const admin_role = 1
 
-// One published model.
-pub data Version { model: Model, published_at: Moment }
+// One published model, and the steps that led to it from the one before.
+pub data Version { model: Model, steps: Steps, published_at: Moment }
 
 // A model change that's still being drafted. `revision` counts the edits of its steps.
 pub data Change { base_version: Int, revision: Int, steps: Steps }
@@ -34,6 +34,16 @@ pub fn State.model_at(self, version: Int) -> Model? {
 
 // Whether another change has been published since this one's steps were written.
 pub fn State.is_outdated(self, change: Change) -> Bool { change.base_version != @model_version() }
+
+// Returns a change that can be tried on the content as it is now, or else fails with a 4xx.
+pub fn State.current_change(self, id: Str) -> Change {
+  change = error.found(@changes.get(id))
+  if @is_outdated(change) {
+    fail error.conflict("The model has changed. Send the steps again.", code: "outdated_change")
+  }
+
+  change
+}
 
 pub fn State.migration(self, change: Change) -> Migration {
   start = @model_at(change.base_version) else panic("a change starts from a published model")

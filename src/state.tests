@@ -12,7 +12,7 @@ fn sample() -> State {
 fn add_version(edit state: State, number: Int, title: Field) {
   shape: Shape = Map.of_pairs([("title", title)])
   model: Model = Map.of_pairs([("article", shape)])
-  state.versions.put(number, Version { model, published_at: Moment.epoch() })
+  state.versions.put(number, Version { model, steps: Map(), published_at: Moment.epoch() })
 }
 
 // Returns the name of the rule that `user_id` would break by making this edit, or "".
