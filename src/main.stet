@@ -11,6 +11,7 @@ import server/members
 import server/saved_state
 import ./changes
 import ./delivery
+import ./drafts
 import ./publication
 import ./state { admin_role, database }
 import ./team
@@ -19,6 +20,7 @@ fn add_routes(edit router: http.Router<Text>) {
   team.add_routes(edit router)
   changes.add_routes(edit router)
   publication.add_routes(edit router)
+  drafts.add_routes(edit router)
   delivery.add_routes(edit router)
   router.health("/healthz", () => true)
 }

@@ -18,6 +18,14 @@ pub type Kind = text | integer | boolean | date | text_list
 pub type Value = text(Text) | integer(Int) | boolean(Bool) | list(List<Text>)
 pub Value is Json { tag = :untagged }
 
+pub fn Value.is_blank(self) -> Bool {
+  match self {
+    :text(text) => text.is_empty()
+    :list(items) => items.is_empty()
+    :integer(_) | :boolean(_) => false
+  }
+}
+
 // No kind accepts an empty text or list, so the only way for a field to be empty is to be absent.
 pub fn Kind.accepts(self, value: Value) -> Bool {
   match (self, value) {
@@ -38,3 +46,28 @@ pub type Shape = Map<Text, Field>
 
 // The shape of each type of entry, by name.
 pub type Model = Map<Text, Shape>
+
+// The values of one entry or draft, by field name.
+pub type Fields = Map<Text, Value>
+
+// The largest request that carries an editor's values.
+pub const max_content_bytes = 1 << 20
+
+// Returns the name of a value that the shape has no field for, or whose field is of another kind.
+pub fn misfit(shape: Shape, fields: Fields) -> Text? {
+  for name, value in fields {
+    if not (shape.get(name) is some(field) and field.kind.accepts(value)) { return name }
+  }
+
+  none
+}
+
+// Returns the required fields that have no value.
+pub fn missing(shape: Shape, fields: Fields) -> List<Text> {
+  var names = List<Text>()
+  for name, field in shape {
+    if field.required and not fields.has(name) { names.push(name) }
+  }
+
+  names
+}

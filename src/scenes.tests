@@ -28,3 +28,32 @@ pub fn draft_change(admin: TestClient, steps: [Str]) -> Text {
   expect reply.status() == 201
   "/changes/{reply.text_at("id")}"
 }
+
+pub fn publish_steps(admin: TestClient, steps: [Str]) {
+  expect admin.post("{draft_change(admin, steps)}/publish", `{"revision":1}`).status() == 200
+}
+
+// Runs a scene as an administrator and the editor Ann. In version 1 of the model, an article has
+// three text fields: title, which is required, byline and minutes.
+pub fn with_articles(scene: fn(TestClient, TestClient)) {
+  with_server(() => {
+    admin = signed_in("root")
+    publish_steps(admin, [
+      `{"op":"add","field":"title","kind":"text"}`,
+      `{"op":"make_required","field":"title"}`,
+      `{"op":"add","field":"byline","kind":"text"}`,
+      `{"op":"add","field":"minutes","kind":"text"}`,
+    ])
+
+    scene(admin, new_editor(admin, "ann"))
+  })
+}
+
+// Starts a draft of an article in the latest model, and returns its path.
+pub fn new_draft(author: TestClient, fields: Str) -> Text {
+  version = author.get("/model").int_at("model_version")
+  body = `{"content_type":"article","model_version":` + "{version}" + `,"fields":` + "{fields}}"
+  reply = author.post("/drafts", body)
+  expect reply.status() == 201
+  "/drafts/{reply.text_at("id")}"
+}

@@ -3,7 +3,7 @@ import error
 import server/saved_state { Tx }
 import server/store
 import ./migration { Migration, Steps }
-import ./model { Model }
+import ./model { Fields, Model, Shape }
 
 // Every other member of the team is an editor.
 pub const admin_role = 1
@@ -14,10 +14,14 @@ pub data Version { model: Model, steps: Steps, published_at: Moment }
 // A model change that's still being drafted. `revision` counts the edits of its steps.
 pub data Change { base_version: Int, revision: Int, steps: Steps }
 
+// Someone's unfinished work. It may lack required fields. `revision` counts the changes to it.
+pub data Draft { content_type: Text, author: Text, revision: Int = 1, fields: Fields }
+
 pub type State {
   // Versions are numbered from 1. Version 0 is the empty model, which has no row.
   pub versions: store.Table<Int, Version> = store.Table(),
   pub changes: store.Table<Text, Change> = store.Table(),
+  pub drafts: store.Table<Text, Draft> = store.Table(),
 }
 
 pub State is store.Tables
@@ -30,6 +34,18 @@ pub fn State.model_version(self) -> Int { @versions.size() }
 pub fn State.model_at(self, version: Int) -> Model? {
   if version == 0 { return Model() }
   @versions.read(version, row => copy row.model)
+}
+
+// A type's shape in the published model.
+pub fn State.shape(self, content_type: Str) -> Shape? {
+  try @versions.read(@model_version(), row => copy row.model.get(content_type))
+}
+
+// Whether this version has been published, and no later one has a step for the type.
+pub fn State.is_unchanged_since(self, content_type: Str, version: Int) -> Bool {
+  @versions.has(version) and not @versions.all().after(version).any(row => {
+    row.value().steps.any((changed, _) => changed == content_type)
+  })
 }
 
 // Whether another change has been published since this one's steps were written.
@@ -61,7 +77,8 @@ pub State is saved_state.Stored {
   keeps_members = true
 
   fn rules(before: State, after: State, edit tx: Tx) {
-    State { versions, changes } = after  // A new table won't compile until it's listed here.
+    // A new table won't compile until it's listed here.
+    State { versions, changes, drafts } = after
 
     only_appended = versions.all_changes(before.versions, (number, was, _) => {
       was is none and number == before.model_version() + 1
@@ -75,5 +92,12 @@ pub State is saved_state.Stored {
       "only an administrator changes the model",
       tx.role >= admin_role or model_untouched,
     )
+
+    by_author = drafts.all_changes(before.drafts, (_, was, now) => {
+      (was is none or was?.author == tx.user_id or (now is none and tx.role >= admin_role))
+        and (now is none or now?.author == tx.user_id)
+    })
+
+    tx.guard_rule("only its author writes a draft", by_author)
   }
 }

@@ -1,13 +1,20 @@
 // These tests break each rule in `State.rules` on purpose. The routes never do, so nothing else
 // would notice if a rule were weakened or removed.
-import ./model { Field, Shape }
+import ./model { Field, Value }
 
-// Version 1 has articles, which need a title.
+// Version 1 has articles, which need a title. Ann has a draft of one.
 fn sample() -> State {
   var state = State {}
   add_version(edit state, 1, Field { kind: :text, required: true })
+  state.drafts.put("d", draft_by("ann", Fields()))
   state
 }
+
+fn draft_by(author: Str, take fields: Fields) -> Draft {
+  Draft { content_type: "article", author, fields }
+}
+
+fn titled(take title: Value) -> Fields { Map.of_pairs([("title", title)]) }
 
 fn add_version(edit state: State, number: Int, title: Field) {
   shape: Shape = Map.of_pairs([("title", title)])
@@ -40,4 +47,15 @@ test "only an administrator changes the model" {
   expect broken_rule("admin", state => state.changes.put("c", change)) == ""
   expect broken_rule("ann", state => state.changes.put("c", change)) == rule
   expect broken_rule("ann", state => add_version(edit state, 2, Field { kind: :text })) == rule
+}
+
+test "only its author writes a draft" {
+  rule = "only its author writes a draft"
+  edited = draft_by("ann", titled(:text("Mine")))
+  expect broken_rule("ann", state => state.drafts.put("d", edited)) == ""
+  expect broken_rule(each("bo", "admin"), state => state.drafts.put(each("d", "new"), edited))
+    == rule
+  expect broken_rule("bo", state => state.drafts.put("d", draft_by("bo", Fields()))) == rule
+  expect broken_rule("bo", state => state.drafts.remove("d")) == rule
+  expect broken_rule(each("ann", "admin"), state => state.drafts.remove("d")) == ""
 }
