@@ -6,7 +6,7 @@ import server/saved_state { Tx }
 import server/verbs { Verbs }
 import ./model { Fields, Name, Value }
 import ./paging { PageSize }
-import ./state { Draft, State, admin_role, database, require_revision }
+import ./state { Base, Draft, State, admin_role, database, require_revision }
 
 pub fn add_routes(edit router: http.Router<Text>) {
   router.read("GET /drafts", list)
@@ -22,6 +22,7 @@ data DraftView is Json {
   id: Text,
   content_type: Text,
   author: Text,
+  base: Base?,
   revision: Int,
   model_version: Int,
   fields: Fields,
@@ -29,13 +30,14 @@ data DraftView is Json {
 }
 
 fn view(state: State, id: Str, draft: Draft) -> DraftView {
-  Draft { content_type, author, revision, fields } = draft
+  Draft { content_type, author, base, revision, fields } = draft
   shape = state.shape(content_type) else panic("a draft's type is in the model")
   missing = model.missing(shape, fields)
   DraftView {
     id,
     content_type,
     author,
+    base,
     revision,
     model_version: state.model_version(),
     fields,
@@ -99,8 +101,8 @@ fn checked_fields(state: State, content_type: Str, model_version: Int, sent: Sen
 // A publication converts all content in one change, so there's a limit on how much there is.
 const max_items = 100_000
 
-fn add_draft(edit state: State, edit tx: Tx, take draft: Draft) -> Response {
-  if state.drafts.size() >= max_items {
+pub fn add(edit state: State, edit tx: Tx, take draft: Draft) -> Response {
+  if state.entries.size() + state.drafts.size() >= max_items {
     fail error.conflict("There are 100,000 entries and drafts already.", code: "too_much_content")
   }
 
@@ -115,16 +117,12 @@ data NewDraft is Json { content_type: Name, model_version: Int, fields: SentFiel
 fn create(caller: SignedIn<Text>, request: Request, new: NewDraft) -> Response {
   database.write(request, caller, (state, tx) => {
     fields = checked_fields(state, new.content_type, new.model_version, new.fields)
-    add_draft(edit state, edit tx, Draft {
-      content_type: new.content_type,
-      author: tx.user_id,
-      fields,
-    })
+    add(edit state, edit tx, Draft { content_type: new.content_type, author: tx.user_id, fields })
   })
 }
 
 // Returns the caller's own draft, if they've seen its latest revision.
-fn own_draft(state: State, tx: Tx, id: Str, seen_revision: Int) -> Draft {
+pub fn own_draft(state: State, tx: Tx, id: Str, seen_revision: Int) -> Draft {
   draft = error.found(state.drafts.get(id))
   if draft.author != tx.user_id { fail not_author() }
   require_revision(draft.revision, seen_revision)

@@ -12,6 +12,7 @@ import server/saved_state
 import ./changes
 import ./delivery
 import ./drafts
+import ./entries
 import ./publication
 import ./state { admin_role, database }
 import ./team
@@ -21,6 +22,7 @@ fn add_routes(edit router: http.Router<Text>) {
   changes.add_routes(edit router)
   publication.add_routes(edit router)
   drafts.add_routes(edit router)
+  entries.add_routes(edit router)
   delivery.add_routes(edit router)
   router.health("/healthz", () => true)
 }

@@ -71,3 +71,8 @@ pub fn missing(shape: Shape, fields: Fields) -> List<Text> {
 
   names
 }
+
+// Whether an entry with these fields may be published.
+pub fn satisfies(shape: Shape, fields: Fields) -> Bool {
+  misfit(shape, fields) is none and missing(shape, fields).is_empty()
+}

@@ -16,7 +16,10 @@ fn publish(caller: Staff<Text>, request: Request, id: Str, approval: Approval) -
   database.write(request, caller, (state, tx) => {
     change = state.current_change(id)
     require_revision(change.revision, approval.revision)
-    if state.drafts.size() > 0 { fail error.conflict("Content can't be converted yet.") }
+    if state.entries.size() + state.drafts.size() > 0 {
+      fail error.conflict("Content can't be converted yet.")
+    }
+
     model = state.migration(change).model
 
     model_version = state.model_version() + 1

@@ -57,3 +57,15 @@ pub fn new_draft(author: TestClient, fields: Str) -> Text {
   expect reply.status() == 201
   "/drafts/{reply.text_at("id")}"
 }
+
+// Publishes a new article, and returns its path.
+pub fn new_entry(author: TestClient, fields: Str) -> Text {
+  reply = author.post("{new_draft(author, fields)}/publish", `{"revision":1}`)
+  expect reply.status() == 200
+  "/entries/article/{reply.text_at("id")}"
+}
+
+// Starts a draft from the entry at this path, and returns the draft's path.
+pub fn revise_entry(author: TestClient, entry: Str) -> Text {
+  "/drafts/{author.post("{entry}/drafts", "").text_at("id")}"
+}

@@ -14,13 +14,26 @@ pub data Version { model: Model, steps: Steps, published_at: Moment }
 // A model change that's still being drafted. `revision` counts the edits of its steps.
 pub data Change { base_version: Int, revision: Int, steps: Steps }
 
+// A published entry. `revision` counts the edits that editors have published.
+pub data Entry { revision: Int, fields: Fields, published_at: Moment }
+
+// The live entry that a draft was started from, and will replace.
+pub data Base { entry: Text, revision: Int }
+
 // Someone's unfinished work. It may lack required fields. `revision` counts the changes to it.
-pub data Draft { content_type: Text, author: Text, revision: Int = 1, fields: Fields }
+pub data Draft {
+  content_type: Text,
+  author: Text,
+  base: Base? = none,
+  revision: Int = 1,
+  fields: Fields,
+}
 
 pub type State {
   // Versions are numbered from 1. Version 0 is the empty model, which has no row.
   pub versions: store.Table<Int, Version> = store.Table(),
   pub changes: store.Table<Text, Change> = store.Table(),
+  pub entries: store.Table<(Text, Text), Entry> = store.Table(),  // by type and id
   pub drafts: store.Table<Text, Draft> = store.Table(),
 }
 
@@ -78,7 +91,7 @@ pub State is saved_state.Stored {
 
   fn rules(before: State, after: State, edit tx: Tx) {
     // A new table won't compile until it's listed here.
-    State { versions, changes, drafts } = after
+    State { versions, changes, entries, drafts } = after
 
     only_appended = versions.all_changes(before.versions, (number, was, _) => {
       was is none and number == before.model_version() + 1
@@ -93,6 +106,11 @@ pub State is saved_state.Stored {
       tx.role >= admin_role or model_untouched,
     )
 
+    tx.guard_rule("every entry and draft fits the published model", content_fits(before, after))
+
+    entries_untouched = entries.all_changes(before.entries, (_, _, _) => false)
+    tx.guard_rule("only the team changes entries", tx.user_id != "" or entries_untouched)
+
     by_author = drafts.all_changes(before.drafts, (_, was, now) => {
       (was is none or was?.author == tx.user_id or (now is none and tx.role >= admin_role))
         and (now is none or now?.author == tx.user_id)
@@ -100,4 +118,28 @@ pub State is saved_state.Stored {
 
     tx.guard_rule("only its author writes a draft", by_author)
   }
+}
+
+// Looks at the rows that changed, or at every row if the model did.
+fn content_fits(before: State, after: State) -> Bool {
+  published = after.model_at(after.model_version()) else return false
+  if after.model_version() != before.model_version() {
+    return after.entries.all().all(row => entry_fits(published, row.key().0, row.value()))
+      and after.drafts.all().all(row => draft_fits(published, row.value()))
+  }
+
+  after.entries.all_changes(before.entries, ((content_type, _), _, now) => {
+    if now is some(entry) { entry_fits(published, content_type, entry) } else { true }
+  })
+    and after.drafts.all_changes(before.drafts, (_, _, now) => {
+      if now is some(draft) { draft_fits(published, draft) } else { true }
+    })
+}
+
+fn entry_fits(published: Model, content_type: Str, entry: Entry) -> Bool {
+  published.get(content_type) is some(shape) and model.satisfies(shape, entry.fields)
+}
+
+fn draft_fits(published: Model, draft: Draft) -> Bool {
+  published.get(draft.content_type) is some(shape) and model.misfit(shape, draft.fields) is none
 }

@@ -2,12 +2,17 @@
 // would notice if a rule were weakened or removed.
 import ./model { Field, Value }
 
-// Version 1 has articles, which need a title. Ann has a draft of one.
+// Version 1 has articles, which need a title. One is live, and Ann has a draft of another.
 fn sample() -> State {
   var state = State {}
   add_version(edit state, 1, Field { kind: :text, required: true })
+  put_entry(edit state, "e", titled(:text("Tea")))
   state.drafts.put("d", draft_by("ann", Fields()))
   state
+}
+
+fn put_entry(edit state: State, id: Str, take fields: Fields) {
+  state.entries.put(("article", id), Entry { revision: 1, fields, published_at: Moment.epoch() })
 }
 
 fn draft_by(author: Str, take fields: Fields) -> Draft {
@@ -59,3 +64,18 @@ test "only its author writes a draft" {
   expect broken_rule("bo", state => state.drafts.remove("d")) == rule
   expect broken_rule(each("ann", "admin"), state => state.drafts.remove("d")) == ""
 }
+
+test "every entry and draft fits the published model" {
+  rule = "every entry and draft fits the published model"
+  expect broken_rule("ann", state => put_entry(edit state, "e", titled(:text("Milk")))) == ""
+  expect broken_rule("ann", state => put_entry(edit state, "e", Fields())) == rule
+  expect broken_rule("ann", state => put_entry(edit state, "new", titled(:integer(7)))) == rule
+  expect broken_rule("ann", state => state.drafts.put("d", draft_by("ann", titled(:integer(7)))))
+    == rule
+
+  // The model moves on, and the entry is left behind.
+  expect broken_rule("admin", state => add_version(edit state, 2, Field { kind: :date })) == rule
+}
+
+expect broken_rule("", state => state.entries.remove(("article", "e")))
+  == "only the team changes entries"

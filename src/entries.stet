@@ -1,0 +1,83 @@
+// The routes with which editors publish, revise and withdraw entries.
+import error
+import json { Json }
+import server/http { Request, Response, SignedIn }
+import server/verbs { Verbs }
+import ./delivery
+import ./drafts
+import ./model
+import ./state { Base, Draft, Entry, State, database, require_revision }
+
+pub fn add_routes(edit router: http.Router<Text>) {
+  router.write("POST /drafts/:id/publish", publish)
+  router.write("POST /entries/:content_type/:id/drafts", revise)
+  router.write("DELETE /entries/:content_type/:id", withdraw)
+}
+
+// If the entry has changed since the draft was started from it, `replaces_revision` says which
+// revision of the entry the author has seen, and means to replace.
+data Approval is Json { revision: Int, replaces_revision: Int? }
+
+// Turns the caller's draft into a live entry.
+fn publish(caller: SignedIn<Text>, request: Request, id: Str, approval: Approval) -> Response {
+  database.write(request, caller, (state, tx) => {
+    draft = drafts.own_draft(state, tx, id, approval.revision)
+    require_finished(state, draft)
+    (entry_id, revision) = match draft.base {
+      none => (tx.new_id(), 1)
+      some(base) => {
+        seen = approval.replaces_revision else base.revision
+        (copy base.entry, next_revision(state, draft.content_type, base.entry, seen))
+      }
+    }
+
+    entry = Entry { revision, fields: draft.fields, published_at: tx.now }
+    reply = delivery.view(draft.content_type, entry_id, entry, state.model_version())
+    state.entries.put((draft.content_type, entry_id), entry)
+    state.drafts.remove(id)
+    http.json_of(200, reply)
+  })
+}
+
+fn require_finished(state: State, draft: Draft) {
+  shape = state.shape(draft.content_type) else panic("a draft's type is in the model")
+  if model.missing(shape, draft.fields).first() is some(name) {
+    failure = error.new(422, "A required field has no value.", code: "missing_field")
+    fail error.with_field(failure, "fields.{name}")
+  }
+}
+
+fn next_revision(state: State, content_type: Str, id: Str, seen: Int) -> Int {
+  live = state.entries.get((content_type, id))
+    else fail error.conflict("The entry has been withdrawn.", code: "entry_withdrawn")
+  if live.revision != seen {
+    fail error.conflict("The entry has changed since the draft began.", code: "entry_changed")
+  }
+
+  live.revision + 1
+}
+
+// Starts a draft from a live entry, which stays as it is until that draft is published.
+fn revise(caller: SignedIn<Text>, request: Request, content_type: Str, id: Str) -> Response {
+  database.write(request, caller, (state, tx) => {
+    Entry { revision, fields, .. } = error.found(state.entries.get((content_type, id)))
+    base = Base { entry: id, revision }
+    drafts.add(edit state, edit tx, Draft { content_type, author: tx.user_id, base, fields })
+  })
+}
+
+data Seen is http.Query { revision: Int }
+
+fn withdraw(
+  caller: SignedIn<Text>,
+  request: Request,
+  content_type: Str,
+  id: Str,
+  seen: Seen,
+) -> Response {
+  database.write(request, caller, (state, _) => {
+    require_revision(error.found(state.entries.get((content_type, id))).revision, seen.revision)
+    state.entries.remove((content_type, id))
+    http.empty(204)
+  })
+}
