@@ -1,0 +1,32 @@
+import json
+
+// Describes a cast, as in "7 exactly", "7 with a loss" or "impossible".
+fn outcome(value_json: Str, from: Kind, to: Kind) -> Text {
+  value = json.decode<Value>(value_json)
+  converted = json.encode(cast(value, to) else return "impossible")
+  if cast_exactly(value, from, to) is none {
+    "{converted} with a loss"
+  } else {
+    "{converted} exactly"
+  }
+}
+
+expect outcome(`"-7"`, :text, :integer) == "-7 exactly"
+expect outcome(each(`"007"`, `"+7"`, `" 7"`), :text, :integer) == "7 with a loss"
+expect outcome(each(`"about 7"`, `"7.5"`, `"9223372036854775808"`), :text, :integer) == "impossible"
+expect outcome(`"true"`, :text, :boolean) == "true exactly"
+expect outcome(`"No"`, :text, :boolean) == "false with a loss"
+expect outcome(`"2028-02-29"`, :text, :date) == `"2028-02-29" exactly`
+expect outcome(`"2028-02-29 "`, :text, :date) == `"2028-02-29" with a loss`
+expect outcome(each(`"2027-02-29"`, `"1/3/2027"`, `" "`), :text, :date) == "impossible"
+expect outcome(`"a, b"`, :text, :text_list) == `["a, b"] exactly`
+expect outcome(`["a"]`, :text_list, :text) == `"a" exactly`
+expect outcome(`["a","b"]`, :text_list, :text) == `"a, b" with a loss`
+expect outcome(`["1","2"]`, :text_list, :integer) == "impossible"
+expect outcome("1", :integer, :boolean) == "true exactly"
+expect outcome("2", :integer, :boolean) == "impossible"
+expect outcome("false", :boolean, :integer) == "0 exactly"
+
+test "every integer survives as text" (number: Int) {
+  expect cast_exactly(:integer(number), :integer, :text) == :text("{number}")
+}
