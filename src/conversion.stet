@@ -1,0 +1,82 @@
+// Converting the fields of one entry or draft through a plan's steps.
+import json { Json }
+import ./casts { cast, cast_exactly }
+import ./model { Fields, Kind, Shape, Value }
+import ./steps { Plan, Split, Step }
+
+// A live entry has to end up with its required fields. A draft doesn't, and is given no defaults.
+pub type Status = live | draft
+
+pub type Trouble =
+  | loss          // A value is discarded, or becomes one that it can't be recovered from.
+  | needs_repair  // The step has no result for this value, or for the lack of one.
+
+// What went wrong at one step. `value` is what the field held before that step, and `becomes` is
+// what it holds afterward.
+pub data Finding is Json {
+  trouble: Trouble,
+  step: Int,
+  field: Text,
+  value: Value?,
+  becomes: Value?,
+}
+
+pub data Conversion { fields: Fields, findings: List<Finding> }
+
+// Goes on past a step that needs repair, without that value, so as to find all the trouble at once.
+pub fn convert(plan: Plan, status: Status, original: Fields) -> Conversion {
+  var fields = copy original, findings = List<Finding>()
+  for at, step in plan.steps {
+    field = step.field()
+    value = copy fields.get(field)
+    if apply(step, plan.shapes[at], status, edit fields) is some(trouble) {
+      findings.push(Finding { trouble, step: at, field, value, becomes: fields.get(field) })
+    }
+  }
+
+  Conversion { fields, findings }
+}
+
+// Takes one step. `shape` is the shape before it.
+fn apply(step: Step, shape: Shape, status: Status, edit fields: Fields) -> Trouble? {
+  match step {
+    :add(_) | :make_optional(_) => {}
+    :remove(remove) => if fields.swap_remove(remove.field) is not none { return :loss }
+    :rename(rename) => if fields.swap_remove(rename.field) is some(value) {
+      fields[rename.to] = value
+    }
+    :split(split) => split_field(split, edit fields)
+    :change_type(change) => {
+      return change_type(change.field, shape[change.field].kind, change.to, edit fields)
+    }
+    :make_required(required) => if status is :live and not fields.has(required.field) {
+      fields[required.field] = required.default else return :needs_repair
+    }
+  }
+
+  none
+}
+
+// Cuts at the first separator. Unless that leaves text on both sides, the first field gets it all.
+fn split_field(split: Split, edit fields: Fields) {
+  value = fields.swap_remove(split.field) else return
+  :text(text) = value else panic("only a text field is split")
+  (before, rest) = text.cut_text(split.separator)
+  if rest is some(after) and not before.is_empty() and not after.is_empty() {
+    fields[split.first] = :text(before)
+    fields[split.second] = :text(after)
+  } else {
+    fields[split.first] = value
+  }
+}
+
+fn change_type(field: Str, from: Kind, to: Kind, edit fields: Fields) -> Trouble? {
+  value = try fields.swap_remove(field)
+  if cast_exactly(value, from, to) is some(exact) {
+    fields[field] = exact
+    return none
+  }
+
+  fields[field] = cast(value, to) else return :needs_repair
+  :loss
+}
