@@ -1,0 +1,46 @@
+// The routes with which the team sees what a change would do to the content.
+import format
+import json { Json }
+import server/http { Request, SignedIn }
+import server/verbs { Verbs }
+import ./conversion { Finding, Trouble }
+import ./paging { PageSize }
+import ./state { database }
+import ./trial { Summary }
+
+pub fn add_routes(edit router: http.Router<Text>) {
+  router.with(http.Options { time_limit: 120s }, group => {
+    group.read("GET /changes/:id/trial", report)
+  })
+}
+
+data Wanted is http.Query { only: Trouble?, from: Text = "", limit: PageSize = 50 }
+
+data Troubled { item: Text, findings: List<Finding> }
+
+// The summary covers all of the content, whichever page of items this is.
+data Report { revision: Int, summary: format.Flat<Summary>, items: List<Troubled>, next: Text? }
+Report is Json { writes_null = true }
+
+// A page ends early once its findings, which quote whole values, come to this size.
+const max_page_bytes = 4 << 20
+
+fn report(_: SignedIn<Text>, request: Request, id: Str, wanted: Wanted) -> Report {
+  database.read(request, state => {
+    change = state.current_change(id)
+    var items = List<Troubled>(), page_bytes = 0, next: Text? = none
+    summary = trial.run(state, state.migration(change), (item, converted) => {
+      if next is not none or item.path() < wanted.from { return }
+      findings = converted.findings.filter(it => wanted.only is none or wanted.only == it.trouble)
+      if findings.is_empty() { return }
+      if items.size == wanted.limit or page_bytes >= max_page_bytes {
+        next = item.path()
+      } else {
+        page_bytes += json.encode(findings).size
+        items.push(Troubled { item: item.path(), findings })
+      }
+    })
+
+    Report { revision: change.revision, summary: format.Flat(summary), items, next }
+  })
+}
