@@ -6,7 +6,7 @@ import server/saved_state { Tx }
 import server/verbs { Verbs }
 import ./model { Fields, Name, Value }
 import ./paging { PageSize }
-import ./state { Base, Draft, State, admin_role, database, require_revision }
+import ./state { Base, Draft, SetAside, State, admin_role, database, require_revision }
 
 pub fn add_routes(edit router: http.Router<Text>) {
   router.read("GET /drafts", list)
@@ -27,10 +27,11 @@ data DraftView is Json {
   model_version: Int,
   fields: Fields,
   missing: List<Text>,  // the required fields that are still to be filled in
+  set_aside: List<SetAside>,
 }
 
 fn view(state: State, id: Str, draft: Draft) -> DraftView {
-  Draft { content_type, author, base, revision, fields } = draft
+  Draft { content_type, author, base, revision, fields, set_aside } = draft
   shape = state.shape(content_type) else panic("a draft's type is in the model")
   missing = model.missing(shape, fields)
   DraftView {
@@ -42,6 +43,7 @@ fn view(state: State, id: Str, draft: Draft) -> DraftView {
     model_version: state.model_version(),
     fields,
     missing,
+    set_aside,
   }
 }
 
@@ -133,12 +135,18 @@ pub fn not_author() -> error.Error {
   error.forbidden("Only the draft's author may do that.", code: "not_author")
 }
 
-data Edits is Json { revision: Int, model_version: Int, fields: SentFields }
+data Edits is Json {
+  revision: Int,
+  model_version: Int,
+  fields: SentFields,
+  clear_set_aside: Bool = false,
+}
 
 fn save(caller: SignedIn<Text>, request: Request, id: Str, edits: Edits) -> Response {
   database.write(request, caller, (state, tx) => {
     var draft = own_draft(state, tx, id, edits.revision)
     draft.fields = checked_fields(state, draft.content_type, edits.model_version, edits.fields)
+    if edits.clear_set_aside { draft.set_aside.clear() }
     draft.revision += 1
     reply = view(state, id, draft)
     state.drafts.put(id, draft)

@@ -40,6 +40,10 @@ fn publish(caller: SignedIn<Text>, request: Request, id: Str, approval: Approval
 }
 
 fn require_finished(state: State, draft: Draft) {
+  if not draft.set_aside.is_empty() {
+    fail error.conflict("Use or clear the values that were set aside.", code: "values_set_aside")
+  }
+
   shape = state.shape(draft.content_type) else panic("a draft's type is in the model")
   if model.missing(shape, draft.fields).first() is some(name) {
     failure = error.new(422, "A required field has no value.", code: "missing_field")

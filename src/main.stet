@@ -45,9 +45,12 @@ pub fn main() {
     logged_params: ["id"],  // The log shows each write's :id, so it mustn't be a secret.
   }
 
+  // A publication is one change, however much content it converts.
+  store_options = saved_state.Options { max_change_bytes: system.no_limit }
+
   // Check the settings first, since opening the data may upgrade it, and that can't be undone.
   http_config.validate(host)
-  with saved_state.Store = database.open() {
+  with saved_state.Store = database.open(store_options) {
     members.add_admin_from_env("ADMIN_NAME", "ADMIN_PASSWORD", database, admin_role)
     cores.each(config.core_count(port), _ => {
       http.serve(

@@ -69,3 +69,9 @@ pub fn new_entry(author: TestClient, fields: Str) -> Text {
 pub fn revise_entry(author: TestClient, entry: Str) -> Text {
   "/drafts/{author.post("{entry}/drafts", "").text_at("id")}"
 }
+
+// Publishes revision 1 of a change, and accepts the losses that this trial of it showed.
+pub fn publish_accepting(admin: TestClient, change: Str, trial: Reply) -> Reply {
+  fingerprint = trial.text_at("losses_fingerprint")
+  admin.post("{change}/publish", `{"revision":1,"accept_losses":"` + fingerprint + `"}`)
+}

@@ -3,7 +3,7 @@ import error
 import server/saved_state { Tx }
 import server/store
 import ./migration { Migration, Steps }
-import ./model { Fields, Model, Shape }
+import ./model { Fields, Model, Shape, Value }
 
 // Every other member of the team is an editor.
 pub const admin_role = 1
@@ -20,6 +20,9 @@ pub data Entry { revision: Int, fields: Fields, published_at: Moment }
 // The live entry that a draft was started from, and will replace.
 pub data Base { entry: Text, revision: Int }
 
+// A value that a draft held in that version of the model, and that the next had no place for.
+pub data SetAside { model_version: Int, field: Text, value: Value }
+
 // Someone's unfinished work. It may lack required fields. `revision` counts the changes to it.
 pub data Draft {
   content_type: Text,
@@ -27,6 +30,7 @@ pub data Draft {
   base: Base? = none,
   revision: Int = 1,
   fields: Fields,
+  set_aside: List<SetAside> = [],
 }
 
 pub type State {
@@ -116,7 +120,12 @@ pub State is saved_state.Stored {
         and (now is none or now?.author == tx.user_id)
     })
 
-    tx.guard_rule("only its author writes a draft", by_author)
+    is_conversion = after.model_version() != before.model_version()
+    tx.guard_rule("only its author writes a draft", is_conversion or by_author)
+    tx.guard_rule(
+      "a conversion publishes nothing and drops nothing",
+      not is_conversion or only_converts(before, after),
+    )
   }
 }
 
@@ -142,4 +151,19 @@ fn entry_fits(published: Model, content_type: Str, entry: Entry) -> Bool {
 
 fn draft_fits(published: Model, draft: Draft) -> Bool {
   published.get(draft.content_type) is some(shape) and model.misfit(shape, draft.fields) is none
+}
+
+// Every entry is still an entry, every draft is still its author's draft, and there are no new
+// ones.
+fn only_converts(before: State, after: State) -> Bool {
+  after.entries.all_changes(before.entries, (_, was, now) => {
+    was is some(old_entry) and now is some(entry) and entry.published_at == old_entry.published_at
+  })
+    and after.drafts.all_changes(before.drafts, (_, was, now) => {
+      was is some(old_draft)
+        and now is some(draft)
+        and draft.author == old_draft.author
+        and draft.base == old_draft.base
+        and draft.set_aside.first_items(old_draft.set_aside.size) == old_draft.set_aside
+    })
 }

@@ -79,3 +79,21 @@ test "every entry and draft fits the published model" {
 
 expect broken_rule("", state => state.entries.remove(("article", "e")))
   == "only the team changes entries"
+
+// Like `broken_rule`, for an edit that's made along with a new version of the model.
+fn broken_by_conversion(make_edit: fn(edit State)) -> Text {
+  broken_rule("admin", state => {
+    add_version(edit state, 2, Field { kind: :text })
+    make_edit(edit state)
+  })
+}
+
+test "a conversion publishes nothing and drops nothing" {
+  rule = "a conversion publishes nothing and drops nothing"
+  expect broken_by_conversion(state => state.drafts.put("d", draft_by("ann", titled(:text("T")))))
+    == ""
+  expect broken_by_conversion(state => put_entry(edit state, "d", Fields())) == rule
+  expect broken_by_conversion(state => state.entries.remove(("article", "e"))) == rule
+  expect broken_by_conversion(state => state.drafts.remove("d")) == rule
+  expect broken_by_conversion(state => state.drafts.put("d", draft_by("admin", Fields()))) == rule
+}
