@@ -91,7 +91,7 @@ fn replace_steps(caller: Staff<Text>, request: Request, id: Str, new: NewSteps) 
 fn abandon(caller: Staff<Text>, request: Request, id: Str) -> Response {
   database.write(request, caller, (state, _) => {
     if not state.changes.has(id) { fail error.not_found() }
-    state.changes.remove(id)
+    state.close_change(id)
     http.empty(204)
   })
 }

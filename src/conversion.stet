@@ -21,20 +21,50 @@ pub data Finding is Json {
   becomes: Value?,
 }
 
-pub data Conversion { fields: Fields, findings: List<Finding> }
+// An editor's answer to a finding: where `step` meets the value `saw`, the field is to get `value`.
+// With no `value` it's left empty, which is a loss. A repair names the step and the value, and not
+// their positions or revisions, so it outlasts edits to anything else, and never replaces a value
+// that the editor didn't see.
+pub data Repair is Json { step: Step, saw: Value?, value: Value? }
+
+pub fn Repair.answers(self, step: Step, value: Value?) -> Bool { @step == step and @saw == value }
+
+// Whether the shape after the repair's step allows what it leaves in the field.
+pub fn Repair.fits(self, shape: Shape, status: Status) -> Bool {
+  field = shape.get(@step.field()) else return false
+  if @value is some(value) {
+    field.kind.accepts(value)
+  } else {
+    status is :draft or not field.required
+  }
+}
+
+pub data Conversion { fields: Fields, findings: List<Finding>, repairs_used: List<Repair> = [] }
 
 // Goes on past a step that needs repair, without that value, so as to find all the trouble at once.
-pub fn convert(plan: Plan, status: Status, original: Fields) -> Conversion {
-  var fields = copy original, findings = List<Finding>()
+pub fn convert(plan: Plan, status: Status, original: Fields, repairs: [Repair] = []) -> Conversion {
+  var fields = copy original, findings = List<Finding>(), repairs_used = List<Repair>()
   for at, step in plan.steps {
     field = step.field()
     value = copy fields.get(field)
-    if apply(step, plan.shapes[at], status, edit fields) is some(trouble) {
-      findings.push(Finding { trouble, step: at, field, value, becomes: fields.get(field) })
+    var trouble = apply(step, plan.shapes[at], status, edit fields) else continue
+    found =
+      repairs.first_where(it => it.answers(step, value) and it.fits(plan.shapes[at + 1], status))
+    if found is some(repair) {
+      repairs_used.push(repair)
+      if repair.value is some(replacement) {
+        fields[field] = replacement
+        continue
+      }
+
+      fields.swap_remove(field)
+      trouble = :loss
     }
+
+    findings.push(Finding { trouble, step: at, field, value, becomes: fields.get(field) })
   }
 
-  Conversion { fields, findings }
+  Conversion { fields, findings, repairs_used }
 }
 
 // Takes one step. `shape` is the shape before it.

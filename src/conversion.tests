@@ -62,3 +62,24 @@ test "all of an entry's trouble is found, but a draft may stay unfinished" {
   expect convert(plan, :live, fields).findings.map(finding => finding.step) == [0, 2]
   expect convert(plan, :draft, fields).findings.map(finding => finding.step) == [0]
 }
+
+fn minutes_repair(take value: Value?) -> Repair {
+  Repair { step: json.decode<Step>(to_integer), saw: :text("few"), value }
+}
+
+test "a repair replaces only the value that its editor saw" {
+  (plan, repairs) = (plan_of([to_integer]), [minutes_repair(:integer(3))])
+  repaired = convert(plan, :live, fields_of(`{"minutes":"few"}`), repairs)
+  expect repaired.fields == fields_of(`{"minutes":3}`) and repaired.findings.is_empty()
+  expect convert(plan, :live, fields_of(`{"minutes":"5"}`), repairs) == clean(`{"minutes":5}`)
+  expect convert(plan, :live, fields_of(`{"minutes":"many"}`), repairs).findings[0].trouble
+    is :needs_repair
+}
+
+test "giving a value up is a loss, and isn't allowed where the value is required" {
+  (fields, repairs) = (fields_of(`{"minutes":"few"}`), [minutes_repair(none)])
+  expect convert(plan_of([to_integer]), :live, fields, repairs).findings[0].trouble is :loss
+  required = plan_of([`{"op":"make_required","field":"minutes"}`, to_integer])
+  expect convert(required, :live, fields, repairs).findings[0].trouble is :needs_repair
+  expect convert(required, :draft, fields, repairs).findings[0].trouble is :loss
+}

@@ -14,6 +14,7 @@ import ./delivery
 import ./drafts
 import ./entries
 import ./publication
+import ./repairs
 import ./review
 import ./state { admin_role, database }
 import ./team
@@ -22,6 +23,7 @@ fn add_routes(edit router: http.Router<Text>) {
   team.add_routes(edit router)
   changes.add_routes(edit router)
   review.add_routes(edit router)
+  repairs.add_routes(edit router)
   publication.add_routes(edit router)
   drafts.add_routes(edit router)
   entries.add_routes(edit router)

@@ -26,7 +26,7 @@ fn publish(caller: Staff<Text>, request: Request, id: Str, approval: Approval) -
     require_revision(change.revision, approval.revision)
     migration = state.migration(change)
     var results = List<(Item, Conversion)>()
-    summary = trial.run(state, migration, (item, converted) => results.push((item, converted)))
+    summary = trial.run(state, id, migration, (item, converted) => results.push((item, converted)))
     if obstacle(summary, approval.accept_losses) is some(found) { fail obstacle_error(found) }
 
     old_version = state.model_version()
@@ -36,7 +36,7 @@ fn publish(caller: Staff<Text>, request: Request, id: Str, approval: Approval) -
 
     version = Version { model: migration.model, steps: change.steps, published_at: tx.now }
     state.versions.insert(old_version + 1, version)
-    state.changes.remove(id)
+    state.close_change(id)
     http.json_of(200, Published { model_version: old_version + 1, losses_accepted: summary.losses })
   })
 }
@@ -67,6 +67,9 @@ fn save_converted(edit state: State, item: Item, take converted: Conversion, old
       key = (item.content_type, item.id)
       var entry = state.entries.get(key) else panic("an entry that was tried is there")
       if entry.fields == converted.fields { return }
+
+      // A repair is an edit, which the author of an older draft has to see before replacing it.
+      if not converted.repairs_used.is_empty() { entry.revision += 1 }
       entry.fields = converted.fields
       state.entries.put(key, entry)
     }

@@ -29,7 +29,7 @@ fn report(_: SignedIn<Text>, request: Request, id: Str, wanted: Wanted) -> Repor
   database.read(request, state => {
     change = state.current_change(id)
     var items = List<Troubled>(), page_bytes = 0, next: Text? = none
-    summary = trial.run(state, state.migration(change), (item, converted) => {
+    summary = trial.run(state, id, state.migration(change), (item, converted) => {
       if next is not none or item.path() < wanted.from { return }
       findings = converted.findings.filter(it => wanted.only is none or wanted.only == it.trouble)
       if findings.is_empty() { return }

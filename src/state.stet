@@ -2,6 +2,7 @@
 import error
 import server/saved_state { Tx }
 import server/store
+import ./conversion { Repair }
 import ./migration { Migration, Steps }
 import ./model { Fields, Model, Shape, Value }
 
@@ -13,6 +14,9 @@ pub data Version { model: Model, steps: Steps, published_at: Moment }
 
 // A model change that's still being drafted. `revision` counts the edits of its steps.
 pub data Change { base_version: Int, revision: Int, steps: Steps }
+
+// The repairs that one entry or draft is to get if a change is published.
+pub data Repairs { list: List<Repair> }
 
 // A published entry. `revision` counts the edits that editors have published.
 pub data Entry { revision: Int, fields: Fields, published_at: Moment }
@@ -37,7 +41,8 @@ pub type State {
   // Versions are numbered from 1. Version 0 is the empty model, which has no row.
   pub versions: store.Table<Int, Version> = store.Table(),
   pub changes: store.Table<Text, Change> = store.Table(),
-  pub entries: store.Table<(Text, Text), Entry> = store.Table(),  // by type and id
+  pub repairs: store.Table<(Text, Text), Repairs> = store.Table(),  // by change, and entry or draft
+  pub entries: store.Table<(Text, Text), Entry> = store.Table(),    // by type and id
   pub drafts: store.Table<Text, Draft> = store.Table(),
 }
 
@@ -78,6 +83,16 @@ pub fn State.current_change(self, id: Str) -> Change {
   change
 }
 
+pub fn State.repairs_for(self, change_id: Str, item_id: Str) -> List<Repair> {
+  @repairs.get((change_id, item_id))?.list else []
+}
+
+// Removes a change that has been published or abandoned.
+pub fn State.close_change(edit self, id: Str) {
+  @changes.remove(id)
+  _ = @repairs.remove_range(:under(id))
+}
+
 pub fn State.migration(self, change: Change) -> Migration {
   start = @model_at(change.base_version) else panic("a change starts from a published model")
   Migration(start, change.steps)
@@ -95,7 +110,7 @@ pub State is saved_state.Stored {
 
   fn rules(before: State, after: State, edit tx: Tx) {
     // A new table won't compile until it's listed here.
-    State { versions, changes, entries, drafts } = after
+    State { versions, changes, repairs, entries, drafts } = after
 
     only_appended = versions.all_changes(before.versions, (number, was, _) => {
       was is none and number == before.model_version() + 1
@@ -114,6 +129,15 @@ pub State is saved_state.Stored {
 
     entries_untouched = entries.all_changes(before.entries, (_, _, _) => false)
     tx.guard_rule("only the team changes entries", tx.user_id != "" or entries_untouched)
+
+    repaired_by_author = repairs.all_changes(before.repairs, ((_, item_id), was, now) => {
+      draft = drafts.get(item_id) else return true
+      earlier = was?.list else []
+      draft.author == tx.user_id
+        or (now?.list else []).all(it => it.value is none or earlier.has(it))
+    })
+
+    tx.guard_rule("only its author gives a draft new values in a repair", repaired_by_author)
 
     by_author = drafts.all_changes(before.drafts, (_, was, now) => {
       (was is none or was?.author == tx.user_id or (now is none and tx.role >= admin_role))

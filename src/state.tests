@@ -1,6 +1,7 @@
 // These tests break each rule in `State.rules` on purpose. The routes never do, so nothing else
 // would notice if a rule were weakened or removed.
-import ./model { Field, Value }
+import ./model { Field }
+import ./steps { ChangeType, Step }
 
 // Version 1 has articles, which need a title. One is live, and Ann has a draft of another.
 fn sample() -> State {
@@ -96,4 +97,16 @@ test "a conversion publishes nothing and drops nothing" {
   expect broken_by_conversion(state => state.entries.remove(("article", "e"))) == rule
   expect broken_by_conversion(state => state.drafts.remove("d")) == rule
   expect broken_by_conversion(state => state.drafts.put("d", draft_by("admin", Fields()))) == rule
+}
+
+fn repair_draft(edit state: State, take value: Value?) {
+  step = Step.change_type(ChangeType { field: "title", to: :integer })
+  state.repairs.put(("c", "d"), Repairs { list: [Repair { step, saw: :text("few"), value }] })
+}
+
+test "only its author gives a draft new values in a repair" {
+  rule = "only its author gives a draft new values in a repair"
+  expect broken_rule("ann", state => repair_draft(edit state, :integer(3))) == ""
+  expect broken_rule(each("bo", "admin"), state => repair_draft(edit state, :integer(3))) == rule
+  expect broken_rule("admin", state => repair_draft(edit state, none)) == ""
 }

@@ -30,13 +30,19 @@ pub data Summary is Json {
 }
 
 // Converts each item whose type has steps, in the order of their paths, and saves nothing.
-pub fn run(state: State, migration: Migration, visit: fn(Item, Conversion)) -> Summary {
+pub fn run(
+  state: State,
+  change_id: Str,
+  migration: Migration,
+  visit: fn(Item, Conversion),
+) -> Summary {
   var tally = Tally {}
   for row in state.drafts.all() {
     draft = row.value()
     plan = migration.plans.get(draft.content_type) else continue
     item = Item { status: :draft, content_type: draft.content_type, id: row.key() }
-    converted = conversion.convert(plan, :draft, draft.fields)
+    converted =
+      conversion.convert(plan, :draft, draft.fields, state.repairs_for(change_id, item.id))
     tally.add(item, converted.findings)
     visit(item, converted)
   }
@@ -44,7 +50,9 @@ pub fn run(state: State, migration: Migration, visit: fn(Item, Conversion)) -> S
   for content_type in migration.plans.keys().sorted() {
     for row in state.entries.all().under(content_type) {
       item = Item { status: :live, content_type, id: row.key().1 }
-      converted = conversion.convert(migration.plans[content_type], :live, row.value().fields)
+      repairs = state.repairs_for(change_id, item.id)
+      converted =
+        conversion.convert(migration.plans[content_type], :live, row.value().fields, repairs)
       tally.add(item, converted.findings)
       visit(item, converted)
     }

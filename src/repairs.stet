@@ -1,0 +1,116 @@
+// The routes with which editors repair what a change can't convert. A repair belongs to the change,
+// so the entry or draft itself stays as it is until the change is published.
+import error
+import json { Json }
+import server/http { Request, Response, SignedIn }
+import server/verbs { Verbs }
+import ./conversion { Conversion, Finding, Repair, Status }
+import ./drafts
+import ./model { Fields, Value }
+import ./state { Repairs, State, admin_role, database, require_revision }
+import ./steps { Plan }
+
+pub fn add_routes(edit router: http.Router<Text>) {
+  router.read("GET /changes/:id/preview", preview)
+  router.write("DELETE /changes/:id/repairs", withdraw)
+
+  // A repair has two values, the old and the new.
+  router.with(http.Options { max_body: 2 * model.max_content_bytes }, group => {
+    group.write("POST /changes/:id/repairs", add)
+  })
+}
+
+// An entry or a draft, and what a change has in store for it.
+type Subject {
+  id: Text,
+  status: Status,
+  author: Text?,  // only for a draft
+  fields: Fields,
+  plan: Plan,
+}
+
+// `path` is as a trial lists it. Fails with 404 if there's no such item, or no step for its type.
+fn find_subject(state: State, change_id: Str, path: Str) -> Subject {
+  plans = state.migration(state.current_change(change_id)).plans
+  match path.split('/').list() {
+    ["", "drafts", id] => {
+      draft = error.found(state.drafts.get(id))
+      plan = error.found(copy plans.get(draft.content_type))
+      Subject { id, status: :draft, author: draft.author, fields: draft.fields, plan }
+    }
+    ["", "entries", content_type, id] => {
+      entry = error.found(state.entries.get((content_type, id)))
+      plan = error.found(copy plans.get(content_type))
+      Subject { id, status: :live, author: none, fields: entry.fields, plan }
+    }
+    else => fail error.not_found()
+  }
+}
+
+fn Subject.convert(self, repairs: [Repair]) -> Conversion {
+  conversion.convert(@plan, @status, @fields, repairs)
+}
+
+fn Subject.is_anothers_draft(self, user_id: Str) -> Bool {
+  @author is some(author) and author != user_id
+}
+
+data Preview is Json { fields: Fields, findings: List<Finding>, repairs: List<Repair> }
+
+fn Subject.preview(self, repairs: [Repair]) -> Preview {
+  Conversion { fields, findings, repairs_used } = @convert(repairs)
+  Preview { fields, findings, repairs: repairs_used }
+}
+
+data Wanted is http.Query { item: Text }
+
+fn preview(_: SignedIn<Text>, request: Request, id: Str, wanted: Wanted) -> Preview {
+  database.read(request, state => {
+    subject = find_subject(state, id, wanted.item)
+    subject.preview(state.repairs_for(id, subject.id))
+  })
+}
+
+// `step` and `saw` are a finding's `step` and `value`, and `revision` is the change's. `value` has
+// to be sent, even if it's null, so that nobody gives a value up by leaving it out.
+data NewRepair is Json { revision: Int, item: Text, step: Int, saw: Value?, value: Value?? }
+
+fn add(caller: SignedIn<Text>, request: Request, id: Str, new: NewRepair) -> Response {
+  value = error.check_field("value", copy new.value, "is needed")
+  database.write(request, caller, (state, tx) => {
+    require_revision(state.current_change(id).revision, new.revision)
+    subject = find_subject(state, id, new.item)
+
+    // An administrator may give up a value in anyone's draft, so that an absent author can't hold
+    // up the change. The value is then set aside, and not overwritten.
+    if subject.is_anothers_draft(tx.user_id) and (value is not none or tx.role < admin_role) {
+      fail drafts.not_author()
+    }
+
+    so_far = subject.convert(state.repairs_for(id, subject.id))
+    if not so_far.findings.any(finding => finding.step == new.step and finding.value == new.saw) {
+      fail error.conflict("That step has no trouble with that value now.", code: "no_such_finding")
+    }
+
+    repair = Repair { step: subject.plan.steps[new.step], saw: new.saw, value }
+    if not repair.fits(subject.plan.shapes[new.step + 1], subject.status) {
+      fail error.new(422, "The field can't have that value after the step.", code: "bad_repair")
+    }
+
+    var list = so_far.repairs_used.filter(earlier => not earlier.answers(repair.step, repair.saw))
+    list.push(repair)
+    reply = subject.preview(list)
+    state.repairs.put((id, subject.id), Repairs { list })
+    http.json_of(200, reply)
+  })
+}
+
+// Removes all of an item's repairs, so that they can be made again.
+fn withdraw(caller: SignedIn<Text>, request: Request, id: Str, wanted: Wanted) -> Response {
+  database.write(request, caller, (state, tx) => {
+    subject = find_subject(state, id, wanted.item)
+    if subject.is_anothers_draft(tx.user_id) { fail drafts.not_author() }
+    state.repairs.remove((id, subject.id))
+    http.empty(204)
+  })
+}

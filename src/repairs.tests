@@ -1,0 +1,100 @@
+import tasks
+import server/scenarios { Reply, TestClient, anonymous }
+import ./scenes {
+  draft_change, new_draft, new_editor, new_entry, publish_accepting, refusal, revise_entry,
+  with_articles,
+}
+
+with scenarios
+
+const minutes_to_integer = `{"op":"change_type","field":"minutes","to":"integer"}`
+const vague = `{"title":"Tea","minutes":"a few"}`
+
+// Repairs the "a few" that a change's first step can't convert.
+fn repair_minutes(editor: TestClient, change: Str, item: Str, value_json: Str) -> Reply {
+  body = `{"revision":1,"step":0,"saw":"a few","item":"` + item + `","value":` + "{value_json}}"
+  editor.post("{change}/repairs", body)
+}
+
+test "a repair shows in the preview, and goes live only with its change" {
+  with_articles((admin, ann) => {
+    entry = new_entry(ann, vague)
+    change =
+      draft_change(admin, [minutes_to_integer, `{"op":"rename","field":"minutes","to":"length"}`])
+    expect refusal(repair_minutes(ann, change, entry, `"3"`)) == "422 bad_repair"
+    expect repair_minutes(ann, change, entry, "3").int_at("findings.size") == 0
+    expect ann.get("{change}/preview?item={entry}").int_at("fields.length") == 3
+    expect anonymous().get(entry).json_at("fields") == vague
+
+    expect admin.post("{change}/publish", `{"revision":1}`).int_at("losses_accepted") == 0
+    expect anonymous().get(entry).json_at("fields") == `{"title":"Tea","length":3}`
+  })
+}
+
+test "a repair fills a new required field, and an older draft doesn't replace it unseen" {
+  with_articles((admin, ann) => {
+    entry = new_entry(ann, `{"title":"Tea"}`)
+    draft = revise_entry(ann, entry)
+    change = draft_change(admin, [
+      `{"op":"add","field":"day","kind":"date"}`,
+      `{"op":"make_required","field":"day"}`,
+    ])
+    body = `{"revision":1,"step":1,"item":"` + entry + `","value":`
+    expect refusal(admin.post("{change}/repairs", "{body}null}")) == "422 bad_repair"
+    expect admin.post("{change}/repairs", body + `"2027-03-01"}`).status() == 200
+    expect admin.post("{change}/publish", `{"revision":1}`).status() == 200
+    expect anonymous().get(entry).text_at("fields.day") == "2027-03-01"
+
+    expect ann.get(draft).json_at("missing") == `["day"]`
+    edits = `{"revision":1,"model_version":2,"fields":{"title":"Tea","day":"2027-04-01"}}`
+    expect ann.put(draft, edits).status() == 200
+    expect refusal(ann.post("{draft}/publish", `{"revision":2}`)) == "409 entry_changed"
+  })
+}
+
+test "a repair doesn't overwrite what the author wrote after it" {
+  with_articles((admin, ann) => {
+    draft = new_draft(ann, vague)
+    change = draft_change(admin, [minutes_to_integer])
+    expect repair_minutes(ann, change, draft, "3").status() == 200
+    (typed, expected) = each(("a few", 3), ("12", 12))
+    edits = `{"revision":1,"model_version":1,"fields":{"title":"Milk","minutes":"` + typed + `"}}`
+    expect ann.put(draft, edits).status() == 200
+
+    expect admin.post("{change}/publish", `{"revision":1}`).status() == 200
+    expect ann.get(draft).json_at("fields") == `{"title":"Milk","minutes":` + "{expected}}"
+  })
+}
+
+test "others can't repair a draft, but an administrator can have its value set aside" {
+  with_articles((admin, ann) => {
+    (draft, bo) = (new_draft(ann, vague), new_editor(admin, "bo"))
+    change = draft_change(admin, [minutes_to_integer])
+    expect refusal(repair_minutes(bo, change, draft, each("3", "null"))) == "403 not_author"
+    expect refusal(repair_minutes(admin, change, draft, "3")) == "403 not_author"
+    expect repair_minutes(admin, change, draft, "null").text_at("findings.0.trouble") == "loss"
+    expect refusal(bo.delete("{change}/repairs?item={draft}")) == "403 not_author"
+
+    expect refusal(admin.post("{change}/publish", `{"revision":1}`)) == "409 losses_not_accepted"
+    expect publish_accepting(admin, change, admin.get("{change}/trial")).status() == 200
+    expect ann.get(draft).text_at("set_aside.0.value") == "a few"
+  })
+}
+
+test "of two repairs of one value, the second is refused until the first is withdrawn" {
+  with_articles((admin, ann) => {
+    entry = new_entry(ann, vague)
+    change = draft_change(admin, [minutes_to_integer])
+    editors = [ann, admin]
+    replies = simulate(
+      only: [],
+      () => tasks.map_index(2, n => repair_minutes(editors[n], change, entry, "{n}")),
+    )
+
+    first = if replies[0].status() == 200 { 0 } else { 1 }
+    expect refusal(replies[1 - first]) == "409 no_such_finding"
+    expect ann.get("{change}/preview?item={entry}").int_at("fields.minutes") == first
+    expect ann.delete("{change}/repairs?item={entry}").status() == 204
+    expect repair_minutes(ann, change, entry, "9").int_at("fields.minutes") == 9
+  })
+}
