@@ -5,7 +5,9 @@ import server/http { Anyone, Request }
 import server/verbs { Verbs }
 import ./model { Fields, Model }
 import ./paging { PageSize }
-import ./state { Entry, database }
+import ./rewind
+import ./state { Entry, State, database }
+import ./steps { Plan }
 
 pub fn add_routes(edit router: http.Router<Text>) {
   router.read("GET /model", show_model)
@@ -40,29 +42,64 @@ pub fn view(content_type: Str, id: Str, entry: Entry, model_version: Int) -> Ent
   EntryView { id, content_type, revision, model_version, published_at, fields }
 }
 
-fn show_entry(_: Anyone, request: Request, content_type: Str, id: Str) -> EntryView {
+// Shows the entries of one type as they'd be in one version of the model.
+type Lens { content_type: Text, model_version: Int, plan: Plan }
+
+fn Lens.new(state: State, content_type: Str, wanted_version: Int?) -> Lens {
+  model_version = wanted_version else state.model_version()
+  shape = error.found(state.shape_at(content_type, model_version))
+  plan = rewind.plan_since(shape, state.steps_since(content_type, model_version))
+    else fail error.new(410, "A field of that version has been removed.", code: "not_reversible")
+  Lens { content_type, model_version, plan }
+}
+
+// Returns none if the entry has no form in that version.
+fn Lens.show(self, id: Str, entry: Entry) -> EntryView? {
+  fields = try rewind.restore(@plan, entry.fields)
+  view(@content_type, id, Entry { ..entry, fields }, @model_version)
+}
+
+fn show_entry(
+  _: Anyone,
+  request: Request,
+  content_type: Str,
+  id: Str,
+  wanted: AtVersion,
+) -> EntryView {
   database.read(request, state => {
-    view(
-      content_type,
-      id,
-      error.found(state.entries.get((content_type, id))),
-      state.model_version(),
-    )
+    entry = error.found(state.entries.get((content_type, id)))
+    Lens(state, content_type, wanted.model_version).show(id, entry)
+      else fail error.conflict("This entry doesn't fit that version.", code: "entry_not_reversible")
   })
 }
 
 data Wanted is http.Query { from: Text = "", limit: PageSize = 50 }
-data EntryPage { entries: List<EntryView>, next: Text? }
+
+// `unavailable` has the ids of this page's entries that don't fit the version that was asked for.
+data EntryPage { entries: List<EntryView>, unavailable: List<Text>, next: Text? }
 EntryPage is Json { writes_null = true }
 
-fn list_entries(_: Anyone, request: Request, content_type: Str, wanted: Wanted) -> EntryPage {
+fn list_entries(
+  _: Anyone,
+  request: Request,
+  content_type: Str,
+  at: AtVersion,
+  wanted: Wanted,
+) -> EntryPage {
   database.read(request, state => {
-    _ = error.found(state.shape(content_type))
+    lens = Lens(state, content_type, at.model_version)
     rows = state.entries.all().under(content_type)
-    page = rows.page(wanted.from, wanted.limit, ((_, id), entry) => {
-      view(content_type, id, entry, state.model_version())
-    })
+    page = rows.page<(Text, EntryView?)>(
+      wanted.from,
+      wanted.limit,
+      ((_, id), entry) => (id, lens.show(id, entry)),
+    )
 
-    EntryPage { entries: page.items, next: page.next }
+    var reply = EntryPage { entries: [], unavailable: [], next: page.next }
+    for (id, shown) in page.items {
+      if shown is some(entry) { reply.entries.push(entry) } else { reply.unavailable.push(id) }
+    }
+
+    reply
   })
 }

@@ -5,6 +5,7 @@ import server/store
 import ./conversion { Repair }
 import ./migration { Migration, Steps }
 import ./model { Fields, Model, Shape, Value }
+import ./steps { Step }
 
 // Every other member of the team is an editor.
 pub const admin_role = 1
@@ -58,16 +59,28 @@ pub fn State.model_at(self, version: Int) -> Model? {
   @versions.read(version, row => copy row.model)
 }
 
+pub fn State.shape_at(self, content_type: Str, version: Int) -> Shape? {
+  try @versions.read(version, row => copy row.model.get(content_type))
+}
+
 // A type's shape in the published model.
-pub fn State.shape(self, content_type: Str) -> Shape? {
-  try @versions.read(@model_version(), row => copy row.model.get(content_type))
+pub fn State.shape(self, content_type: Str) -> Shape? { @shape_at(content_type, @model_version()) }
+
+// The steps that a type has been through since that version, in order.
+pub fn State.steps_since(self, content_type: Str, version: Int) -> List<Step> {
+  var found = List<Step>()
+  for row in @versions.all().after(version) {
+    for changed, type_steps in row.value().steps {
+      if changed == content_type { found.extend(type_steps) }
+    }
+  }
+
+  found
 }
 
 // Whether this version has been published, and no later one has a step for the type.
 pub fn State.is_unchanged_since(self, content_type: Str, version: Int) -> Bool {
-  @versions.has(version) and not @versions.all().after(version).any(row => {
-    row.value().steps.any((changed, _) => changed == content_type)
-  })
+  @versions.has(version) and @steps_since(content_type, version).is_empty()
 }
 
 // Whether another change has been published since this one's steps were written.

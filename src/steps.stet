@@ -73,7 +73,7 @@ pub fn Step.misfit(self, shape: Shape) -> Misfit? {
 }
 
 // Returns the shape after this step.
-fn Step.reshape(self, before: Shape) -> Shape {
+pub fn Step.reshape(self, before: Shape) -> Shape {
   require @misfit(before) is none
 
   var shape = copy before

@@ -1,0 +1,53 @@
+import server/scenarios { anonymous }
+import ./scenes {
+  draft_change, new_entry, publish_accepting, publish_steps, refusal, with_articles,
+}
+
+with scenarios
+
+test "an older app reads entries through several versions" {
+  with_articles((admin, ann) => {
+    before = new_entry(ann, `{"title":"Tea","byline":"Ann Lee"}`)
+    publish_steps(admin, [
+      `{"op":"split","field":"byline","separator":" ","first":"given","second":"family"}`,
+    ])
+    publish_steps(admin, [`{"op":"rename","field":"family","to":"surname"}`])
+    after = new_entry(ann, `{"title":"Milk","given":"Bo","surname":"Ek"}`)
+
+    app = anonymous()
+    expect app.get("{before}?model_version=1").json_at("fields")
+      == `{"title":"Tea","byline":"Ann Lee"}`
+    expect app.get("{after}?model_version=1").json_at("fields")
+      == `{"title":"Milk","byline":"Bo Ek"}`
+    expect app.get("{after}?model_version=2").text_at("fields.family") == "Ek"
+    expect app.get("{after}?model_version=2").int_at("model_version") == 2
+    for version in [-1, 0, 4] {
+      expect app.get("{after}?model_version={version}").status() == 404
+    }
+  })
+}
+
+test "an entry that doesn't fit the old shape is refused, and named in a list" {
+  with_articles((admin, ann) => {
+    publish_steps(admin, [`{"op":"make_optional","field":"title"}`])
+    _ = new_entry(ann, `{"title":"Tea"}`)
+    untitled = new_entry(ann, `{}`)
+    expect refusal(anonymous().get("{untitled}?model_version=1")) == "409 entry_not_reversible"
+
+    page = anonymous().get("/entries/article?model_version=1")
+    expect page.int_at("entries.size") == 1 and page.text_at("entries.0.fields.title") == "Tea"
+    expect untitled.ends_with(page.text_at("unavailable.0"))
+  })
+}
+
+test "an app that knows a removed field is refused" {
+  with_articles((admin, ann) => {
+    entry = new_entry(ann, `{"title":"Tea","byline":"Ann"}`)
+    change = draft_change(admin, [`{"op":"remove","field":"byline"}`])
+    expect publish_accepting(admin, change, admin.get("{change}/trial")).status() == 200
+    for path in [entry, "/entries/article"] {
+      expect refusal(anonymous().get("{path}?model_version=1")) == "410 not_reversible"
+      expect anonymous().get("{path}?model_version=2").status() == 200
+    }
+  })
+}
