@@ -3,6 +3,8 @@ import ./model { Kind, Value }
 
 // Returns the closest value of that kind, or none if there's no sensible one.
 pub fn cast(value: Value, to: Kind) -> Value? {
+  claim if result is some(converted) { to.accepts(converted) }
+
   if to.accepts(value) { return value }
   closest = match (value, to) {
     (:boolean(is_true), :integer) => Value.integer(if is_true { 1 } else { 0 })

@@ -1,7 +1,7 @@
 // Converting the fields of one entry or draft through a plan's steps.
 import json { Json }
 import ./casts { cast, cast_exactly }
-import ./model { Fields, Kind, Shape, Value }
+import ./model { Fields, Kind, Shape, Value, is_complete, is_well_typed }
 import ./steps { Plan, Split, Step }
 
 // A live entry has to end up with its required fields. A draft doesn't, and is given no defaults.
@@ -41,10 +41,32 @@ pub fn Repair.fits(self, shape: Shape, status: Status) -> Bool {
 
 pub data Conversion { fields: Fields, findings: List<Finding>, repairs_used: List<Repair> = [] }
 
+spec fn needs_repair(findings: [Finding]) -> Bool {
+  any finding in findings { finding.trouble is :needs_repair }
+}
+
 // Goes on past a step that needs repair, without that value, so as to find all the trouble at once.
 pub fn convert(plan: Plan, status: Status, original: Fields, repairs: [Repair] = []) -> Conversion {
+  // What fit the old shape fits the new one, unless it's listed as needing repair.
+  claim if is_well_typed(plan.shapes[0], original) {
+    is_well_typed(plan.final_shape(), result.fields)
+  }
+
+  claim if status is :live
+      and is_well_typed(plan.shapes[0], original)
+      and is_complete(plan.shapes[0], original) {
+    is_complete(plan.final_shape(), result.fields) or needs_repair(result.findings)
+  }
+
   var fields = copy original, findings = List<Finding>(), repairs_used = List<Repair>()
   for at, step in plan.steps {
+    invariant if is_well_typed(plan.shapes[0], original) { is_well_typed(plan.shapes[at], fields) }
+    invariant if status is :live
+        and is_well_typed(plan.shapes[0], original)
+        and is_complete(plan.shapes[0], original) {
+      is_complete(plan.shapes[at], fields) or needs_repair(findings)
+    }
+
     field = step.field()
     value = copy fields.get(field)
     var trouble = apply(step, plan.shapes[at], status, edit fields) else continue
@@ -69,6 +91,16 @@ pub fn convert(plan: Plan, status: Status, original: Fields, repairs: [Repair] =
 
 // Takes one step. `shape` is the shape before it.
 fn apply(step: Step, shape: Shape, status: Status, edit fields: Fields) -> Trouble? {
+  proved require step.misfit(shape) is none
+  claim if is_well_typed(shape, old fields) { is_well_typed(step.reshape(shape), fields) }
+  claim if status is :live and is_complete(shape, old fields) {
+    every name: Text {
+      if step.reshape(shape).get(name) is some(field) and field.required {
+        fields.has(name) or (result == :needs_repair and name == step.field())
+      }
+    }
+  }
+
   match step {
     :add(_) | :make_optional(_) => {}
     :remove(remove) => if fields.swap_remove(remove.field) is not none { return :loss }

@@ -53,8 +53,26 @@ pub type Fields = Map<Text, Value>
 // The largest request that carries an editor's values.
 pub const max_content_bytes = 1 << 20
 
+// Every value belongs to one of the shape's fields, and is of that field's kind.
+pub spec fn is_well_typed(shape: Shape, fields: Fields) -> Bool {
+  every name: Text {
+    if fields.get(name) is some(value) {
+      shape.get(name) is some(field) and field.kind.accepts(value)
+    }
+  }
+}
+
+// Every required field has a value.
+pub spec fn is_complete(shape: Shape, fields: Fields) -> Bool {
+  every name: Text {
+    if shape.get(name) is some(field) and field.required { fields.has(name) }
+  }
+}
+
 // Returns the name of a value that the shape has no field for, or whose field is of another kind.
 pub fn misfit(shape: Shape, fields: Fields) -> Text? {
+  claim (result is none) == is_well_typed(shape, fields)
+
   for name, value in fields {
     if not (shape.get(name) is some(field) and field.kind.accepts(value)) { return name }
   }
@@ -64,8 +82,14 @@ pub fn misfit(shape: Shape, fields: Fields) -> Text? {
 
 // Returns the required fields that have no value.
 pub fn missing(shape: Shape, fields: Fields) -> List<Text> {
+  claim result.is_empty() == is_complete(shape, fields)
+
   var names = List<Text>()
   for name, field in shape {
+    invariant if names.is_empty() {
+      every done, passed in shape { _rest.has(done) or not passed.required or fields.has(done) }
+    }
+
     if field.required and not fields.has(name) { names.push(name) }
   }
 
@@ -74,5 +98,7 @@ pub fn missing(shape: Shape, fields: Fields) -> List<Text> {
 
 // Whether an entry with these fields may be published.
 pub fn satisfies(shape: Shape, fields: Fields) -> Bool {
+  claim result == (is_well_typed(shape, fields) and is_complete(shape, fields))
+
   misfit(shape, fields) is none and missing(shape, fields).is_empty()
 }

@@ -23,6 +23,10 @@ pub fn plan_since(old_shape: Shape, later_steps: [Step]) -> Plan? {
 // Returns the fields in the plan's first shape, or none if they don't fit it. That can happen to
 // an entry that was written later, as when it has no value for a field that used to be required.
 pub fn restore(plan: Plan, current: Fields) -> Fields? {
+  claim if result is some(restored) {
+    model.is_well_typed(plan.shapes[0], restored) and model.is_complete(plan.shapes[0], restored)
+  }
+
   var fields = current.filter((name, _) => plan.final_shape().has(name))
   for at, step in reverse plan.steps {
     if not undo(step, plan.shapes[at], edit fields) { return none }

@@ -100,10 +100,17 @@ pub fn Step.reshape(self, before: Shape) -> Shape {
 // Steps that are known to fit, with the shape before and after each. `steps[i]` leads from
 // `shapes[i]` to `shapes[i + 1]`.
 pub type Plan { pub readonly steps: List<Step>, pub readonly shapes: List<Shape> }
+  claim @shapes.size == @steps.size + 1
+  claim every at in 0..@steps.size {
+    @steps[at].misfit(@shapes[at]) is none
+      and identical(@shapes[at + 1], @steps[at].reshape(@shapes[at]))
+  }
 
 pub data BadStep { index: Int, misfit: Misfit }
 
 pub fn Plan.new(start: Shape, steps: [Step]) -> Plan {
+  claim if succeeds { identical(result.shapes[0], start) and result.steps == steps }
+
   var shapes: List<Shape> = [start]
   for index, step in steps {
     if step.misfit(shapes[index]) is some(misfit) { fail BadStep { index, misfit } }
