@@ -89,6 +89,23 @@ pub fn convert(plan: Plan, status: Status, original: Fields, repairs: [Repair] =
   Conversion { fields, findings, repairs_used }
 }
 
+// Whether the value that the step's field had can still be worked out from `after`.
+spec fn is_recoverable(step: Step, shape: Shape, value: Value, after: Fields) -> Bool {
+  match step {
+    :rename(rename) => after.get(rename.to) == some(value)
+    :split(split) => match (value, after.get(split.first), after.get(split.second)) {
+      (_, some(whole), none) => whole == value
+      (:text(text), some(:text(first)), some(:text(second))) =>
+        first + split.separator + second == text
+      else => false
+    }
+    :change_type(change) => after.get(change.field) is some(converted)
+      and shape.get(change.field) is some(field)
+      and cast(converted, field.kind) == some(value)
+    else => after.get(step.field()) == some(value)
+  }
+}
+
 // Takes one step. `shape` is the shape before it.
 fn apply(step: Step, shape: Shape, status: Status, edit fields: Fields) -> Trouble? {
   proved require step.misfit(shape) is none
@@ -99,6 +116,20 @@ fn apply(step: Step, shape: Shape, status: Status, edit fields: Fields) -> Troub
         fields.has(name) or (result == :needs_repair and name == step.field())
       }
     }
+  }
+
+  // No value goes unless the step says so, and a step touches no other field's value.
+  claim if result is none and is_well_typed(shape, old fields) {
+    if (old fields).get(step.field()) is some(value) { is_recoverable(step, shape, value, fields) }
+  }
+
+  claim if is_well_typed(shape, old fields) {
+    every name, value in old fields { name == step.field() or fields.get(name) == some(value) }
+  }
+
+  // A draft is given nothing that its author didn't write.
+  claim if status is :draft and not (old fields).has(step.field()) {
+    result is none and fields == old fields
   }
 
   match step {

@@ -22,6 +22,15 @@ data Published is Json { model_version: Int, losses_accepted: Int }
 // The trial is run again here, since the content may have changed since anyone looked.
 fn publish(caller: Staff<Text>, request: Request, id: Str, approval: Approval) -> Response {
   database.write(request, caller, (state, tx) => {
+    // Nothing is converted while repairs are needed, or while a loss hasn't been accepted.
+    claim before save_converted(_, _, _, _) {
+      last trial.run returned tried
+        and tried.repairs_needed <= 0
+        and (tried.losses == 0
+          or (approval.accept_losses is not none
+            and approval.accept_losses == tried.losses_fingerprint))
+    }
+
     change = state.current_change(id)
     require_revision(change.revision, approval.revision)
     migration = state.migration(change)
@@ -44,6 +53,10 @@ fn publish(caller: Staff<Text>, request: Request, id: Str, approval: Approval) -
 type Obstacle = repairs_needed | losses_not_accepted | losses_changed
 
 fn obstacle(summary: Summary, accept_losses: Text?) -> Obstacle? {
+  claim (result is none)
+    == (summary.repairs_needed <= 0
+      and (summary.losses_fingerprint is none or accept_losses == summary.losses_fingerprint))
+
   if summary.repairs_needed > 0 { return :repairs_needed }
   fingerprint = try summary.losses_fingerprint
   accepted = accept_losses else return :losses_not_accepted
@@ -83,6 +96,14 @@ fn save_converted(edit state: State, item: Item, take converted: Conversion, old
 
 // Whatever the steps couldn't carry over stays with the draft, for its author to deal with.
 fn converted_draft(draft: Draft, converted: Conversion, old_version: Int) -> Draft {
+  claim result.author == draft.author and result.base == draft.base
+  claim every kept in draft.set_aside { result.set_aside.has(kept) }
+  claim every finding in converted.findings {
+    if finding.value is some(value) {
+      any kept in result.set_aside { kept.field == finding.field and kept.value == value }
+    }
+  }
+
   var set_aside = copy draft.set_aside
   for finding in converted.findings {
     if finding.value is some(value) {

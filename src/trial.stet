@@ -36,6 +36,8 @@ pub fn run(
   migration: Migration,
   visit: fn(Item, Conversion),
 ) -> Summary {
+  claim result.losses == 0 or result.losses_fingerprint is not none
+
   var tally = Tally {}
   for row in state.drafts.all() {
     draft = row.value()
@@ -64,6 +66,10 @@ pub fn run(
 type Tally { summary: Summary = Summary {}, loss_hash: Sha256 = Sha256.new() }
 
 fn Tally.add(edit self, item: Item, findings: [Finding]) {
+  claim @summary.losses == old @summary.losses + findings.count(it => it.trouble is :loss)
+  claim @summary.repairs_needed
+    == old @summary.repairs_needed + findings.count(it => it.trouble is :needs_repair)
+
   match item.status {
     :live => @summary.entries_tried += 1
     :draft => @summary.drafts_tried += 1
@@ -81,6 +87,8 @@ fn Tally.add(edit self, item: Item, findings: [Finding]) {
 }
 
 fn Tally.finish(self) -> Summary {
+  claim result.losses == 0 or result.losses_fingerprint is not none
+
   if @summary.losses == 0 { return @summary }
   Summary { ..@summary, losses_fingerprint: codec.hex(@loss_hash.digest()) }
 }
