@@ -1,10 +1,69 @@
-// These tests run the real server on a simulated network, disk and clock.
+// Tests that find every route by themselves, including any that are added later.
+import server/access_test { Customer }
+import server/request_search
 import server/scenarios { anonymous }
-import ./scenes { with_server }
+import ./scenes
 
 test "a new server has the empty model" with scenarios {
-  with_server(() => {
+  scenes.with_server(() => {
     expect anonymous().get("/model").body == `{"model_version":0,"types":{}}`
     expect anonymous().get("/model?model_version=1").status() == 404
   })
+}
+
+fn with_articles(scene: fn()) { scenes.with_articles((_, _) => scene()) }
+
+// An editor with some content, and two open changes: one that needs a repair, and one that doesn't.
+fn set_up_editor(name: Str) -> Customer {
+  admin = scenes.signed_in("root")
+  editor = scenes.new_editor(admin, name)
+  entry = scenes.new_entry(editor, `{"title":"Tea","byline":"` + name + `","minutes":"a few"}`)
+  draft = scenes.revise_entry(editor, entry)
+  _ = editor.put(
+    draft,
+    `{"revision":1,"model_version":1,"fields":{"title":"Draft by ` + name + `"}}`,
+  )
+
+  change = scenes.draft_change(admin, [`{"op":"change_type","field":"minutes","to":"integer"}`])
+  repair = `{"revision":1,"step":0,"saw":"a few","value":3,"item":"` + entry + `"}`
+  _ = editor.post("{change}/repairs", repair)
+  _ = editor.get("{change}/preview?item={entry}")
+  other = scenes.draft_change(admin, [`{"op":"remove","field":"byline"}`])
+  _ = admin.put(
+    other,
+    `{"revision":1,"steps":{"article":[{"op":"rename","field":"title","to":"headline"}]}}`,
+  )
+
+  // This ends its sender's sessions, so a spare editor sends it.
+  passwords = `{"old_password":"` + name + `2 passphrase","password":"known only to me"}`
+  _ = scenes.new_editor(admin, "{name}2").post("/password", passwords)
+
+  Customer {
+    people: [editor],
+    staff: [admin],
+    refused: [
+      (editor, "POST /changes"),
+      (editor, "PUT DELETE /changes/:id"),
+      (editor, "POST /changes/:id/publish"),
+      (editor, "POST DELETE /members/*"),
+    ],
+  }
+}
+
+// The team shares everything, so this looks at what a stranger sees and what an editor may do.
+test "each route keeps out strangers, and the administrator's keep out editors" with scenarios {
+  set_time_limit(5m)
+  access_test.run(with_articles, set_up_editor, [
+    :shared("/*"),
+    :shared_reply("GET /model"),  // What's published is public.
+    :shared_reply("GET /entries/:content_type"),
+    :shared_reply("GET /entries/:content_type/:id"),
+  ])
+}
+
+// This sends thousands of generated requests, and fails if one breaks a rule in state.stet, causes
+// a panic or gets a 500.
+test "no sequence of requests breaks a rule" (seed: request_search.Seed) with scenarios {
+  set_time_limit(5m)
+  request_search.run(with_articles, seed, set_up_editor)
 }

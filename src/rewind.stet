@@ -36,7 +36,7 @@ pub fn restore(plan: Plan, current: Fields) -> Fields? {
 }
 
 // `shape` is the shape before the step. Returns false if a value can't be converted back.
-pub fn undo(step: Step, shape: Shape, edit fields: Fields) -> Bool {
+fn undo(step: Step, shape: Shape, edit fields: Fields) -> Bool {
   match step {
     :add(add) => fields.swap_remove(add.field)
     :remove(_) | :make_required(_) | :make_optional(_) => {}

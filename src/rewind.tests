@@ -1,4 +1,7 @@
 import json
+import ./conversion { Status }
+import ./model { Field, Kind }
+import ./steps { Add, ChangeType, MakeRequired, OneField, Rename }
 
 // Returns what an app that knows only a required name and an optional age would be given.
 fn seen_by_old_app(steps_json: [Str], fields_json: Str) -> Text {
@@ -37,4 +40,83 @@ test "what happens to a field that the app never knew doesn't matter to it" {
 
   expect seen_by_old_app(steps, `{"name":"Ann","years":40,"age":"old"}`)
     == `{"name":"Ann","age":40}`
+}
+
+// With so few names and values, generated steps often work on each other's results.
+type Slot = a | b | c | d
+
+table Sample | value: Str {
+  word       | `"tea"`
+  words      | `"7 8 9"`
+  edge       | `"tea "`
+  digits     | `"7"`
+  padded     | `"07"`
+  day        | `"2027-03-01"`
+  one        | "1"
+  yes        | "true"
+  single     | `["7"]`
+  several    | `["7","8"]`
+}
+
+type Move =
+  | add(Slot, Kind)
+  | remove(Slot)
+  | rename(Slot, Slot)
+  | split(Slot, Slot, Slot)
+  | retype(Slot, Kind)
+  | tighten(Slot)
+  | loosen(Slot)
+
+fn Move.step(self) -> Step {
+  match self {
+    :add(at, kind) => :add(Add { field: at.name, kind })
+    :remove(at) => :remove(OneField { field: at.name })
+    :rename(at, to) => :rename(Rename { field: at.name, to: to.name })
+    :split(at, first, second) =>
+      :split(Split { field: at.name, separator: " ", first: first.name, second: second.name })
+    :retype(at, to) => :change_type(ChangeType { field: at.name, to })
+    :tighten(at) => :make_required(MakeRequired { field: at.name })
+    :loosen(at) => :make_optional(OneField { field: at.name })
+  }
+}
+
+// The plan of those moves that fit.
+fn plan_of(start: Shape, moves: [Move]) -> Plan {
+  var shape = copy start, fitting = List<Step>()
+  for step in moves.map(move => move.step()) {
+    if step.misfit(shape) is not none { continue }
+    shape = step.reshape(shape)
+    fitting.push(step)
+  }
+
+  Plan(start, fitting) catch _ { panic("each step fits") }
+}
+
+test "whatever converts without trouble comes back exactly" (
+  samples: [Sample; 2],
+  moves: List<Move>,
+  status: Status,
+) {
+  var shape = Shape(), original = Fields()
+  for at, sample in samples {
+    value = json.decode<Value>(sample.value)
+    kind = Kind.all.first_where(it => it.accepts(value)) else panic("each sample has a kind")
+    shape[Slot.all[at].name] = Field { kind, required: at == 0 }
+    original[Slot.all[at].name] = value
+  }
+
+  // Long plans nearly always meet trouble, so each of the shorter ones is tried too.
+  for count in 0..=min(moves.size, 30) {
+    plan = plan_of(shape, moves[..count])
+    converted = conversion.convert(plan, status, original)
+    if not converted.findings.is_empty() { return }
+
+    // A plan may remove a part of a split that this value didn't have.
+    back = plan_since(shape, plan.steps) else {
+      expect plan.steps.any(step => step is :remove(_))
+      return
+    }
+
+    expect restore(back, converted.fields) == original
+  }
 }
