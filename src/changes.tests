@@ -42,3 +42,17 @@ test "steps are replaced only by someone who has seen the latest ones" {
     expect admin.get(change).text_at("types.event.day.kind") == "date"
   })
 }
+
+test "there are at most 200 types, and 100 open changes" {
+  with_server(() => {
+    admin = signed_in("root")
+    types = List.filled_by(201, n => "{json.quote("t{n}")}:[{add_title}]")
+    expect refusal(admin.post("/changes", `{"steps":{` + types.join(",") + "}}"))
+      == "422 too_many_types"
+    most = `{"steps":{` + types[..200].join(",") + "}}"
+    expect admin.post("/changes", most).status() == 201
+
+    for _ in 1..100 { _ = draft_change(admin, [add_title]) }
+    expect refusal(admin.post("/changes", most)) == "409 too_many_changes"
+  })
+}

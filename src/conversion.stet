@@ -58,6 +58,11 @@ pub fn convert(plan: Plan, status: Status, original: Fields, repairs: [Repair] =
     is_complete(plan.final_shape(), result.fields) or needs_repair(result.findings)
   }
 
+  // Trouble at any step is listed, unless a repair answered it.
+  claim if result.findings.is_empty() and result.repairs_used.is_empty() {
+    apply never returned some(_)
+  }
+
   var fields = copy original, findings = List<Finding>(), repairs_used = List<Repair>()
   for at, step in plan.steps {
     invariant if is_well_typed(plan.shapes[0], original) { is_well_typed(plan.shapes[at], fields) }
