@@ -21,3 +21,24 @@
 6. Nobody's edit is overwritten by someone who hadn't seen it.
 7. Only an administrator changes the model, only the team changes content, and only the team sees
    drafts.
+
+## Other rules
+- A field that's sent as null, "" or [] has no value, so it doesn't satisfy a required field.
+- A draft may lack required fields, but can't hold an unknown field or a value of the wrong kind.
+- A save that names a model version from before its type last changed gets 409. Older apps can read
+  an earlier shape, but not write it.
+- A conversion raises a draft's revision if it changes the draft. It raises an entry's only if the
+  entry was repaired.
+- A draft with values set aside can't be published until its author clears them.
+- A draft whose entry has been withdrawn can't be published. Its fields can go in a new draft.
+- A draft's unconvertible value holds up the change until its author repairs or edits it. An
+  administrator may give the value up instead, which is then a loss to accept.
+- A repair takes effect only when its change is published. It survives other edits to the item and
+  to the steps, and lapses if the value or the step that it answers changes.
+- A repair can answer a loss from a change of type, but not one from removing a field.
+- Publishing a change makes the other open ones outdated, until their steps are sent again.
+- The first part of a split is required if the field was, and the second is optional.
+- An older app sees the defaults and repairs that an entry has been given since its version.
+- As text, a list's items are joined with ", ". "yes", "no", "1" and "0" convert to booleans, as a
+  loss of spelling.
+- Types can't be renamed or removed, and the order of an entry's fields means nothing.
