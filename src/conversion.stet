@@ -24,10 +24,29 @@ pub data Finding is Json {
 // An editor's answer to a finding: where `step` meets the value `saw`, the field is to get `value`.
 // With no `value` it's left empty, which is a loss. A repair names the step and the value, and not
 // their positions or revisions, so it outlasts edits to anything else, and never replaces a value
-// that the editor didn't see.
-pub data Repair is Json { step: Step, saw: Value?, value: Value? }
+// that the editor didn't see. Equal steps may meet different fields, so `occurrence` says which of
+// them it's for.
+pub data Repair is Json { step: Step, occurrence: Int = 0, saw: Value?, value: Value? }
 
-pub fn Repair.answers(self, step: Step, value: Value?) -> Bool { @step == step and @saw == value }
+// Whether this is for the plan's step at that position, where its field holds `value`.
+pub fn Repair.answers(self, plan: Plan, at: Int, value: Value?) -> Bool {
+  require 0 <= at < plan.steps.size
+
+  @step == plan.steps[at] and @saw == value and @occurrence == plan.occurrence(at)
+}
+
+// A repair can't reach past the step that it was made for.
+pub proof fn a_repair_answers_one_step(
+  repair: Repair,
+  plan: Plan,
+  at: Int,
+  later: Int,
+  first: Value?,
+  second: Value?,
+) {
+  require 0 <= at < later < plan.steps.size
+  claim not (repair.answers(plan, at, first) and repair.answers(plan, later, second))
+}
 
 // Whether the shape after the repair's step allows what it leaves in the field.
 pub fn Repair.fits(self, shape: Shape, status: Status) -> Bool {
@@ -75,8 +94,9 @@ pub fn convert(plan: Plan, status: Status, original: Fields, repairs: [Repair] =
     field = step.field()
     value = copy fields.get(field)
     var trouble = apply(step, plan.shapes[at], status, edit fields) else continue
-    found =
-      repairs.first_where(it => it.answers(step, value) and it.fits(plan.shapes[at + 1], status))
+    found = repairs.first_where(
+      it => it.answers(plan, at, value) and it.fits(plan.shapes[at + 1], status)
+    )
     if found is some(repair) {
       repairs_used.push(repair)
       if repair.value is some(replacement) {

@@ -92,12 +92,14 @@ fn add(caller: SignedIn<Text>, request: Request, id: Str, new: NewRepair) -> Res
       fail error.conflict("That step has no trouble with that value now.", code: "no_such_finding")
     }
 
-    repair = Repair { step: subject.plan.steps[new.step], saw: new.saw, value }
+    occurrence = subject.plan.occurrence(new.step)
+    repair = Repair { step: subject.plan.steps[new.step], occurrence, saw: new.saw, value }
     if not repair.fits(subject.plan.shapes[new.step + 1], subject.status) {
       fail error.new(422, "The field can't have that value after the step.", code: "bad_repair")
     }
 
-    var list = so_far.repairs_used.filter(earlier => not earlier.answers(repair.step, repair.saw))
+    var list =
+      so_far.repairs_used.filter(earlier => not earlier.answers(subject.plan, new.step, new.saw))
     list.push(repair)
     reply = subject.preview(list)
     state.repairs.put((id, subject.id), Repairs { list })

@@ -98,3 +98,22 @@ test "of two repairs of one value, the second is refused until the first is with
     expect repair_minutes(ann, change, entry, "9").int_at("fields.minutes") == 9
   })
 }
+
+test "a repair leaves another field's equal value alone, even if an equal step meets it" {
+  with_articles((admin, ann) => {
+    entry = new_entry(ann, `{"title":"Tea","minutes":"a few","byline":"a few"}`)
+    change = draft_change(admin, [
+      minutes_to_integer,
+      `{"op":"rename","field":"minutes","to":"length"}`,
+      `{"op":"rename","field":"byline","to":"minutes"}`,
+      minutes_to_integer,
+    ])
+    expect repair_minutes(ann, change, entry, "3").int_at("findings.size") == 1
+    expect refusal(admin.post("{change}/publish", `{"revision":1}`)) == "409 repairs_needed"
+
+    second = `{"revision":1,"step":3,"saw":"a few","value":4,"item":"` + entry + `"}`
+    expect ann.post("{change}/repairs", second).status() == 200
+    expect admin.post("{change}/publish", `{"revision":1}`).status() == 200
+    expect ann.get(entry).json_at("fields") == `{"title":"Tea","length":3,"minutes":4}`
+  })
+}

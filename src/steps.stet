@@ -121,3 +121,10 @@ pub fn Plan.new(start: Shape, steps: [Step]) -> Plan {
 }
 
 pub fn Plan.final_shape(self) -> read Shape { @shapes[@steps.size] }
+
+// How many steps before the one at this position are equal to it.
+pub fn Plan.occurrence(self, at: Int) -> Int {
+  require 0 <= at < @steps.size
+
+  @steps[..at].count(step => step == @steps[at])
+}
