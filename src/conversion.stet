@@ -1,5 +1,8 @@
 // Converting the fields of one entry or draft through a plan's steps.
 import json { Json }
+import ./accounting {
+  Stages, accounts_for_all, accounts_for_step, has_trouble, is_carried, is_real, is_recoverable,
+}
 import ./casts { cast, cast_exactly }
 import ./model { Fields, Kind, Shape, Value, is_complete, is_well_typed }
 import ./steps { Plan, Split, Step }
@@ -45,6 +48,7 @@ pub proof fn a_repair_answers_one_step(
   second: Value?,
 ) {
   require 0 <= at < later < plan.steps.size
+  claim plan.steps[at] != plan.steps[later] or plan.occurrence(at) != plan.occurrence(later)
   claim not (repair.answers(plan, at, first) and repair.answers(plan, later, second))
 }
 
@@ -60,7 +64,7 @@ pub fn Repair.fits(self, shape: Shape, status: Status) -> Bool {
 
 pub data Conversion { fields: Fields, findings: List<Finding>, repairs_used: List<Repair> = [] }
 
-spec fn needs_repair(findings: [Finding]) -> Bool {
+pub spec fn needs_repair(findings: [Finding]) -> Bool {
   any finding in findings { finding.trouble is :needs_repair }
 }
 
@@ -77,58 +81,77 @@ pub fn convert(plan: Plan, status: Status, original: Fields, repairs: [Repair] =
     is_complete(plan.final_shape(), result.fields) or needs_repair(result.findings)
   }
 
+  // Every value is accounted for at every step, however much trouble there is.
+  claim if is_well_typed(plan.shapes[0], original) {
+    any stages: Stages {
+      accounts_for_all(plan, status, original, repairs, stages.list, result)
+    }
+  }
+
   // Trouble at any step is listed, unless a repair answered it.
   claim if result.findings.is_empty() and result.repairs_used.is_empty() {
     apply never returned some(_)
   }
 
-  var fields = copy original, findings = List<Finding>(), repairs_used = List<Repair>()
-  for at, step in plan.steps {
-    invariant if is_well_typed(plan.shapes[0], original) { is_well_typed(plan.shapes[at], fields) }
+  var done = Conversion { fields: original, findings: [] }
+  spec var stages: List<Fields> = [original]
+  for at in 0..plan.steps.size {
+    invariant stages.size == at + 1
+      and identical(stages[0], original)
+      and identical(stages[at], done.fields)
+    invariant if is_well_typed(plan.shapes[0], original) {
+      is_well_typed(plan.shapes[at], done.fields)
+    }
+
     invariant if status is :live
         and is_well_typed(plan.shapes[0], original)
         and is_complete(plan.shapes[0], original) {
-      is_complete(plan.shapes[at], fields) or needs_repair(findings)
+      is_complete(plan.shapes[at], done.fields) or needs_repair(done.findings)
     }
 
-    field = step.field()
-    value = copy fields.get(field)
-    var trouble = apply(step, plan.shapes[at], status, edit fields) else continue
-    found = repairs.first_where(
-      it => it.answers(plan, at, value) and it.fits(plan.shapes[at + 1], status)
-    )
-    if found is some(repair) {
-      repairs_used.push(repair)
-      if repair.value is some(replacement) {
-        fields[field] = replacement
-        continue
-      }
-
-      fields.swap_remove(field)
-      trouble = :loss
+    invariant every repair in done.repairs_used { repairs.has(repair) }
+    invariant every finding in done.findings {
+      0 <= finding.step < at and is_real(finding, plan, status, stages[finding.step])
     }
 
-    findings.push(Finding { trouble, step: at, field, value, becomes: fields.get(field) })
+    invariant if is_well_typed(plan.shapes[0], original) {
+      every earlier in 0..at { accounts_for_step(plan, earlier, status, stages, done) }
+    }
+
+    take_step(plan, at, status, repairs, edit done)
+    spec stages = stages + [done.fields]
   }
 
-  Conversion { fields, findings, repairs_used }
+  spec all = Stages { list: stages }
+  prove if is_well_typed(plan.shapes[0], original) {
+    accounts_for_all(plan, status, original, repairs, all.list, done)
+  }
+
+  done
 }
 
-// Whether the value that the step's field had can still be worked out from `after`.
-spec fn is_recoverable(step: Step, shape: Shape, value: Value, after: Fields) -> Bool {
-  match step {
-    :rename(rename) => after.get(rename.to) == some(value)
-    :split(split) => match (value, after.get(split.first), after.get(split.second)) {
-      (_, some(whole), none) => whole == value
-      (:text(text), some(:text(first)), some(:text(second))) =>
-        first + split.separator + second == text
-      else => false
+// Takes the step at that position, and answers any trouble with a repair or else lists it.
+fn take_step(plan: Plan, at: Int, status: Status, repairs: [Repair], edit done: Conversion) {
+  require 0 <= at < plan.steps.size
+
+  step = plan.steps[at]
+  field = step.field()
+  value = copy done.fields.get(field)
+  var trouble = apply(step, plan.shapes[at], status, edit done.fields) else return
+  found =
+    repairs.first_where(it => it.answers(plan, at, value) and it.fits(plan.shapes[at + 1], status))
+  if found is some(repair) {
+    done.repairs_used.push(repair)
+    if repair.value is some(replacement) {
+      done.fields[field] = replacement
+      return
     }
-    :change_type(change) => after.get(change.field) is some(converted)
-      and shape.get(change.field) is some(field)
-      and cast(converted, field.kind) == some(value)
-    else => after.get(step.field()) == some(value)
+
+    done.fields.swap_remove(field)
+    trouble = :loss
   }
+
+  done.findings.push(Finding { trouble, step: at, field, value, becomes: done.fields.get(field) })
 }
 
 // Takes one step. `shape` is the shape before it.
@@ -150,6 +173,18 @@ fn apply(step: Step, shape: Shape, status: Status, edit fields: Fields) -> Troub
 
   claim if is_well_typed(shape, old fields) {
     every name, value in old fields { name == step.field() or fields.get(name) == some(value) }
+  }
+
+  // It reports trouble just when there is some, and makes up nothing.
+  claim (result is not none) == has_trouble(step, shape, status, (old fields).get(step.field()))
+  claim if result is none and is_well_typed(shape, old fields) {
+    is_carried(step, shape, status, old fields, fields)
+  }
+
+  claim if result is not none {
+    every name: Text {
+      name == step.field() or fields.get(name) == (old fields).get(name)
+    }
   }
 
   // A draft is given nothing that its author didn't write.

@@ -1,0 +1,139 @@
+// What a conversion owes each value that it's given. Only claims use this.
+import ./casts { cast, cast_exactly }
+import ./conversion { Conversion, Finding, Repair, Status }
+import ./model { Fields, Shape, Value }
+import ./steps { Plan, Step }
+
+// An item's fields before each step, and after the last.
+pub spec data Stages { list: List<Fields> }
+
+// The conversion leads from `original` to its fields, and accounts for every value at every step.
+// It lists nothing but real trouble, and uses only the repairs that it was given.
+pub spec fn accounts_for_all(
+  plan: Plan,
+  status: Status,
+  original: Fields,
+  repairs: [Repair],
+  stages: [Fields],
+  done: Conversion,
+) -> Bool {
+  stages.size == plan.steps.size + 1
+    and identical(stages[0], original)
+    and identical(stages[plan.steps.size], done.fields)
+    and (every at in 0..plan.steps.size { accounts_for_step(plan, at, status, stages, done) })
+    and (every finding in done.findings {
+      0 <= finding.step < plan.steps.size and is_real(finding, plan, status, stages[finding.step])
+    })
+    and every repair in done.repairs_used { repairs.has(repair) }
+}
+
+// The step's field is carried over, or else that very value is listed in a finding or replaced by
+// a repair that was made for it. No other field changes.
+pub spec fn accounts_for_step(
+  plan: Plan,
+  at: Int,
+  status: Status,
+  stages: [Fields],
+  done: Conversion,
+) -> Bool {
+  if not (0 <= at < plan.steps.size and at + 1 < stages.size) { return false }
+  (step, before, after) = (plan.steps[at], stages[at], stages[at + 1])
+  (value, becomes) = (before.get(step.field()), after.get(step.field()))
+  if not has_trouble(step, plan.shapes[at], status, value) {
+    return is_carried(step, plan.shapes[at], status, before, after)
+  }
+
+  is_listed = any finding in done.findings {
+    finding.step == at
+      and finding.field == step.field()
+      and finding.value == value
+      and finding.becomes == becomes
+  }
+
+  is_repaired = any repair in done.repairs_used {
+    repair.step == step
+      and repair.saw == value
+      and repair.occurrence == plan.occurrence(at)
+      and repair.value is not none
+      and becomes == repair.value
+  }
+
+  (is_listed or is_repaired)
+    and every name: Text { name == step.field() or after.get(name) == before.get(name) }
+}
+
+// The finding quotes what its step met, and the step does have trouble with that.
+pub spec fn is_real(finding: Finding, plan: Plan, status: Status, before: Fields) -> Bool {
+  0 <= finding.step < plan.steps.size
+    and finding.field == plan.steps[finding.step].field()
+    and finding.value == before.get(finding.field)
+    and has_trouble(plan.steps[finding.step], plan.shapes[finding.step], status, finding.value)
+}
+
+// Whether the step can't carry this value over, or can't do without one.
+pub spec fn has_trouble(step: Step, shape: Shape, status: Status, value: Value?) -> Bool {
+  match (step, value) {
+    (:remove(_), some(_)) => true
+    (:change_type(change), some(held)) =>
+      shape.get(change.field) is some(field) and cast_exactly(held, field.kind, change.to) is none
+    (:make_required(required), none) => status is :live and required.default is none
+    else => false
+  }
+}
+
+// The field's value can be worked out from `after`, and there's nothing else new in it. Only a live
+// entry's empty field gets a default.
+pub spec fn is_carried(
+  step: Step,
+  shape: Shape,
+  status: Status,
+  before: Fields,
+  after: Fields,
+) -> Bool {
+  if before.get(step.field()) is some(value) {
+    return is_recoverable(step, shape, value, after)
+      and (fills(step, step.field()) or not after.has(step.field()))
+      and every name: Text {
+        if fills(step, name) {
+          name == step.field() or not before.has(name)
+        } else {
+          name == step.field() or after.get(name) == before.get(name)
+        }
+      }
+  }
+
+  default = if status is :live and step is :make_required(required) {
+    required.default
+  } else {
+    none
+  }
+
+  after.get(step.field()) == default
+    and every name: Text { name == step.field() or after.get(name) == before.get(name) }
+}
+
+// Whether the step may put its field's value, or a part of it, under this name.
+pub spec fn fills(step: Step, name: Str) -> Bool {
+  match step {
+    :rename(rename) => name == rename.to
+    :split(split) => name == split.first or name == split.second
+    else => name == step.field()
+  }
+}
+
+// Whether the value that the step's field had can still be worked out from `after`.
+pub spec fn is_recoverable(step: Step, shape: Shape, value: Value, after: Fields) -> Bool {
+  match step {
+    :rename(rename) => after.get(rename.to) == some(value)
+    :split(split) => match (value, after.get(split.first), after.get(split.second)) {
+      (_, some(whole), none) => whole == value
+      (:text(text), some(:text(first)), some(:text(second))) =>
+        first + split.separator + second == text
+      else => false
+    }
+    :change_type(change) => after.get(change.field) is some(converted)
+      and shape.get(change.field) is some(field)
+      and cast(converted, field.kind) == some(value)
+    else => after.get(step.field()) == some(value)
+  }
+}
