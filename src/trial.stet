@@ -1,9 +1,8 @@
 // Trying a change on all of the content. The report and the publication both come from `run`, so
 // what's published is what was tried.
-import codec
 import json { Json }
-import sha256 { Sha256 }
 import ./conversion { Conversion, Finding, Status }
+import ./fingerprint { Fingerprint, Loss }
 import ./migration { Migration }
 import ./state { State }
 
@@ -63,7 +62,7 @@ pub fn run(
   tally.finish()
 }
 
-type Tally { summary: Summary = Summary {}, loss_hash: Sha256 = Sha256.new() }
+type Tally { summary: Summary = Summary {}, fingerprint: Fingerprint = Fingerprint() }
 
 fn Tally.add(edit self, item: Item, findings: [Finding]) {
   claim @summary.losses == old @summary.losses + findings.count(it => it.trouble is :loss)
@@ -80,7 +79,7 @@ fn Tally.add(edit self, item: Item, findings: [Finding]) {
       :needs_repair => @summary.repairs_needed += 1
       :loss => {
         @summary.losses += 1
-        @loss_hash.add("{item.path()} {json.encode(finding)}\n")
+        @fingerprint.add(Loss { item, finding })
       }
     }
   }
@@ -90,5 +89,5 @@ fn Tally.finish(self) -> Summary {
   claim result.losses == 0 or result.losses_fingerprint is not none
 
   if @summary.losses == 0 { return @summary }
-  Summary { ..@summary, losses_fingerprint: codec.hex(@loss_hash.digest()) }
+  Summary { ..@summary, losses_fingerprint: @fingerprint.text() }
 }
