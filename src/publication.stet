@@ -6,7 +6,7 @@ import server/http { Request, Response, Staff }
 import server/verbs { Verbs }
 import ./conversion { Conversion }
 import ./state { Draft, SetAside, State, Version, database, require_revision }
-import ./trial { Item, Summary }
+import ./trial { Item, Summary, Trial, Tried }
 
 pub fn add_routes(edit router: http.Router<Text>) {
   // This rewrites every entry, so it needs more than an ordinary request is given.
@@ -25,21 +25,20 @@ fn publish(caller: Staff<Text>, request: Request, id: Str, approval: Approval) -
     // Nothing is converted while repairs are needed, or while a loss hasn't been accepted.
     claim before save_converted(_, _, _, _) {
       last trial.run returned tried
-        and tried.repairs_needed <= 0
-        and (tried.losses == 0
+        and tried.summary.repairs_needed <= 0
+        and (tried.summary.losses == 0
           or (approval.accept_losses is not none
-            and approval.accept_losses == tried.losses_fingerprint))
+            and approval.accept_losses == tried.summary.losses_fingerprint))
     }
 
     change = state.current_change(id)
     require_revision(change.revision, approval.revision)
     migration = state.migration(change)
-    var results = List<(Item, Conversion)>()
-    summary = trial.run(state, id, migration, (item, converted) => results.push((item, converted)))
+    Trial { summary, kept, .. } = trial.run(state, id, migration, keeps_results: true, (_, _) => {})
     if obstacle(summary, approval.accept_losses) is some(found) { fail obstacle_error(found) }
 
     old_version = state.model_version()
-    for (item, converted) in take results {
+    for Tried { item, converted } in take kept {
       save_converted(edit state, item, converted, old_version)
     }
 

@@ -29,18 +29,24 @@ fn report(_: SignedIn<Text>, request: Request, id: Str, wanted: Wanted) -> Repor
   database.read(request, state => {
     change = state.current_change(id)
     var items = List<Troubled>(), page_bytes = 0, next: Text? = none
-    summary = trial.run(state, id, state.migration(change), (item, converted) => {
-      if next is not none or item.path() < wanted.from { return }
-      findings = converted.findings.filter(it => wanted.only is none or wanted.only == it.trouble)
-      if findings.is_empty() { return }
-      if items.size == wanted.limit or page_bytes >= max_page_bytes {
-        next = item.path()
-      } else {
-        page_bytes += json.encode(findings).size
-        items.push(Troubled { item: item.path(), findings })
-      }
-    })
+    tried = trial.run(
+      state,
+      id,
+      state.migration(change),
+      keeps_results: false,
+      (item, converted) => {
+        if next is not none or item.path() < wanted.from { return }
+        findings = converted.findings.filter(it => wanted.only is none or wanted.only == it.trouble)
+        if findings.is_empty() { return }
+        if items.size == wanted.limit or page_bytes >= max_page_bytes {
+          next = item.path()
+        } else {
+          page_bytes += json.encode(findings).size
+          items.push(Troubled { item: item.path(), findings })
+        }
+      },
+    )
 
-    Report { revision: change.revision, summary: format.Flat(summary), items, next }
+    Report { revision: change.revision, summary: format.Flat(tried.summary), items, next }
   })
 }

@@ -1,5 +1,6 @@
+import json
 import server/scenarios { anonymous }
-import ./scenes { draft_change, new_draft, new_entry, with_articles }
+import ./scenes { draft_change, new_draft, new_entry, revise_entry, with_articles }
 
 with scenarios
 
@@ -38,5 +39,31 @@ test "a trial's pages list each troubled item once" {
       expect page.text_at("items.0.item") == item and page.int_at("repairs_needed") == 3
       if at < 2 { from = page.text_at("next") } else { expect page.json_at("next") == "null" }
     }
+  })
+}
+
+test "a trial covers each type that has steps and no other, in the order of their paths" {
+  with_articles((admin, ann) => {
+    add_note = `[{"op":"add","field":"note","kind":"text"}]`
+    types = ["a", "a1", "a_b", "b"]
+    new_types = types.map(name => "{json.quote(name)}:{add_note}").join(",")
+    first = admin.post("/changes", `{"steps":{` + new_types + "}}").text_at("id")
+    expect admin.post("/changes/{first}/publish", `{"revision":1}`).status() == 200
+
+    var lossy = List<Text>()
+    for name in types.reversed() {
+      body = `{"model_version":2,"fields":{"note":"x"},"content_type":"` + name + `"}`
+      draft = ann.post("/drafts", body).text_at("id")
+      entry =
+        "/entries/{name}/{ann.post("/drafts/{draft}/publish", `{"revision":1}`).text_at("id")}"
+      revision = revise_entry(ann, entry)
+      if name != "b" { lossy.extend([entry, revision]) }
+    }
+
+    removals = types[..3].map(name => json.quote(name) + `:[{"op":"remove","field":"note"}]`)
+    change = admin.post("/changes", `{"steps":{` + removals.join(",") + "}}").text_at("id")
+    tried = ann.get("/changes/{change}/trial")
+    expect List.filled_by(tried.int_at("items.size"), at => tried.text_at("items.{at}.item"))
+      == lossy.sorted()
   })
 }
