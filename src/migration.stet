@@ -17,6 +17,8 @@ const max_types = 200
 
 // Fails with a 422 that names the first step that doesn't fit.
 pub fn Migration.new(start: Model, steps: Steps) -> Migration {
+  claim if succeeds { result.follows(start, steps) }
+
   var plans = Map<Text, Plan>(), model = copy start
   for content_type, type_steps in steps {
     plan = Plan(start.get(content_type) else Shape(), type_steps) catch bad {
@@ -32,6 +34,27 @@ pub fn Migration.new(start: Model, steps: Steps) -> Migration {
   }
 
   Migration { plans, model }
+}
+
+// Each type that has steps goes through them from its shape in `start`. No other type changes.
+pub spec fn Migration.follows(self, start: Model, steps: Steps) -> Bool {
+  (every content_type, type_steps in steps {
+    @plans.get(content_type) is some(plan)
+      and plan.steps == type_steps
+      and (if start.get(content_type) is some(shape) {
+        identical(plan.shapes[0], shape)
+      } else {
+        plan.shapes[0].is_empty()
+      })
+      and identical(@model.get(content_type), some(plan.final_shape()))
+  })
+    and every content_type: Text {
+      if @plans.has(content_type) {
+        any name, _ in steps { name == content_type }
+      } else {
+        identical(@model.get(content_type), start.get(content_type))
+      }
+    }
 }
 
 table misfit_error(misfit: Misfit) -> error.Error {

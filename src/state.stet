@@ -5,6 +5,7 @@ import server/store
 import ./conversion { Repair }
 import ./migration { Migration, Steps }
 import ./model { Fields, Model, Shape, Value }
+import ./publication { is_publication }
 import ./steps { Step }
 
 // Every other member of the team is an editor.
@@ -122,6 +123,12 @@ pub State is saved_state.Stored {
   keeps_members = true
 
   fn rules(before: State, after: State, edit tx: Tx) {
+    // This is proved of every route and never run, since it would convert everything a second time.
+    if not tx.skips_proof {
+      proved require after.model_version() == before.model_version()
+        or any id: Text { is_publication(before, after, id) }
+    }
+
     // A new table won't compile until it's listed here.
     State { versions, changes, repairs, entries, drafts } = after
 

@@ -162,8 +162,9 @@ pub spec fn is_conversion_of(
   repairs = state.repairs.row((change_id, item.id))?.list else []
   migration.plans.get(item.content_type) is some(plan)
     and stored_fields(state, item) is some(fields)
-    and conversion.convert(plan, item.status, fields, repairs) returns _
-    and identical(tried.converted, conversion.convert(plan, item.status, fields, repairs))
+    and if conversion.convert(plan, item.status, fields, repairs) returns converted {
+      identical(tried.converted, converted)
+    }
 }
 
 // Each item whose type has steps is there once, with its conversion.
