@@ -46,6 +46,12 @@ pub fn view(content_type: Str, id: Str, entry: Entry, model_version: Int) -> Ent
 type Lens { content_type: Text, model_version: Int, plan: Plan }
 
 fn Lens.new(state: State, content_type: Str, wanted_version: Int?) -> Lens {
+  claim if succeeds {
+    result.model_version == (wanted_version else state.model_version())
+      and state.versions.row(result.model_version) is some(version)
+      and identical(version.model.get(content_type), some(result.plan.shapes[0]))
+  }
+
   model_version = wanted_version else state.model_version()
   shape = error.found(state.shape_at(content_type, model_version))
   plan = rewind.plan_since(shape, state.steps_since(content_type, model_version))
@@ -55,6 +61,12 @@ fn Lens.new(state: State, content_type: Str, wanted_version: Int?) -> Lens {
 
 // Returns none if the entry has no form in that version.
 fn Lens.show(self, id: Str, entry: Entry) -> EntryView? {
+  claim if result is some(shown) {
+    shown.model_version == @model_version and rewind.restore(@plan, entry.fields) == shown.fields
+  }
+
+  claim (result is none) == (rewind.restore(@plan, entry.fields) is none)
+
   fields = try rewind.restore(@plan, entry.fields)
   view(@content_type, id, Entry { ..entry, fields }, @model_version)
 }
