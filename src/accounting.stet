@@ -20,6 +20,7 @@ pub spec fn accounts_for_all(
   stages.size == plan.steps.size + 1
     and identical(stages[0], original)
     and identical(stages[plan.steps.size], done.fields)
+    and (every at, fields in stages { model.is_well_typed(plan.shapes[at], fields) })
     and (every at in 0..plan.steps.size { accounts_for_step(plan, at, status, stages, done) })
     and (every finding in done.findings {
       0 <= finding.step < plan.steps.size and is_real(finding, plan, status, stages[finding.step])
@@ -133,6 +134,7 @@ pub spec fn is_recoverable(step: Step, shape: Shape, value: Value, after: Fields
     }
     :change_type(change) => after.get(change.field) is some(converted)
       and shape.get(change.field) is some(field)
+      and cast(value, change.to) == some(converted)
       and cast(converted, field.kind) == some(value)
     else => after.get(step.field()) == some(value)
   }

@@ -109,6 +109,10 @@ pub fn convert(plan: Plan, status: Status, original: Fields, repairs: [Repair] =
       is_complete(plan.shapes[at], done.fields) or needs_repair(done.findings)
     }
 
+    invariant if is_well_typed(plan.shapes[0], original) {
+      every earlier in 0..=at { is_well_typed(plan.shapes[earlier], stages[earlier]) }
+    }
+
     invariant every repair in done.repairs_used { repairs.has(repair) }
     invariant every finding in done.findings {
       0 <= finding.step < at and is_real(finding, plan, status, stages[finding.step])

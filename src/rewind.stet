@@ -1,6 +1,9 @@
 // Showing an entry in an earlier shape, by undoing the steps that were published since.
-import ./accounting { Stages, fills }
+part round_trip
+
+import ./accounting { Stages, accounts_for_all, fills, has_trouble, is_carried }
 import ./casts { cast, cast_exactly }
+import ./conversion { Conversion, Repair }
 import ./model { Fields, Shape, Value }
 import ./steps { Plan, Split, Step }
 

@@ -120,3 +120,11 @@ test "whatever converts without trouble comes back exactly" (
     expect restore(back, converted.fields) == original
   }
 }
+
+test "the round trip's proof applies to a real plan" {
+  shape = json.decode<Shape>(`{"name":{"kind":"text","required":true},"age":{"kind":"integer"}}`)
+  plan = Plan(shape, [json.decode<Step>(split_name), json.decode<Step>(age_to_text)])
+  original = json.decode<Fields>(`{"name":"Ann Lee","age":40}`)
+  expect conversion.convert(plan, :live, original).findings.is_empty()
+  expect a_clean_conversion_comes_back(plan, original)
+}
