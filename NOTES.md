@@ -36,6 +36,8 @@
 - A repair takes effect only when its change is published. It survives other edits to the item and
   to the steps, and lapses if the value or the step that it answers changes. If a change has equal
   steps, a repair answers only one of them: the first, say, or the second.
+- A repair that would replace another, or leave it unused, gets 409 unless it names the latest
+  `repairs_revision`. Repairs of different values don't get in each other's way.
 - A repair can answer a loss from a change of type, but not one from removing a field.
 - Publishing a change makes the other open ones outdated, until their steps are sent again.
 - The first part of a split is required if the field was, and the second is optional.

@@ -86,9 +86,9 @@ and often a `field`. A list takes `?limit=` and `?from=`, which is the last page
 | `DELETE /entries/:type/:id?revision=` | Withdraws an entry |
 | `GET /changes`, `/changes/:id` | The open changes, and the model that one leads to |
 | `GET /changes/:id/trial?only=` | Counts, and a list of items with their findings. `only` is `needs_repair` or `loss` |
-| `GET /changes/:id/preview?item=` | One item as it would be. `item` is its path, as in the trial |
-| `POST /changes/:id/repairs` `{revision, item, step, saw?, value}` | Answers the finding with that `step`, whose value is `saw`. A null `value` gives it up, which is a loss |
-| `DELETE /changes/:id/repairs?item=` | Withdraws an item's repairs |
+| `GET /changes/:id/preview?item=` | One item as it would be, and its `repairs_revision`. `item` is its path, as in the trial |
+| `POST /changes/:id/repairs` `{revision, item, step, saw?, value, repairs_revision?}` | Answers the finding with that `step`, whose value is `saw`. A null `value` gives it up, which is a loss. To take the place of an earlier repair, send `repairs_revision` |
+| `DELETE /changes/:id/repairs?item=&repairs_revision=` | Withdraws an item's repairs |
 | `GET /members`, `POST /logout`, `POST /password` `{old_password, password}` | |
 
 | Administrators | |

@@ -55,11 +55,16 @@ fn Subject.is_anothers_draft(self, user_id: Str) -> Bool {
   @author is some(author) and author != user_id
 }
 
-data Preview is Json { fields: Fields, findings: List<Finding>, repairs: List<Repair> }
+data Preview is Json {
+  fields: Fields,
+  findings: List<Finding>,
+  repairs: List<Repair>,
+  repairs_revision: Int,
+}
 
-fn Subject.preview(self, repairs: [Repair]) -> Preview {
+fn Subject.preview(self, repairs: [Repair], repairs_revision: Int) -> Preview {
   Conversion { fields, findings, repairs_used } = @convert(repairs)
-  Preview { fields, findings, repairs: repairs_used }
+  Preview { fields, findings, repairs: repairs_used, repairs_revision }
 }
 
 data Wanted is http.Query { item: Text }
@@ -67,13 +72,21 @@ data Wanted is http.Query { item: Text }
 fn preview(_: SignedIn<Text>, request: Request, id: Str, wanted: Wanted) -> Preview {
   database.read(request, state => {
     subject = find_subject(state, id, wanted.item)
-    subject.preview(state.repairs_for(id, subject.id))
+    subject.preview(state.repairs_for(id, subject.id), state.repairs_revision(id, subject.id))
   })
 }
 
 // `step` and `saw` are a finding's `step` and `value`, and `revision` is the change's. `value` has
 // to be sent, even if it's null, so that nobody gives a value up by leaving it out.
-data NewRepair is Json { revision: Int, item: Text, step: Int, saw: Value?, value: Value?? }
+// `repairs_revision` is the preview's, and is needed to take the place of an earlier repair.
+data NewRepair is Json {
+  revision: Int,
+  item: Text,
+  step: Int,
+  saw: Value?,
+  value: Value??,
+  repairs_revision: Int?,
+}
 
 fn add(caller: SignedIn<Text>, request: Request, id: Str, new: NewRepair) -> Response {
   value = error.check_field("value", copy new.value, "is needed")
@@ -101,18 +114,28 @@ fn add(caller: SignedIn<Text>, request: Request, id: Str, new: NewRepair) -> Res
     var list =
       so_far.repairs_used.filter(earlier => not earlier.answers(subject.plan, new.step, new.saw))
     list.push(repair)
-    reply = subject.preview(list)
-    state.repairs.put((id, subject.id), Repairs { list })
+    revision = state.repairs_revision(id, subject.id)
+    reply = subject.preview(list, revision + 1)
+
+    // It may replace a repair of the same value, or leave one of a later step with nothing to do.
+    if not so_far.repairs_used.all(earlier => reply.repairs.has(earlier)) {
+      require_revision(revision, new.repairs_revision else 0)
+    }
+
+    state.repairs.put((id, subject.id), Repairs { list, revision: revision + 1 })
     http.json_of(200, reply)
   })
 }
 
+data Seen is http.Query { item: Text, repairs_revision: Int }
+
 // Removes all of an item's repairs, so that they can be made again.
-fn withdraw(caller: SignedIn<Text>, request: Request, id: Str, wanted: Wanted) -> Response {
+fn withdraw(caller: SignedIn<Text>, request: Request, id: Str, seen: Seen) -> Response {
   database.write(request, caller, (state, tx) => {
-    subject = find_subject(state, id, wanted.item)
+    subject = find_subject(state, id, seen.item)
     if subject.is_anothers_draft(tx.user_id) { fail drafts.not_author() }
-    state.repairs.remove((id, subject.id))
+    require_revision(state.repairs_revision(id, subject.id), seen.repairs_revision)
+    state.repairs.put((id, subject.id), Repairs { list: [], revision: seen.repairs_revision + 1 })
     http.empty(204)
   })
 }

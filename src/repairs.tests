@@ -16,6 +16,10 @@ fn repair_minutes(editor: TestClient, change: Str, item: Str, value_json: Str) -
   editor.post("{change}/repairs", body)
 }
 
+fn withdraw_repairs(editor: TestClient, change: Str, item: Str, seen: Int) -> Reply {
+  editor.delete("{change}/repairs?item={item}&repairs_revision={seen}")
+}
+
 test "a repair shows in the preview, and goes live only with its change" {
   with_articles((admin, ann) => {
     entry = new_entry(ann, vague)
@@ -73,7 +77,7 @@ test "others can't repair a draft, but an administrator can have its value set a
     expect refusal(repair_minutes(bo, change, draft, each("3", "null"))) == "403 not_author"
     expect refusal(repair_minutes(admin, change, draft, "3")) == "403 not_author"
     expect repair_minutes(admin, change, draft, "null").text_at("findings.0.trouble") == "loss"
-    expect refusal(bo.delete("{change}/repairs?item={draft}")) == "403 not_author"
+    expect refusal(withdraw_repairs(bo, change, draft, 1)) == "403 not_author"
 
     expect refusal(admin.post("{change}/publish", `{"revision":1}`)) == "409 losses_not_accepted"
     expect publish_accepting(admin, change, admin.get("{change}/trial")).status() == 200
@@ -94,7 +98,7 @@ test "of two repairs of one value, the second is refused until the first is with
     first = if replies[0].status() == 200 { 0 } else { 1 }
     expect refusal(replies[1 - first]) == "409 no_such_finding"
     expect ann.get("{change}/preview?item={entry}").int_at("fields.minutes") == first
-    expect ann.delete("{change}/repairs?item={entry}").status() == 204
+    expect withdraw_repairs(ann, change, entry, 1).status() == 204
     expect repair_minutes(ann, change, entry, "9").int_at("fields.minutes") == 9
   })
 }
@@ -115,5 +119,57 @@ test "a repair leaves another field's equal value alone, even if an equal step m
     expect ann.post("{change}/repairs", second).status() == 200
     expect admin.post("{change}/publish", `{"revision":1}`).status() == 200
     expect ann.get(entry).json_at("fields") == `{"title":"Tea","length":3,"minutes":4}`
+  })
+}
+
+test "repairs are withdrawn only by someone who has seen the latest ones" {
+  with_articles((admin, ann) => {
+    entry = new_entry(ann, vague)
+    change = draft_change(admin, [minutes_to_integer])
+    seen = repair_minutes(ann, change, entry, "3").int_at("repairs_revision")
+    expect withdraw_repairs(admin, change, entry, seen).status() == 204
+    expect repair_minutes(admin, change, entry, "4").status() == 200
+
+    expect refusal(withdraw_repairs(ann, change, entry, seen)) == "409 stale_revision"
+    expect ann.delete("{change}/repairs?item={entry}").status() == 400
+    latest = ann.get("{change}/preview?item={entry}")
+    expect latest.int_at("fields.minutes") == 4
+    expect withdraw_repairs(ann, change, entry, latest.int_at("repairs_revision")).status() == 204
+  })
+}
+
+test "a repair takes another's place only if its editor has seen that one" {
+  with_articles((admin, ann) => {
+    entry = new_entry(ann, vague)
+    change = draft_change(admin, [minutes_to_integer, `{"op":"make_required","field":"minutes"}`])
+
+    // Ann gives the value up, or fills the gap that it leaves.
+    answer = each(`"step":0,"saw":"a few","value":null}`, `"step":1,"value":5}`)
+    opening = `{"revision":1,"item":"` + entry + `",`
+    hers = ann.post("{change}/repairs", opening + answer)
+    expect refusal(repair_minutes(admin, change, entry, "3")) == "409 stale_revision"
+    expect ann.get("{change}/preview?item={entry}").body == hers.body
+
+    knowing = opening + `"repairs_revision":1,"step":0,"saw":"a few","value":3}`
+    expect admin.post("{change}/repairs", knowing).int_at("fields.minutes") == 3
+  })
+}
+
+test "two editors repair different values of an entry at once, and both repairs stay" {
+  with_articles((admin, ann) => {
+    entry = new_entry(ann, `{"title":"Tea","minutes":"a few","byline":"a few"}`)
+    change = draft_change(admin, [
+      minutes_to_integer,
+      `{"op":"change_type","field":"byline","to":"integer"}`,
+    ])
+    editors = [ann, admin]
+    replies = simulate(only: [], () => tasks.map_index(2, n => {
+      body = `{"revision":1,"saw":"a few","item":"` + entry + `","step":` + "{n}" + `,"value":`
+      editors[n].post("{change}/repairs", "{body}{n}}")
+    }))
+
+    expect replies.all(reply => reply.status() == 200)
+    repaired = ann.get("{change}/preview?item={entry}")
+    expect repaired.int_at("fields.minutes") == 0 and repaired.int_at("fields.byline") == 1
   })
 }

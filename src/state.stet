@@ -17,8 +17,9 @@ pub data Version { model: Model, steps: Steps, published_at: Moment }
 // A model change that's still being drafted. `revision` counts the edits of its steps.
 pub data Change { base_version: Int, revision: Int, steps: Steps }
 
-// The repairs that one entry or draft is to get if a change is published.
-pub data Repairs { list: List<Repair> }
+// The repairs that one entry or draft is to get if a change is published. `revision` counts the
+// changes to them. The row stays when they're withdrawn, so that no revision is used twice.
+pub data Repairs { list: List<Repair>, revision: Int = 1 }
 
 // A published entry. `revision` counts the edits that editors have published.
 pub data Entry { revision: Int, fields: Fields, published_at: Moment }
@@ -99,6 +100,10 @@ pub fn State.current_change(self, id: Str) -> Change {
 
 pub fn State.repairs_for(self, change_id: Str, item_id: Str) -> List<Repair> {
   @repairs.get((change_id, item_id))?.list else []
+}
+
+pub fn State.repairs_revision(self, change_id: Str, item_id: Str) -> Int {
+  @repairs.read((change_id, item_id), row => row.revision) else 0
 }
 
 // Removes a change that has been published or abandoned.
