@@ -74,18 +74,23 @@ data NewSteps is Json { revision: Int, steps: Steps }
 // The new steps start from the published model, so this also brings an outdated change up to date.
 fn replace_steps(caller: Staff<Text>, request: Request, id: Str, new: NewSteps) -> Response {
   database.write(request, caller, (state, _) => {
-    revision = error.found(state.changes.get(id)).revision
-    require_revision(revision, new.revision)
-    change = Change {
-      base_version: state.model_version(),
-      revision: revision + 1,
-      steps: new.steps,
-    }
-
-    reply = view(state, id, change)
-    state.changes.put(id, change)
-    http.json_of(200, reply)
+    http.json_of(200, save_steps(edit state, id, new))
   })
+}
+
+fn save_steps(edit state: State, id: Str, new: NewSteps) -> ChangeView {
+  claim if succeeds { (old state).changes.row(id)?.revision == new.revision }
+
+  require_revision(error.found(state.changes.get(id)).revision, new.revision)
+  change = Change {
+    base_version: state.model_version(),
+    revision: new.revision + 1,
+    steps: new.steps,
+  }
+
+  reply = view(state, id, change)
+  state.changes.put(id, change)
+  reply
 }
 
 fn abandon(caller: Staff<Text>, request: Request, id: Str) -> Response {

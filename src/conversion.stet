@@ -88,6 +88,8 @@ pub fn convert(plan: Plan, status: Status, original: Fields, repairs: [Repair] =
     }
   }
 
+  claim every repair in result.repairs_used { repairs.has(repair) }
+
   // Trouble at any step is listed, unless a repair answered it.
   claim if result.findings.is_empty() and result.repairs_used.is_empty() {
     apply never returned some(_)

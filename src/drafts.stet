@@ -125,6 +125,12 @@ fn create(caller: SignedIn<Text>, request: Request, new: NewDraft) -> Response {
 
 // Returns the caller's own draft, if they've seen its latest revision.
 pub fn own_draft(state: State, tx: Tx, id: Str, seen_revision: Int) -> Draft {
+  claim succeeds
+    == (state.drafts.row(id) is some(draft)
+      and draft.author == tx.user_id
+      and draft.revision == seen_revision)
+  claim if succeeds { identical(some(result), state.drafts.row(id)) }
+
   draft = error.found(state.drafts.get(id))
   if draft.author != tx.user_id { fail not_author() }
   require_revision(draft.revision, seen_revision)
@@ -144,14 +150,28 @@ data Edits is Json {
 
 fn save(caller: SignedIn<Text>, request: Request, id: Str, edits: Edits) -> Response {
   database.write(request, caller, (state, tx) => {
-    var draft = own_draft(state, tx, id, edits.revision)
-    draft.fields = checked_fields(state, draft.content_type, edits.model_version, edits.fields)
-    if edits.clear_set_aside { draft.set_aside.clear() }
-    draft.revision += 1
-    reply = view(state, id, draft)
-    state.drafts.put(id, draft)
-    http.json_of(200, reply)
+    http.json_of(200, save_edits(edit state, tx, id, edits))
   })
+}
+
+fn save_edits(edit state: State, tx: Tx, id: Str, edits: Edits) -> DraftView {
+  // Only its author replaces a draft's fields, and only those of the revision that they saw.
+  claim if succeeds {
+    (old state).drafts.row(id) is some(was)
+      and was.author == tx.user_id
+      and was.revision == edits.revision
+  }
+
+  claim state.drafts.differs_only_at(old state.drafts, id)
+    or identical(state.drafts, old state.drafts)
+
+  var draft = own_draft(state, tx, id, edits.revision)
+  draft.fields = checked_fields(state, draft.content_type, edits.model_version, edits.fields)
+  if edits.clear_set_aside { draft.set_aside.clear() }
+  draft.revision = edits.revision + 1
+  reply = view(state, id, draft)
+  state.drafts.put(id, draft)
+  reply
 }
 
 // An administrator may do this too, to clear up after someone who has left.

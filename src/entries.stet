@@ -2,8 +2,9 @@
 import error
 import json { Json }
 import server/http { Request, Response, SignedIn }
+import server/saved_state { Tx }
 import server/verbs { Verbs }
-import ./delivery
+import ./delivery { EntryView }
 import ./drafts
 import ./model
 import ./state { Base, Draft, Entry, State, database, require_revision }
@@ -21,22 +22,43 @@ data Approval is Json { revision: Int, replaces_revision: Int? }
 // Turns the caller's draft into a live entry.
 fn publish(caller: SignedIn<Text>, request: Request, id: Str, approval: Approval) -> Response {
   database.write(request, caller, (state, tx) => {
-    draft = drafts.own_draft(state, tx, id, approval.revision)
-    require_finished(state, draft)
-    (entry_id, revision) = match draft.base {
-      none => (tx.new_id(), 1)
-      some(base) => {
-        seen = approval.replaces_revision else base.revision
-        (copy base.entry, next_revision(state, draft.content_type, base.entry, seen))
-      }
-    }
-
-    entry = Entry { revision, fields: draft.fields, published_at: tx.now }
-    reply = delivery.view(draft.content_type, entry_id, entry, state.model_version())
-    state.entries.put((draft.content_type, entry_id), entry)
-    state.drafts.remove(id)
-    http.json_of(200, reply)
+    http.json_of(200, publish_draft(edit state, edit tx, id, approval))
   })
+}
+
+fn publish_draft(edit state: State, edit tx: Tx, id: Str, approval: Approval) -> EntryView {
+  // The draft is the one that its author saw, and it changes no entry but the one that it's for.
+  // That's still the revision that the draft was started from, or one that its author has named.
+  claim if succeeds {
+    (old state).drafts.row(id) is some(draft)
+      and draft.revision == approval.revision
+      and state.entries.differs_only_at(old state.entries, (draft.content_type, result.id))
+      and state.entries.row((draft.content_type, result.id))?.fields == some(draft.fields)
+      and (old state).entries.row((draft.content_type, result.id))?.revision
+        == if draft.base is some(base) {
+          some(approval.replaces_revision else base.revision)
+        } else {
+          none
+        }
+      and (draft.base is none or draft.base?.entry == result.id)
+  }
+
+  draft = drafts.own_draft(state, tx, id, approval.revision)
+  require_finished(state, draft)
+  (entry_id, revision) = match draft.base {
+    none => (tx.new_id(), 1)
+    some(base) => {
+      seen = approval.replaces_revision else base.revision
+      (copy base.entry, next_revision(state, draft.content_type, base.entry, seen))
+    }
+  }
+
+  entry = Entry { revision, fields: draft.fields, published_at: tx.now }
+  reply = delivery.view(draft.content_type, entry_id, entry, state.model_version())
+  key = (draft.content_type, entry_id)
+  if draft.base is none { state.entries.insert(key, entry) } else { state.entries.put(key, entry) }
+  state.drafts.remove(id)
+  reply
 }
 
 fn require_finished(state: State, draft: Draft) {
@@ -58,7 +80,7 @@ fn next_revision(state: State, content_type: Str, id: Str, seen: Int) -> Int {
     fail error.conflict("The entry has changed since the draft began.", code: "entry_changed")
   }
 
-  live.revision + 1
+  seen + 1
 }
 
 // Starts a draft from a live entry, which stays as it is until that draft is published.
@@ -80,8 +102,14 @@ fn withdraw(
   seen: Seen,
 ) -> Response {
   database.write(request, caller, (state, _) => {
-    require_revision(error.found(state.entries.get((content_type, id))).revision, seen.revision)
-    state.entries.remove((content_type, id))
+    withdraw_entry(edit state, content_type, id, seen.revision)
     http.empty(204)
   })
+}
+
+fn withdraw_entry(edit state: State, content_type: Str, id: Str, seen: Int) {
+  claim succeeds == ((old state).entries.row((content_type, id))?.revision == seen)
+
+  require_revision(error.found(state.entries.get((content_type, id))).revision, seen)
+  state.entries.remove((content_type, id))
 }

@@ -100,31 +100,61 @@ fn add(caller: SignedIn<Text>, request: Request, id: Str, new: NewRepair) -> Res
       fail drafts.not_author()
     }
 
-    so_far = subject.convert(state.repairs_for(id, subject.id))
-    if not so_far.findings.any(finding => finding.step == new.step and finding.value == new.saw) {
-      fail error.conflict("That step has no trouble with that value now.", code: "no_such_finding")
-    }
-
-    occurrence = subject.plan.occurrence(new.step)
-    repair = Repair { step: subject.plan.steps[new.step], occurrence, saw: new.saw, value }
-    if not repair.fits(subject.plan.shapes[new.step + 1], subject.status) {
-      fail error.new(422, "The field can't have that value after the step.", code: "bad_repair")
-    }
-
-    var list =
-      so_far.repairs_used.filter(earlier => not earlier.answers(subject.plan, new.step, new.saw))
-    list.push(repair)
-    revision = state.repairs_revision(id, subject.id)
-    reply = subject.preview(list, revision + 1)
-
-    // It may replace a repair of the same value, or leave one of a later step with nothing to do.
-    if not so_far.repairs_used.all(earlier => reply.repairs.has(earlier)) {
-      require_revision(revision, new.repairs_revision else 0)
-    }
-
-    state.repairs.put((id, subject.id), Repairs { list, revision: revision + 1 })
-    http.json_of(200, reply)
+    http.json_of(200, save_repair(edit state, id, subject, new, value))
   })
+}
+
+fn save_repair(
+  edit state: State,
+  id: Str,
+  subject: Subject,
+  new: NewRepair,
+  value: Value?,
+) -> Preview {
+  // The only new repair is the one that was sent, for the step and the value that its editor saw.
+  claim if succeeds {
+    every saved in state.repairs_for(id, subject.id) {
+      (old state).repairs_for(id, subject.id).has(saved)
+        or (saved.answers(subject.plan, new.step, new.saw) and saved.value == value)
+    }
+  }
+
+  // Unless that editor has seen the latest repairs, each one that was in use still is.
+  claim if succeeds
+      and (new.repairs_revision else 0) != (old state).repairs_revision(id, subject.id) {
+    every earlier in subject.convert((old state).repairs_for(id, subject.id)).repairs_used {
+      subject.convert(state.repairs_for(id, subject.id)).repairs_used.has(earlier)
+    }
+  }
+
+  claim if succeeds {
+    state.repairs.differs_only_at(old state.repairs, (id, subject.id))
+  }
+
+  so_far = subject.convert(state.repairs_for(id, subject.id))
+  if not so_far.findings.any(finding => finding.step == new.step and finding.value == new.saw) {
+    fail error.conflict("That step has no trouble with that value now.", code: "no_such_finding")
+  }
+
+  occurrence = subject.plan.occurrence(new.step)
+  repair = Repair { step: subject.plan.steps[new.step], occurrence, saw: new.saw, value }
+  if not repair.fits(subject.plan.shapes[new.step + 1], subject.status) {
+    fail error.new(422, "The field can't have that value after the step.", code: "bad_repair")
+  }
+
+  var list =
+    so_far.repairs_used.filter(earlier => not earlier.answers(subject.plan, new.step, new.saw))
+  list.push(repair)
+  revision = state.repairs_revision(id, subject.id)
+  reply = subject.preview(list, revision + 1)
+
+  // It may replace a repair of the same value, or leave one of a later step with nothing to do.
+  if not so_far.repairs_used.all(earlier => reply.repairs.has(earlier)) {
+    require_revision(revision, new.repairs_revision else 0)
+  }
+
+  state.repairs.put((id, subject.id), Repairs { list, revision: revision + 1 })
+  reply
 }
 
 data Seen is http.Query { item: Text, repairs_revision: Int }
@@ -134,8 +164,14 @@ fn withdraw(caller: SignedIn<Text>, request: Request, id: Str, seen: Seen) -> Re
   database.write(request, caller, (state, tx) => {
     subject = find_subject(state, id, seen.item)
     if subject.is_anothers_draft(tx.user_id) { fail drafts.not_author() }
-    require_revision(state.repairs_revision(id, subject.id), seen.repairs_revision)
-    state.repairs.put((id, subject.id), Repairs { list: [], revision: seen.repairs_revision + 1 })
+    clear_repairs(edit state, id, subject.id, seen.repairs_revision)
     http.empty(204)
   })
+}
+
+fn clear_repairs(edit state: State, change_id: Str, item_id: Str, seen: Int) {
+  claim succeeds == (((old state).repairs.row((change_id, item_id))?.revision else 0) == seen)
+
+  require_revision(state.repairs_revision(change_id, item_id), seen)
+  state.repairs.put((change_id, item_id), Repairs { list: [], revision: seen + 1 })
 }

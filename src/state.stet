@@ -175,6 +175,10 @@ pub State is saved_state.Stored {
       "a conversion publishes nothing and drops nothing",
       not is_conversion or only_converts(before, after),
     )
+
+    kept_revisions =
+      tx.keeps_rule("each edit raises its row's revision by one", edits_are_counted(before, after))
+    proved require kept_revisions
   }
 }
 
@@ -200,6 +204,32 @@ fn entry_fits(published: Model, content_type: Str, entry: Entry) -> Bool {
 
 fn draft_fits(published: Model, draft: Draft) -> Bool {
   published.get(draft.content_type) is some(shape) and model.misfit(shape, draft.fields) is none
+}
+
+// A route saves one more than the revision that its caller saw, so this holds only if that was the
+// latest. A conversion is no editor's work, and `Publication.leads_from` covers its revisions.
+inline fn edits_are_counted(before: State, after: State) -> Bool {
+  if after.model_version() != before.model_version() { return true }
+
+  after.entries.all_changes(before.entries, (_, was, now) => follows(was?.revision, now?.revision))
+    and after.drafts.all_changes(before.drafts, (_, was, now) => {
+      follows(was?.revision, now?.revision)
+        and (was is none or now is none or now?.base == was?.base)
+    })
+    and after.changes.all_changes(
+      before.changes,
+      (_, was, now) => follows(was?.revision, now?.revision),
+    )
+    and after.repairs.all_changes(before.repairs, ((change_id, _), was, now) => {
+      follows(was?.revision, now?.revision)
+        and (now is not none or not after.changes.has(change_id))
+    })
+}
+
+// Whether a row was added with revision 1, moved on to its next revision, or removed.
+fn follows(was: Int?, now: Int?) -> Bool {
+  next = now else return true
+  next > Int.min_value() and next - 1 == (was else 0)
 }
 
 // Every entry is still an entry, every draft is still its author's draft, and there are no new

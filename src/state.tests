@@ -3,17 +3,24 @@
 import ./model { Field }
 import ./steps { ChangeType, Step }
 
-// Version 1 has articles, which need a title. One is live, and Ann has a draft of another.
+// Version 1 has articles, which need a title. One is live, and Ann has a draft of another. A
+// change is open, with a repair for the live one.
 fn sample() -> State {
   var state = State {}
   add_version(edit state, 1, Field { kind: :text, required: true })
   put_entry(edit state, "e", titled(:text("Tea")))
   state.drafts.put("d", draft_by("ann", Fields()))
+  state.changes.put("open", Change { base_version: 1, revision: 1, steps: Map() })
+  repair = Repair { step: title_to_integer(), saw: :text("Tea"), value: none }
+  state.repairs.put(("open", "e"), Repairs { list: [repair] })
   state
 }
 
+fn title_to_integer() -> Step { :change_type(ChangeType { field: "title", to: :integer }) }
+
 fn put_entry(edit state: State, id: Str, take fields: Fields) {
-  state.entries.put(("article", id), Entry { revision: 1, fields, published_at: Moment.epoch() })
+  revision = (state.entries.get(("article", id))?.revision else 0) + 1
+  state.entries.put(("article", id), Entry { revision, fields, published_at: Moment.epoch() })
 }
 
 fn draft_by(author: Str, take fields: Fields) -> Draft {
@@ -57,7 +64,7 @@ test "only an administrator changes the model" {
 
 test "only its author writes a draft" {
   rule = "only its author writes a draft"
-  edited = draft_by("ann", titled(:text("Mine")))
+  edited = Draft { ..draft_by("ann", titled(:text("Mine"))), revision: 2 }
   expect broken_rule("ann", state => state.drafts.put("d", edited)) == ""
   expect broken_rule(each("bo", "admin"), state => state.drafts.put(each("d", "new"), edited))
     == rule
@@ -100,7 +107,7 @@ test "a conversion publishes nothing and drops nothing" {
 }
 
 fn repair_draft(edit state: State, take value: Value?) {
-  step = Step.change_type(ChangeType { field: "title", to: :integer })
+  step = title_to_integer()
   state.repairs.put(("c", "d"), Repairs { list: [Repair { step, saw: :text("few"), value }] })
 }
 
@@ -109,4 +116,32 @@ test "only its author gives a draft new values in a repair" {
   expect broken_rule("ann", state => repair_draft(edit state, :integer(3))) == ""
   expect broken_rule(each("bo", "admin"), state => repair_draft(edit state, :integer(3))) == rule
   expect broken_rule("admin", state => repair_draft(edit state, none)) == ""
+}
+
+test "each edit raises its row's revision by one" {
+  rule = "each edit raises its row's revision by one"
+  revision = each(1, 2, 3)
+  expected = if revision == 2 { "" } else { rule }
+  fields = titled(:text("Milk"))
+  entry = Entry { revision, fields, published_at: Moment.epoch() }
+  expect broken_rule("ann", state => state.entries.put(("article", "e"), entry)) == expected
+  draft = Draft { ..draft_by("ann", fields), revision }
+  expect broken_rule("ann", state => state.drafts.put("d", draft)) == expected
+  change = Change { base_version: 0, revision, steps: Map() }
+  expect broken_rule("admin", state => state.changes.put("open", change)) == expected
+  repairs = Repairs { list: [], revision }
+  expect broken_rule("ann", state => state.repairs.put(("open", "e"), repairs)) == expected
+}
+
+test "a draft can't be moved past an entry's edits, and a revision of repairs can't come again" {
+  rule = "each edit raises its row's revision by one"
+  rebased = Draft {
+    ..draft_by("ann", Fields()),
+    revision: 2,
+    base: Base { entry: "e", revision: 1 },
+  }
+
+  expect broken_rule("ann", state => state.drafts.put("d", rebased)) == rule
+  expect broken_rule("ann", state => state.repairs.remove(("open", "e"))) == rule
+  expect broken_rule("admin", state => state.close_change("open")) == ""
 }
