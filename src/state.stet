@@ -132,6 +132,8 @@ pub State is saved_state.Stored {
     if not tx.skips_proof {
       proved require after.model_version() == before.model_version()
         or any id: Text { is_publication(before, after, id) }
+
+      proved require if before.is_valid() { after.is_valid() }
     }
 
     // A new table won't compile until it's listed here.
@@ -141,7 +143,9 @@ pub State is saved_state.Stored {
       was is none and number == before.model_version() + 1
     })
 
-    tx.guard_rule("model versions are added one at a time, and never altered", only_appended)
+    kept_versions =
+      tx.keeps_rule("model versions are added one at a time, and never altered", only_appended)
+    proved require kept_versions
 
     model_untouched = versions.all_changes(before.versions, (_, _, _) => false)
       and changes.all_changes(before.changes, (_, _, _) => false)
@@ -152,8 +156,10 @@ pub State is saved_state.Stored {
 
     tx.guard_rule("every entry and draft fits the published model", content_fits(before, after))
 
-    entries_untouched = entries.all_changes(before.entries, (_, _, _) => false)
-    tx.guard_rule("only the team changes entries", tx.user_id != "" or entries_untouched)
+    content_untouched = entries.all_changes(before.entries, (_, _, _) => false)
+      and drafts.all_changes(before.drafts, (_, _, _) => false)
+      and repairs.all_changes(before.repairs, (_, _, _) => false)
+    tx.guard_rule("only the team changes content", tx.user_id != "" or content_untouched)
 
     repaired_by_author = repairs.all_changes(before.repairs, ((_, item_id), was, now) => {
       draft = drafts.get(item_id) else return true
@@ -170,7 +176,8 @@ pub State is saved_state.Stored {
     })
 
     is_conversion = after.model_version() != before.model_version()
-    tx.guard_rule("only its author writes a draft", is_conversion or by_author)
+    kept_drafts = tx.keeps_rule("only its author writes a draft", is_conversion or by_author)
+    proved require kept_drafts
     tx.guard_rule(
       "a conversion publishes nothing and drops nothing",
       not is_conversion or only_converts(before, after),
@@ -246,3 +253,30 @@ fn only_converts(before: State, after: State) -> Bool {
         and draft.set_aside.first_items(old_draft.set_aside.size) == old_draft.set_aside
     })
 }
+
+// Every entry satisfies the published model, and every draft has only its type's fields and kinds.
+pub spec fn State.is_valid(self) -> Bool {
+  (every key: (Text, Text) { @entry_is_valid(key) }) and every id: Text { @draft_is_valid(id) }
+}
+
+pub spec fn State.entry_is_valid(self, key: (Text, Text)) -> Bool {
+  entry = @entries.row(key) else return true
+  @published_shape(key.0) is some(shape)
+    and model.is_well_typed(shape, entry.fields)
+    and model.is_complete(shape, entry.fields)
+}
+
+pub spec fn State.draft_is_valid(self, id: Str) -> Bool {
+  draft = @drafts.row(id) else return true
+  @published_shape(draft.content_type) is some(shape) and model.is_well_typed(shape, draft.fields)
+}
+
+pub spec fn State.published_shape(self, content_type: Str) -> Shape? {
+  if @versions.row(@versions.size()) is some(version) {
+    version.model.get(content_type)
+  } else {
+    none
+  }
+}
+
+pub proof fn a_new_state_is_valid() { claim State {}.is_valid() }

@@ -85,8 +85,12 @@ test "every entry and draft fits the published model" {
   expect broken_rule("admin", state => add_version(edit state, 2, Field { kind: :date })) == rule
 }
 
-expect broken_rule("", state => state.entries.remove(("article", "e")))
-  == "only the team changes entries"
+test "only the team changes content" {
+  rule = "only the team changes content"
+  expect broken_rule("", state => state.entries.remove(("article", "e"))) == rule
+  expect broken_rule("", state => state.drafts.put("new", draft_by("", Fields()))) == rule
+  expect broken_rule("", state => state.repairs.put(("open", "d"), Repairs { list: [] })) == rule
+}
 
 // Like `broken_rule`, for an edit that's made along with a new version of the model.
 fn broken_by_conversion(make_edit: fn(edit State)) -> Text {

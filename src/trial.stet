@@ -6,6 +6,7 @@ import ./fingerprint { Fingerprint, Loss, is_fingerprint_of }
 import ./migration { Migration }
 import ./model { Fields }
 import ./state { State }
+import ./steps { Plan }
 
 // A live entry or a draft.
 pub data Item { status: Status, content_type: Text, id: Text }
@@ -162,9 +163,20 @@ pub spec fn is_conversion_of(
   repairs = state.repairs.row((change_id, item.id))?.list else []
   migration.plans.get(item.content_type) is some(plan)
     and stored_fields(state, item) is some(fields)
+    and still_fits(plan, item.status, fields, tried.converted)
     and if conversion.convert(plan, item.status, fields, repairs) returns converted {
       identical(tried.converted, converted)
     }
+}
+
+// What fit the plan's first shape fits its last, unless it needs repair.
+pub spec fn still_fits(plan: Plan, status: Status, fields: Fields, converted: Conversion) -> Bool {
+  if not model.is_well_typed(plan.shapes[0], fields) { return true }
+  model.is_well_typed(plan.final_shape(), converted.fields)
+    and (status is :draft
+      or not model.is_complete(plan.shapes[0], fields)
+      or model.is_complete(plan.final_shape(), converted.fields)
+      or conversion.needs_repair(converted.findings))
 }
 
 // Each item whose type has steps is there once, with its conversion.
