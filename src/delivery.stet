@@ -19,13 +19,15 @@ pub fn add_routes(edit router: http.Router<Text>) {
 data AtVersion { model_version: Int? }
 AtVersion is http.Query { null_is_none = false }
 
-data ModelView is Json { model_version: Int, types: Model }
+pub data ModelView is Json { model_version: Int, types: Model }
 
 fn show_model(_: Anyone, request: Request, wanted: AtVersion) -> ModelView {
-  database.read(request, state => {
-    model_version = wanted.model_version else state.model_version()
-    ModelView { model_version, types: error.found(state.model_at(model_version)) }
-  })
+  database.read(request, state => model_in(state, wanted.model_version))
+}
+
+pub fn model_in(state: State, wanted_version: Int?) -> ModelView {
+  model_version = wanted_version else state.model_version()
+  ModelView { model_version, types: error.found(state.model_at(model_version)) }
 }
 
 pub data EntryView is Json {
@@ -78,18 +80,29 @@ fn show_entry(
   id: Str,
   wanted: AtVersion,
 ) -> EntryView {
-  database.read(request, state => {
-    entry = error.found(state.entries.get((content_type, id)))
-    Lens(state, content_type, wanted.model_version).show(id, entry)
-      else fail error.conflict("This entry doesn't fit that version.", code: "entry_not_reversible")
-  })
+  database.read(request, state => entry_in(state, content_type, id, wanted.model_version))
 }
 
-data Wanted is http.Query { from: Text = "", limit: PageSize = 50 }
+pub fn entry_in(state: State, content_type: Str, id: Str, wanted_version: Int?) -> EntryView {
+  // It satisfies the shape that its type had in the version that was asked for.
+  claim if succeeds {
+    result.model_version == (wanted_version else state.model_version())
+      and state.versions.row(result.model_version) is some(version)
+      and version.model.get(content_type) is some(shape)
+      and model.is_well_typed(shape, result.fields)
+      and model.is_complete(shape, result.fields)
+  }
+
+  entry = error.found(state.entries.get((content_type, id)))
+  Lens(state, content_type, wanted_version).show(id, entry)
+    else fail error.conflict("This entry doesn't fit that version.", code: "entry_not_reversible")
+}
+
+pub data Wanted is http.Query { from: Text = "", limit: PageSize = 50 }
 
 // `unavailable` has the ids of this page's entries that don't fit the version that was asked for.
-data EntryPage { entries: List<EntryView>, unavailable: List<Text>, next: Text? }
-EntryPage is Json { writes_null = true }
+pub data EntryPage { entries: List<EntryView>, unavailable: List<Text>, next: Text? }
+pub EntryPage is Json { writes_null = true }
 
 fn list_entries(
   _: Anyone,
@@ -98,20 +111,22 @@ fn list_entries(
   at: AtVersion,
   wanted: Wanted,
 ) -> EntryPage {
-  database.read(request, state => {
-    lens = Lens(state, content_type, at.model_version)
-    rows = state.entries.all().under(content_type)
-    page = rows.page<(Text, EntryView?)>(
-      wanted.from,
-      wanted.limit,
-      ((_, id), entry) => (id, lens.show(id, entry)),
-    )
+  database.read(request, state => page_in(state, content_type, at.model_version, wanted))
+}
 
-    var reply = EntryPage { entries: [], unavailable: [], next: page.next }
-    for (id, shown) in page.items {
-      if shown is some(entry) { reply.entries.push(entry) } else { reply.unavailable.push(id) }
-    }
+pub fn page_in(state: State, content_type: Str, wanted_version: Int?, wanted: Wanted) -> EntryPage {
+  lens = Lens(state, content_type, wanted_version)
+  rows = state.entries.all().under(content_type)
+  page = rows.page<(Text, EntryView?)>(
+    wanted.from,
+    wanted.limit,
+    ((_, id), entry) => (id, lens.show(id, entry)),
+  )
 
-    reply
-  })
+  var reply = EntryPage { entries: [], unavailable: [], next: page.next }
+  for (id, shown) in page.items {
+    if shown is some(entry) { reply.entries.push(entry) } else { reply.unavailable.push(id) }
+  }
+
+  reply
 }

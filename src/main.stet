@@ -13,6 +13,7 @@ import ./changes
 import ./delivery
 import ./drafts
 import ./entries
+import ./privacy
 import ./publication
 import ./repairs
 import ./review

@@ -2,6 +2,7 @@
 import server/access_test { Customer }
 import server/request_search
 import server/scenarios { anonymous }
+import server/two_worlds
 import ./scenes
 
 test "a new server has the empty model" with scenarios {
@@ -66,4 +67,33 @@ test "each route keeps out strangers, and the administrator's keep out editors" 
 test "no sequence of requests breaks a rule" (seed: request_search.Seed) with scenarios {
   set_time_limit(5m)
   request_search.run(with_articles, seed, set_up_editor)
+}
+
+test "a stranger can't tell that there's a draft, a change or a repair" with scenarios {
+  set_time_limit(5m)
+  secret = each("draft", "revision", "change", "repair")
+  two_worlds.run(with_articles, worlds => {
+    (admin, ann) = (scenes.signed_in("root"), scenes.signed_in("ann"))
+    entry = scenes.new_entry(ann, `{"title":"Tea","minutes":"a few"}`)
+    change = scenes.draft_change(admin, [`{"op":"change_type","field":"minutes","to":"integer"}`])
+    (path, body) = match secret {
+      "draft" =>
+        ("/drafts", `{"content_type":"article","model_version":1,"fields":{"title":"Scoop"}}`)
+      "revision" => ("{entry}/drafts", "")
+      "change" => ("/changes", `{"steps":{"event":[{"op":"add","field":"day","kind":"date"}]}}`)
+      else => (
+        "{change}/repairs",
+        `{"revision":1,"step":0,"saw":"a few","value":3,"item":"` + entry + `"}`,
+      )
+    }
+
+    _ = worlds.secretly(owner: admin, outsiders: [anonymous()], () => admin.post(path, body))
+    worlds.also_get([
+      entry,
+      "{entry}?model_version=2",
+      "/entries/article",
+      "/entries/event",
+      "{change}/trial",
+    ])
+  })
 }
