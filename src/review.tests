@@ -67,3 +67,17 @@ test "a trial covers each type that has steps and no other, in the order of thei
       == lossy.sorted()
   })
 }
+
+test "a trial lists every finding of an item, beside one that's been repaired" {
+  with_articles((admin, ann) => {
+    entry = new_entry(ann, `{"title":"Tea","byline":"Ann","minutes":"a few"}`)
+    removals = ["byline", "title"].map(name => `{"op":"remove","field":"` + name + `"}`)
+    change = draft_change(admin, [minutes_to_integer, removals[0], removals[1]])
+    repair = `{"revision":1,"step":0,"saw":"a few","value":3,"item":"` + entry + `"}`
+    expect ann.post("{change}/repairs", repair).status() == 200
+
+    tried = admin.get("{change}/trial")
+    expect tried.int_at("losses") == 2 and tried.int_at("items.0.findings.size") == 2
+    expect [0, 1].map(at => tried.text_at("items.0.findings.{at}.value")) == ["Ann", "Tea"]
+  })
+}

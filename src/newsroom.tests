@@ -1,0 +1,147 @@
+// Runs generated edits and model changes on the server and on a plain model, and compares the two.
+import json
+import server/scenarios { TestClient, anonymous, kill, start }
+import ./model { Fields }
+import ./scenes { new_editor, new_entry, publish_steps, refusal, revise_entry, with_articles }
+
+type Editor = ann | bo
+
+// An editor who is `behind` sends the revision before their draft's latest.
+type Action =
+  | revise(Editor)
+  | save(Editor, is_behind: Bool)
+  | publish(Editor, has_seen_entry: Bool)
+  | swap_names
+  | retype
+  | add_field
+  | crash
+
+// Where one version of the model keeps the title and the byline, and whether minutes is a number.
+data Layout { title: Text = "title", byline: Text = "byline", has_number: Bool = false }
+
+// Each save writes a new number, in every field.
+fn Layout.fields(self, edition: Int) -> Fields {
+  minutes = if @has_number { "{edition}" } else { json.quote("{edition}") }
+  json.decode<Fields>(
+    `{"`
+      + @title
+      + `":"T`
+      + "{edition}"
+      + `","`
+      + @byline
+      + `":"B`
+      + "{edition}"
+      + `","minutes":`
+      + "{minutes}}"
+  )
+}
+
+data PlainDraft { path: Text, edition: Int, revision: Int = 1, base_revision: Int }
+
+// One entry, and at most one draft of it for each editor.
+data Newsroom {
+  entry: Text,
+  edition: Int = 0,
+  revision: Int = 1,
+  drafts: Map<Editor, PlainDraft> = Map(),
+  layouts: List<Layout> = [Layout {}],
+}
+
+fn Newsroom.layout(self) -> Layout { @layouts[@layouts.size - 1] }
+
+fn rename(from: Str, to: Str) -> Text { `{"op":"rename","field":"` + from + `","to":"` + to + `"}` }
+
+fn Newsroom.change_model(edit self, admin: TestClient, steps: [Str], take layout: Layout) {
+  publish_steps(admin, steps)
+  if layout != @layout() {
+    for _, edit draft in @drafts { draft.revision += 1 }
+  }
+
+  @layouts.push(layout)
+}
+
+fn Newsroom.act(edit self, action: Action, edition: Int, admin: TestClient, editors: [TestClient]) {
+  layout = @layout()
+  match action {
+    :revise(who) => {
+      path = revise_entry(editors[Int(who)], @entry)
+      @drafts[who] = PlainDraft { path, edition: @edition, base_revision: @revision }
+    }
+    :save(who, is_behind) => if edit @drafts.get(who) is some(draft) {
+      body = json.object()
+        .put("revision", draft.revision - if is_behind { 1 } else { 0 })
+        .put("model_version", @layouts.size)
+        .put("fields", layout.fields(edition))
+      reply = editors[Int(who)].put(draft.path, body.finish())
+      if is_behind {
+        expect refusal(reply) == "409 stale_revision"
+      } else {
+        expect reply.status() == 200
+        draft.edition = edition
+        draft.revision += 1
+      }
+    }
+    :publish(who, has_seen_entry) => if copy @drafts.get(who) is some(draft) {
+      var body = json.object().put("revision", draft.revision)
+      if has_seen_entry { body = body.put("replaces_revision", @revision) }
+      reply = editors[Int(who)].post("{draft.path}/publish", body.finish())
+      if has_seen_entry or draft.base_revision == @revision {
+        expect reply.status() == 200
+        @edition = draft.edition
+        @revision += 1
+        @drafts.swap_remove(who)
+      } else {
+        expect refusal(reply) == "409 entry_changed"
+      }
+    }
+    :swap_names => {
+      steps = [rename("title", "spare"), rename("byline", "title"), rename("spare", "byline")]
+      @change_model(admin, [steps.join(",")], Layout {
+        ..layout,
+        title: layout.byline,
+        byline: layout.title,
+      })
+    }
+    :retype => {
+      kind = if layout.has_number { "text" } else { "integer" }
+      step = `{"op":"change_type","field":"minutes","to":"` + kind + `"}`
+      @change_model(admin, [step], Layout { ..layout, has_number: not layout.has_number })
+    }
+    :add_field => {
+      @change_model(admin, [`{"op":"add","kind":"date","field":"f` + "{edition}" + `"}`], layout)
+    }
+    :crash => {
+      kill()
+      start([])
+    }
+  }
+}
+
+fn expect_item(client: TestClient, path: Str, revision: Int, fields: Fields) {
+  reply = client.get(path)
+  expect reply.int_at("revision") == revision
+  expect json.decode<Fields>(reply.json_at("fields")) == fields
+}
+
+type Actions = List<Action> where it.size <= 16
+
+test "every version of the entry, and each draft, holds what was last accepted" (actions: Actions)
+    with scenarios {
+  set_time_limit(120s)
+  with_articles((admin, ann) => {
+    editors = [ann, new_editor(admin, "bo")]
+    var room = Newsroom { entry: new_entry(ann, json.encode(Layout {}.fields(0))) }
+    opening: List<Action> = [:revise(:ann), :revise(:bo)]
+    for at, action in opening + actions {
+      room.act(action, at + 1, admin, editors)
+      for earlier, layout in room.layouts {
+        path = "{room.entry}?model_version={earlier + 1}"
+        expect_item(anonymous(), path, room.revision, layout.fields(room.edition))
+      }
+
+      for _, draft in room.drafts {
+        expect_item(admin, draft.path, draft.revision, room.layout().fields(draft.edition))
+      }
+    }
+  })
+}
