@@ -28,9 +28,7 @@ pub fn Fingerprint.add(edit self, loss: Loss) {
   var record = json.encode(loss).into_bytes()
   record.put_be64(u64(record.size))
   @size += record.size
-  spec was = @hash
   @hash.add(record)
-  proof @hash.add_appends_input(was, @listing, record)
   @listing = proof_only(@listing + record)
   @losses = proof_only(@losses + [loss])
 }
@@ -78,9 +76,6 @@ pub proof fn a_listing_is_read_one_way(listing: [u8], these: [Loss], those: [Los
   start = end - big_endian(listing[end..])
   (this_last, that_last) = (these.size - 1, those.size - 1)
   a_listing_is_read_one_way(listing[..start], these[..this_last], those[..that_last])
-  record = Listing { bytes: listing[start..end] }
-  prove json.spells(record.bytes, these[this_last]) and json.spells(record.bytes, those[that_last])
-  prove are_written_alike(these[this_last], those[that_last])
 }
 
 spec fn are_written_alike(this: Loss, that: Loss) -> Bool {

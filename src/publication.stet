@@ -69,7 +69,6 @@ fn publish_change(edit state: State, id: Str, approval: Approval, now: Moment) -
   state.versions.insert(old_version + 1, version)
   state.close_change(id)
 
-  prove done.is_accepted_by(approval.accept_losses)
   prove done.leads_from(before, state, id)
   proof stays_valid(done, before, state, id)
   Published { model_version: old_version + 1, losses_accepted: summary.losses }

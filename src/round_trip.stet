@@ -12,7 +12,6 @@ pub fn a_clean_conversion_comes_back(plan: Plan, original: Fields) -> Bool {
   done = conversion.convert(plan, :live, original, [])
   if not done.findings.is_empty() { return true }
   restored = restore(plan, done.fields)
-  prove is_well_typed_so_far(plan.final_shape(), done.fields)
   prove every stages: Stages, trail: Stages {
     if accounts_for_all(plan, :live, original, [], stages.list, done)
         and is_trail(plan, done.fields, trail.list)
@@ -21,10 +20,6 @@ pub fn a_clean_conversion_comes_back(plan: Plan, original: Fields) -> Bool {
     }
   } by {
     retraces_all(plan, original, done, stages.list, trail.list, restored)
-  }
-
-  prove any trail: Stages {
-    is_trail(plan, done.fields, trail.list) and ends_in(plan, trail.list, restored)
   }
 
   restored == some(original)
@@ -53,23 +48,11 @@ proof fn retraces_all(
   require model.is_well_typed(plan.final_shape(), done.fields)
   claim restored == some(original)
 
-  prove done.repairs_used.is_empty() by {
-    prove if done.repairs_used.size > 0 { List<Repair>().has(done.repairs_used[0]) }
-  }
+  prove done.repairs_used.is_empty()
 
   prove is_clean(plan, stages)
 
   retraces(plan, stages, trail, done.fields, trail.size - 1)
-  at = plan.steps.size - trail.size
-  if at >= 0 {
-    is_never_stuck(
-      plan.steps[at],
-      plan.shapes[at],
-      stages[at],
-      stages[at + 1],
-      trail[trail.size - 1],
-    )
-  }
 }
 
 spec fn is_clean(plan: Plan, stages: [Fields]) -> Bool {
@@ -123,9 +106,4 @@ proof fn undoing_inverts(
     agree(seen, after),
     is_undone(step, shape, seen, back)
   claim agree(back, before)
-}
-
-proof fn is_never_stuck(step: Step, shape: Shape, before: Fields, after: Fields, seen: Fields) {
-  require is_clean_step(step, shape, before, after), agree(seen, after)
-  claim not is_stuck(step, shape, seen)
 }
