@@ -128,11 +128,14 @@ pub State is saved_state.Stored {
   keeps_members = true
 
   fn rules(before: State, after: State, edit tx: Tx) {
-    // This is proved of every route and never run, since it would convert everything a second time.
+    // These two are proved of every route, and never run.
     if not tx.skips_proof {
+      // The model moves on only with the rows that a trial of an open change came to. To test that
+      // here would take a second conversion of everything.
       proved require after.model_version() == before.model_version()
         or any id: Text { is_publication(before, after, id) }
 
+      // Content goes on fitting the published model. `content_fits` also guards that, below.
       proved require if before.is_valid() { after.is_valid() }
     }
 
