@@ -10,6 +10,11 @@
   are for the team alone, and everyone on the team may read them all.
 - **Is removing an optional field reversible?** Here it isn't. An older app is refused, and not told
   that the entry never had the value.
+- **Does deleting count as overwriting, in rule 6?** Here it does for entries and repairs, whose
+  withdrawal has to name the latest revision. Discarding a draft or abandoning a change names none,
+  and removes even the edits and repairs that its sender hasn't seen.
+- **Should a repair survive any edit to the steps?** Here it does while its step still meets an equal
+  value under the same name, even if the new steps bring that value from another field.
 
 ## Rules that must always hold
 1. Every published entry satisfies the published model.

@@ -107,25 +107,53 @@ minute of CPU time. With 100,000 items of 2 KB, one took 4 s (15 s with 500 step
 peaked at 0.9 GB. `slow/full_size.py tmp/main` measures that.
 
 ## How sure it is
+The numbers are those of the rules in NOTES.md. Every proof takes the store's word for what its
+tables do, and covers the calls that return. None of them is about HTTP, sign-in or the disk.
+
 **Proved,** for every input:
-- Converting a live entry that satisfies the old shape gives one that satisfies the new shape, or
-  else reports that it needs repair. A converted draft has only the new shape's fields and kinds.
-- A step that reports no trouble leaves enough to work out the value that it was given, and no step
-  touches another field's value. A conversion with no findings and no repairs had only such steps.
-  That an older app gets the original back exactly is only tested, on generated lists of steps.
-- A step on a field that a draft has left empty changes nothing in that draft. A converted draft
-  keeps its author, and has each value from its findings set aside. Saving it is only tested.
-- A publication converts nothing while its trial counts a needed repair, or counts a loss without
-  the fingerprint having been sent. That the trial visits every item, and that the fingerprint
-  changes when a loss does, are only tested.
+- **Content fits the model (1).** In a new store and after every write, by any route, each entry
+  satisfies the published model, and each draft has only its type's fields and kinds. Which values
+  a kind accepts, and what shape a step leads to, are only tested.
+- **A conversion accounts for every value (2, 3).** At each step, the value is carried over so that
+  it can be worked out again, or a finding quotes it, or a repair that was made for that step and
+  that value replaces it. No other field's value changes, a draft gets no default, and a value that
+  converts exactly is never listed. What a value converts to, and whether a finding is a loss or
+  needs repair, are only tested.
+- **A trial misses nothing (2).** It converts each entry and draft whose type has steps, once, from
+  its own fields and repairs. Its counts are right, and its fingerprint is of exactly its losses,
+  so two lists of losses could share one only by a collision in SHA-256. That the report's pages
+  show every finding is only tested.
+- **A publication saves what was tried (2, 3, 4).** Any route that adds a version of the model
+  saves, in the same write, each item's own conversion by an open change's steps. None of them
+  needs repair, and no other entry or draft is added, changed or removed. A draft keeps its author,
+  and has each value from its findings set aside. That any losses were accepted by their fingerprint
+  is proved of `POST /changes/:id/publish`, and wouldn't bind a second route that published. That a
+  publication goes ahead when it should is only tested.
+- **An older app gets its own shape (5).** An entry that's asked for by id satisfies the version
+  that was named. Restoring an entry undoes each of the steps that it's given, and keeps every value
+  that they lead to, optional or not. It refuses only if a value can't be converted back exactly or
+  a required one is missing. An entry that went through steps with no finding, repair or default
+  comes back through them exactly. Picking the steps out of the later versions, and making a page
+  of entries, are only tested.
+- **No edit is replaced unseen (6).** In any route, editing an entry, a draft, a change or an item's
+  repairs raises its revision by one, and a draft stays tied to the entry and revision that it began
+  from. Saving or publishing a draft, replacing or withdrawing an entry, replacing a change's steps
+  and withdrawing repairs each succeed only if the revision that was named is the latest. A new route
+  has to make that comparison itself. That a good edit is accepted and saved as it was sent is only
+  tested.
+- **Who writes and who sees (7).** Outside a conversion, only its author writes a draft, though an
+  administrator may discard it. Published versions are never altered. What `GET /model` and the two
+  `GET /entries` routes reply, or refuse with, doesn't depend on any draft, open change or repair.
+  That leaves out timing, and entries' ids, which are in the order that they were made.
 
 **Checked at run time:**
-- Before any write is saved: every entry and draft fits the published model, a conversion adds and
-  removes no entry or draft, only its author writes a draft or gives it values in a repair, only an
-  administrator changes the model, and published versions are never altered.
+- Before any write is saved: only an administrator changes the model, only the team changes content,
+  and only its author gives a draft values in a repair. Rule 1 is checked there too, and so is that a
+  conversion adds and removes no entry or draft.
+- On every repair: the item's other repairs are still in use, unless the sender has seen them.
 - On every read: an entry in an older shape satisfies that shape.
 
-**Only tested:** which values each kind accepts and what they convert to, that good values aren't
-listed as trouble, that a repair replaces
-only the value that its editor saw, that a publication is all or nothing through crashes and power
-failures, that racing edits are refused and not lost, and who may call each route.
+**Only tested,** besides what's named above: that a publication is all or nothing through crashes
+and power failures, that racing edits are refused and not lost, who may call each route, and that no
+route lets a stranger tell that there's a draft, a change or a repair. Generated runs of edits and
+model changes are compared with a plain model, in every version of an entry.

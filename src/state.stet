@@ -216,8 +216,8 @@ fn draft_fits(published: Model, draft: Draft) -> Bool {
   published.get(draft.content_type) is some(shape) and model.misfit(shape, draft.fields) is none
 }
 
-// A route saves one more than the revision that its caller saw, so this holds only if that was the
-// latest. A conversion is no editor's work, and `Publication.leads_from` covers its revisions.
+// A route that replaces something saves one more than the revision that its caller saw, so this
+// holds only if that was the latest. `Publication.leads_from` covers the revisions in a conversion.
 inline fn edits_are_counted(before: State, after: State) -> Bool {
   if after.model_version() != before.model_version() { return true }
 
