@@ -173,3 +173,24 @@ test "two editors repair different values of an entry at once, and both repairs 
     expect repaired.int_at("fields.minutes") == 0 and repaired.int_at("fields.byline") == 1
   })
 }
+
+test "a repair doesn't follow its step to another field that has an equal value" {
+  with_articles((admin, ann) => {
+    entry = new_entry(ann, `{"title":"Tea","minutes":"a few","byline":"a few"}`)
+    change = draft_change(admin, [minutes_to_integer])
+    expect repair_minutes(ann, change, entry, "3").status() == 200
+
+    // The byline becomes `minutes`, in this change or in one that's published first.
+    renames = [
+      `{"op":"rename","field":"minutes","to":"length"}`,
+      `{"op":"rename","field":"byline","to":"minutes"}`,
+    ]
+    var steps: List<Str> = [minutes_to_integer]
+    if each(true, false) { scenes.publish_steps(admin, renames) } else { steps = renames + steps }
+    body = `{"revision":1,"steps":{"article":[` + steps.join(",") + "]}}"
+    expect admin.put(change, body).status() == 200
+
+    expect admin.get("{change}/trial").int_at("repairs_needed") == 1
+    expect refusal(admin.post("{change}/publish", `{"revision":2}`)) == "409 repairs_needed"
+  })
+}
