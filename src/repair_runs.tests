@@ -1,0 +1,105 @@
+// Runs generated repairs and edits of steps on the server, and checks where each repair lands.
+import json
+import server/scenarios { TestClient }
+import ./scenes { draft_change, new_draft, new_entry, publish_steps, with_articles }
+
+// The two fields, by the names that they start with. Both hold "a few".
+type Original = minutes | byline
+
+// The change always ends by turning one of the fields into the integer `count`.
+type Action =
+  | repair
+  | aim_at(Original, takes_detour: Bool)
+  | swap_names  // in another change, after which this one's steps are sent again as they were
+
+data PlainRepair { made_for: Original, value: Int }
+
+data Desk {
+  item: Text,
+  change: Text,
+  revision: Int = 1,
+  steps: List<Text>,
+  aimed_at: Original = :minutes,
+  is_swapped: Bool = false,
+  repair: PlainRepair? = none,
+}
+
+fn Original.other(self) -> Original {
+  if self is :minutes { :byline } else { :minutes }
+}
+
+fn Desk.name_of(self, field: Original) -> Text {
+  if @is_swapped { field.other().name } else { field.name }
+}
+
+fn rename(from: Str, to: Str) -> Text { `{"op":"rename","field":"` + from + `","to":"` + to + `"}` }
+
+fn steps_for(name: Str, takes_detour: Bool) -> List<Text> {
+  to_integer = `{"op":"change_type","field":"count","to":"integer"}`
+  if not takes_detour { return [rename(name, "count"), to_integer] }
+  [rename(name, "spare"), rename("spare", "count"), to_integer]
+}
+
+fn Desk.send_steps(edit self, admin: TestClient) {
+  body = `{"revision":` + "{@revision}" + `,"steps":{"article":[` + @steps.join(",") + "]}}"
+  expect admin.put(@change, body).status() == 200
+  @revision += 1
+}
+
+// What `count` should come to, or none if it needs repair.
+fn Desk.count(self) -> Int? {
+  repair = try @repair
+  if repair.made_for == @aimed_at { repair.value } else { none }
+}
+
+fn Desk.act(edit self, action: Action, number: Int, admin: TestClient, ann: TestClient) {
+  match action {
+    :repair => if @count() is none {
+      body = json.object()
+        .put("revision", @revision)
+        .put("item", @item)
+        .put("step", @steps.size - 1)
+        .put("saw", "a few")
+        .put("value", number)
+      expect ann.post("{@change}/repairs", body.finish()).status() == 200
+      @repair = PlainRepair { made_for: @aimed_at, value: number }
+    }
+    :aim_at(field, takes_detour) => {
+      @steps = steps_for(@name_of(field), takes_detour)
+      @aimed_at = field
+      @send_steps(admin)
+    }
+    :swap_names => {
+      swap = [rename("minutes", "spare"), rename("byline", "minutes"), rename("spare", "byline")]
+      publish_steps(admin, [swap.join(",")])
+      @is_swapped = not @is_swapped
+      @aimed_at = @aimed_at.other()
+      @send_steps(admin)
+    }
+  }
+}
+
+type Actions = List<Action> where it.size <= 12
+
+test "a repair is used for the value that it was made for, and for no other" (
+  actions: Actions,
+  is_live: Bool,
+) with scenarios {
+  set_time_limit(120s)
+  with_articles((admin, ann) => {
+    fields = `{"title":"Tea","minutes":"a few","byline":"a few"}`
+    item = if is_live { new_entry(ann, fields) } else { new_draft(ann, fields) }
+    steps = steps_for("minutes", takes_detour: false)
+    var desk = Desk { item, change: draft_change(admin, [steps.join(",")]), steps }
+    opening: List<Action> = [:repair]
+    for number, action in opening + actions {
+      desk.act(action, number, admin, ann)
+      preview = ann.get("{desk.change}/preview?item={item}")
+      if desk.count() is some(count) {
+        expect preview.int_at("findings.size") == 0 and preview.int_at("fields.count") == count
+      } else {
+        expect preview.int_at("findings.size") == 1
+      }
+    }
+  })
+}
