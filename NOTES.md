@@ -13,8 +13,6 @@
 - **Does deleting count as overwriting, in rule 6?** Here it does for entries and repairs, whose
   withdrawal has to name the latest revision. Discarding a draft or abandoning a change names none,
   and removes even the edits and repairs that its sender hasn't seen.
-- **Should a repair survive any edit to the steps?** Here it does while its step still meets an equal
-  value under the same name, even if the new steps bring that value from another field.
 
 ## Rules that must always hold
 1. Every published entry satisfies the published model.
@@ -39,8 +37,9 @@
 - A draft's unconvertible value holds up the change until its author repairs or edits it. An
   administrator may give the value up instead, which is then a loss to accept.
 - A repair takes effect only when its change is published. It survives other edits to the item and
-  to the steps, and lapses if the value or the step that it answers changes. If a change has equal
-  steps, a repair answers only one of them: the first, say, or the second.
+  to the steps, and lapses if the value or the step that it answers changes. It's for one field,
+  and never passes to another that takes that field's name. If a change has equal steps, a repair
+  answers only one of them: the first, say, or the second.
 - A repair that would replace another, or leave it unused, gets 409 unless it names the latest
   `repairs_revision`. Repairs of different values don't get in each other's way.
 - A repair can answer a loss from a change of type, but not one from removing a field.

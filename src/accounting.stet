@@ -55,6 +55,7 @@ pub spec fn accounts_for_step(
     repair.step == step
       and repair.saw == value
       and repair.occurrence == plan.occurrence(at)
+      and repair.field_origin() == plan.origin(at)
       and repair.value is not none
       and becomes == repair.value
   }

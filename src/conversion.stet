@@ -5,6 +5,7 @@ import ./accounting {
 }
 import ./casts { cast, cast_exactly }
 import ./model { Fields, Kind, Shape, Value, is_complete, is_well_typed }
+import ./origin { Origin }
 import ./steps { Plan, Split, Step }
 
 // A live entry has to end up with its required fields. A draft doesn't, and is given no defaults.
@@ -27,15 +28,27 @@ pub data Finding is Json {
 // An editor's answer to a finding: where `step` meets the value `saw`, the field is to get `value`.
 // With no `value` it's left empty, which is a loss. A repair names the step and the value, and not
 // their positions or revisions, so it outlasts edits to anything else, and never replaces a value
-// that the editor didn't see. Equal steps may meet different fields, so `occurrence` says which of
-// them it's for.
-pub data Repair is Json { step: Step, occurrence: Int = 0, saw: Value?, value: Value? }
+// that the editor didn't see. A step may come to meet another field of the same name, so `origin`
+// says which field it's for, and `occurrence` says which of several equal steps.
+pub data Repair is Json {
+  step: Step,
+  occurrence: Int = 0,
+  saw: Value?,
+  value: Value?,
+  origin: Origin? = none,
+}
+
+// A repair that was saved with no origin is for the first field to be added under its step's name.
+pub fn Repair.field_origin(self) -> Origin { @origin else Origin { added_as: @step.field() } }
 
 // Whether this is for the plan's step at that position, where its field holds `value`.
 pub fn Repair.answers(self, plan: Plan, at: Int, value: Value?) -> Bool {
   require 0 <= at < plan.steps.size
 
-  @step == plan.steps[at] and @saw == value and @occurrence == plan.occurrence(at)
+  @step == plan.steps[at]
+    and @saw == value
+    and @occurrence == plan.occurrence(at)
+    and @field_origin() == plan.origin(at)
 }
 
 // A repair can't reach past the step that it was made for.

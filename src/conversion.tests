@@ -83,3 +83,13 @@ test "giving a value up is a loss, and isn't allowed where the value is required
   expect convert(required, :live, fields, repairs).findings[0].trouble is :needs_repair
   expect convert(required, :draft, fields, repairs).findings[0].trouble is :loss
 }
+
+test "a repair with no origin isn't used for a field that has taken its name" {
+  renames = [
+    `{"op":"rename","field":"minutes","to":"spare"}`,
+    `{"op":"rename","field":"name","to":"minutes"}`,
+  ]
+  plan = plan_of([renames[0], renames[1], to_integer])
+  converted = convert(plan, :live, fields_of(`{"name":"few"}`), [minutes_repair(:integer(3))])
+  expect converted.repairs_used.is_empty() and converted.findings[0].trouble is :needs_repair
+}

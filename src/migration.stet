@@ -15,13 +15,15 @@ pub type Migration {
 
 const max_types = 200
 
-// Fails with a 422 that names the first step that doesn't fit.
-pub fn Migration.new(start: Model, steps: Steps) -> Migration {
+// Fails with a 422 that names the first step that doesn't fit. `history` has the published steps
+// that led to `start`, for each type that changes.
+pub fn Migration.new(start: Model, steps: Steps, history: Map<Text, List<Step>>) -> Migration {
   claim if succeeds { result.follows(start, steps) }
 
   var plans = Map<Text, Plan>(), model = copy start
   for content_type, type_steps in steps {
-    plan = Plan(start.get(content_type) else Shape(), type_steps) catch bad {
+    earlier = history.get(content_type) else []
+    plan = Plan(start.get(content_type) else Shape(), type_steps, earlier) catch bad {
       fail error.with_field(misfit_error(bad.misfit), "steps.{content_type}[{bad.index}]")
     }
 

@@ -136,8 +136,8 @@ fn save_repair(
     fail error.conflict("That step has no trouble with that value now.", code: "no_such_finding")
   }
 
-  occurrence = subject.plan.occurrence(new.step)
-  repair = Repair { step: subject.plan.steps[new.step], occurrence, saw: new.saw, value }
+  (occurrence, origin) = (subject.plan.occurrence(new.step), subject.plan.origin(new.step))
+  repair = Repair { step: subject.plan.steps[new.step], occurrence, saw: new.saw, value, origin }
   if not repair.fits(subject.plan.shapes[new.step + 1], subject.status) {
     fail error.new(422, "The field can't have that value after the step.", code: "bad_repair")
   }

@@ -114,7 +114,14 @@ pub fn State.close_change(edit self, id: Str) {
 
 pub fn State.migration(self, change: Change) -> Migration {
   start = @model_at(change.base_version) else panic("a change starts from a published model")
-  Migration(start, change.steps)
+  var history = Map<Text, List<Step>>()
+  for row in @versions.all().through(change.base_version) {
+    for changed, type_steps in row.read(version => copy version.steps) {
+      if change.steps.has(changed) { history.get_or_insert(changed, []).extend(type_steps) }
+    }
+  }
+
+  Migration(start, change.steps, history)
 }
 
 // Refuses a write whose sender hasn't seen the latest revision of what it affects.

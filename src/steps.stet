@@ -1,6 +1,7 @@
 // The steps that a model change is made of, and what they do to the shape of one type of entry.
 import json { Json }
 import ./model { Field, Kind, Name, Shape, Value }
+import ./origin { Origin }
 
 // In JSON, "op" names the step, as in {"op":"rename","field":"name","to":"title"}.
 pub type Step =
@@ -99,7 +100,11 @@ pub fn Step.reshape(self, before: Shape) -> Shape {
 
 // Steps that are known to fit, with the shape before and after each. `steps[i]` leads from
 // `shapes[i]` to `shapes[i + 1]`.
-pub type Plan { pub readonly steps: List<Step>, pub readonly shapes: List<Shape> }
+pub type Plan {
+  pub readonly steps: List<Step>,
+  pub readonly shapes: List<Shape>,
+  history: List<Step>,  // the published steps that led to the first shape
+}
   claim @shapes.size == @steps.size + 1
   claim every at in 0..@steps.size {
     @steps[at].misfit(@shapes[at]) is none
@@ -108,7 +113,7 @@ pub type Plan { pub readonly steps: List<Step>, pub readonly shapes: List<Shape>
 
 pub data BadStep { index: Int, misfit: Misfit }
 
-pub fn Plan.new(start: Shape, steps: [Step]) -> Plan {
+pub fn Plan.new(start: Shape, steps: [Step], take history: List<Step> = []) -> Plan {
   claim if succeeds { identical(result.shapes[0], start) and result.steps == steps }
 
   var shapes: List<Shape> = [start]
@@ -117,7 +122,7 @@ pub fn Plan.new(start: Shape, steps: [Step]) -> Plan {
     shapes.push(step.reshape(shapes[index]))
   }
 
-  Plan { steps, shapes }
+  Plan { steps, shapes, history }
 }
 
 pub fn Plan.final_shape(self) -> read Shape { @shapes[@steps.size] }
@@ -127,4 +132,11 @@ pub fn Plan.occurrence(self, at: Int) -> Int {
   require 0 <= at < @steps.size
 
   @steps[..at].count(step => step == @steps[at])
+}
+
+// Where the field that the step at this position works on came from.
+pub fn Plan.origin(self, at: Int) -> Origin {
+  require 0 <= at < @steps.size
+
+  Origin.of(@steps[at].field(), @history + @steps[..at])
 }
