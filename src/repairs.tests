@@ -1,7 +1,7 @@
 import tasks
 import server/scenarios { Reply, TestClient, anonymous }
 import ./scenes {
-  draft_change, new_draft, new_editor, new_entry, publish_accepting, refusal, revise_entry,
+  draft_change, new_draft, new_editor, new_entry, publish_accepting, refusal, revise_entry, rewrite,
   with_articles,
 }
 
@@ -192,5 +192,32 @@ test "a repair doesn't follow its step to another field that has an equal value"
 
     expect admin.get("{change}/trial").int_at("repairs_needed") == 1
     expect refusal(admin.post("{change}/publish", `{"revision":2}`)) == "409 repairs_needed"
+  })
+}
+
+test "a repair of a name's missing part isn't added to another name" {
+  with_articles((admin, ann) => {
+    entry = new_entry(ann, `{"title":"Tea","byline":"Cher"}`)
+    change = draft_change(admin, [
+      `{"op":"split","field":"byline","separator":" ","first":"given","second":"family"}`,
+      `{"op":"make_required","field":"family"}`,
+    ])
+    repair = `{"revision":1,"step":1,"value":"Sarkisian","item":"` + entry + `"}`
+    expect admin.post("{change}/repairs", repair).status() == 200
+
+    rewrite(ann, entry, `{"title":"Tea","byline":"Madonna"}`)
+    expect admin.get("{change}/trial").int_at("repairs_needed") == 1
+  })
+}
+
+test "a repair that has lapsed doesn't replace an equal value that's written later" {
+  with_articles((admin, ann) => {
+    item = if each(true, false) { new_entry(ann, vague) } else { new_draft(ann, vague) }
+    change = draft_change(admin, [minutes_to_integer])
+    expect repair_minutes(ann, change, item, "3").status() == 200
+
+    rewrite(ann, item, `{"title":"Tea","minutes":"12"}`)
+    rewrite(ann, item, vague)
+    expect admin.get("{change}/trial").int_at("repairs_needed") == 1
   })
 }

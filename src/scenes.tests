@@ -70,6 +70,16 @@ pub fn revise_entry(author: TestClient, entry: Str) -> Text {
   "/drafts/{author.post("{entry}/drafts", "").text_at("id")}"
 }
 
+// Replaces the fields of an entry or a draft, as its editor would.
+pub fn rewrite(author: TestClient, item: Str, fields: Str) {
+  draft: Text = if item.starts_with("/entries/") { revise_entry(author, item) } else { item }
+  seen = author.get(draft)
+  (revision, version) = (seen.int_at("revision"), seen.int_at("model_version"))
+  body = `{"revision":` + "{revision}" + `,"model_version":` + "{version}" + `,"fields":` + "{fields}}"
+  expect author.put(draft, body).status() == 200
+  if draft != item { expect author.post("{draft}/publish", `{"revision":2}`).status() == 200 }
+}
+
 // Publishes revision 1 of a change, and accepts the losses that this trial of it showed.
 pub fn publish_accepting(admin: TestClient, change: Str, trial: Reply) -> Reply {
   fingerprint = trial.text_at("losses_fingerprint")
