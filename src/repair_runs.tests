@@ -1,16 +1,19 @@
-// Runs generated repairs and edits of steps on the server, and checks where each repair lands.
+// Runs generated repairs, edits and new steps on the server, and checks where each repair lands.
 import json
 import server/scenarios { TestClient }
-import ./scenes { draft_change, new_draft, new_entry, publish_steps, with_articles }
+import ./scenes { draft_change, new_draft, new_entry, publish_steps, rewrite, with_articles }
 
-// The two fields, by the names that they start with. Both hold "a few".
+// The two fields, by the names that they start with. Neither ever holds a number.
 type Original = minutes | byline
 
 // The change always ends by turning one of the fields into the integer `count`.
 type Action =
   | repair
   | aim_at(Original, takes_detour: Bool)
-  | swap_names  // in another change, after which this one's steps are sent again as they were
+  | reword(Original)
+  | retitle
+  | swap_names  // in another change, which makes this one outdated
+  | resend_steps
 
 data PlainRepair { made_for: Original, value: Int }
 
@@ -20,7 +23,10 @@ data Desk {
   revision: Int = 1,
   steps: List<Text>,
   aimed_at: Original = :minutes,
+  is_split: Bool,  // whether the steps split the field, or rename it
   is_swapped: Bool = false,
+  is_outdated: Bool = false,
+  texts: [Text; 2] = ["a few", "a few"],
   repair: PlainRepair? = none,
 }
 
@@ -34,16 +40,27 @@ fn Desk.name_of(self, field: Original) -> Text {
 
 fn rename(from: Str, to: Str) -> Text { `{"op":"rename","field":"` + from + `","to":"` + to + `"}` }
 
-fn steps_for(name: Str, takes_detour: Bool) -> List<Text> {
+fn steps_for(name: Str, is_split: Bool, takes_detour: Bool) -> List<Text> {
+  if takes_detour {
+    return [rename(name, "spare")] + steps_for("spare", is_split, false)
+  }
+
+  split = `{"op":"split","separator":"|","first":"count","second":"rest","field":"` + name + `"}`
   to_integer = `{"op":"change_type","field":"count","to":"integer"}`
-  if not takes_detour { return [rename(name, "count"), to_integer] }
-  [rename(name, "spare"), rename("spare", "count"), to_integer]
+  [if is_split { split } else { rename(name, "count") }, to_integer]
+}
+
+fn Desk.write(self, author: TestClient, title: Str) {
+  var fields = json.object().put("title", title)
+  for field in Original.all { fields = fields.put(@name_of(field), @texts[Int(field)]) }
+  rewrite(author, @item, fields.finish())
 }
 
 fn Desk.send_steps(edit self, admin: TestClient) {
   body = `{"revision":` + "{@revision}" + `,"steps":{"article":[` + @steps.join(",") + "]}}"
   expect admin.put(@change, body).status() == 200
   @revision += 1
+  @is_outdated = false
 }
 
 // What `count` should come to, or none if it needs repair.
@@ -54,28 +71,35 @@ fn Desk.count(self) -> Int? {
 
 fn Desk.act(edit self, action: Action, number: Int, admin: TestClient, ann: TestClient) {
   match action {
-    :repair => if @count() is none {
+    :repair => if @count() is none and not @is_outdated {
       body = json.object()
         .put("revision", @revision)
         .put("item", @item)
         .put("step", @steps.size - 1)
-        .put("saw", "a few")
+        .put("saw", @texts[Int(@aimed_at)])
         .put("value", number)
       expect ann.post("{@change}/repairs", body.finish()).status() == 200
       @repair = PlainRepair { made_for: @aimed_at, value: number }
     }
     :aim_at(field, takes_detour) => {
-      @steps = steps_for(@name_of(field), takes_detour)
+      @steps = steps_for(@name_of(field), @is_split, takes_detour)
       @aimed_at = field
       @send_steps(admin)
     }
+    :reword(field) => {
+      @texts[Int(field)] = if @texts[Int(field)] == "a few" { "a lot" } else { "a few" }
+      @write(ann, "Tea")
+      if @repair?.made_for == field { @repair = none }
+    }
+    :retitle => @write(ann, "Tea {number}")
     :swap_names => {
       swap = [rename("minutes", "spare"), rename("byline", "minutes"), rename("spare", "byline")]
       publish_steps(admin, [swap.join(",")])
       @is_swapped = not @is_swapped
       @aimed_at = @aimed_at.other()
-      @send_steps(admin)
+      @is_outdated = true
     }
+    :resend_steps => @send_steps(admin)
   }
 }
 
@@ -84,16 +108,18 @@ type Actions = List<Action> where it.size <= 12
 test "a repair is used for the value that it was made for, and for no other" (
   actions: Actions,
   is_live: Bool,
+  is_split: Bool,
 ) with scenarios {
   set_time_limit(120s)
   with_articles((admin, ann) => {
     fields = `{"title":"Tea","minutes":"a few","byline":"a few"}`
     item = if is_live { new_entry(ann, fields) } else { new_draft(ann, fields) }
-    steps = steps_for("minutes", takes_detour: false)
-    var desk = Desk { item, change: draft_change(admin, [steps.join(",")]), steps }
+    steps = steps_for("minutes", is_split, takes_detour: false)
+    var desk = Desk { item, change: draft_change(admin, [steps.join(",")]), steps, is_split }
     opening: List<Action> = [:repair]
-    for number, action in opening + actions {
+    for number, action in opening + actions + [:resend_steps] {
       desk.act(action, number, admin, ann)
+      if desk.is_outdated { continue }
       preview = ann.get("{desk.change}/preview?item={item}")
       if desk.count() is some(count) {
         expect preview.int_at("findings.size") == 0 and preview.int_at("fields.count") == count
