@@ -37,9 +37,10 @@
 - A draft's unconvertible value holds up the change until its author repairs or edits it. An
   administrator may give the value up instead, which is then a loss to accept.
 - A repair takes effect only when its change is published. It survives other edits to the item and
-  to the steps, and lapses if the value or the step that it answers changes. It's for one field,
-  and never passes to another that takes that field's name. If a change has equal steps, a repair
-  answers only one of them: the first, say, or the second.
+  to the steps. It ends for good when its field is edited, or the field that it's split from, and
+  it isn't used while its step is gone or meets another value.
+- A repair is for one field, and never passes to another that takes that field's name. If a change
+  has equal steps, a repair answers only one of them: the first, say, or the second.
 - A repair that would replace another, or leave it unused, gets 409 unless it names the latest
   `repairs_revision`. Repairs of different values don't get in each other's way.
 - A repair can answer a loss from a change of type, but not one from removing a field.

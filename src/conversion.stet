@@ -27,9 +27,9 @@ pub data Finding is Json {
 
 // An editor's answer to a finding: where `step` meets the value `saw`, the field is to get `value`.
 // With no `value` it's left empty, which is a loss. A repair names the step and the value, and not
-// their positions or revisions, so it outlasts edits to anything else, and never replaces a value
-// that the editor didn't see. A step may come to meet another field of the same name, so `origin`
-// says which field it's for, and `occurrence` says which of several equal steps.
+// their positions or revisions, so it outlasts edits to anything else. A step may come to meet
+// another field of the same name, so `origin` says which field it's for, and `occurrence` says
+// which of several equal steps. `repairs.lapse` removes it when that field is edited.
 pub data Repair is Json {
   step: Step,
   occurrence: Int = 0,

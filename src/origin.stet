@@ -25,4 +25,9 @@ pub fn Origin.of(field: Str, history: [Step]) -> Origin {
   Origin { added_as: name, parts }
 }
 
+// Whether this is that field, or was split from it.
+pub fn Origin.comes_from(self, source: Origin) -> Bool {
+  Origin { ..self, parts: @parts.first_items(source.parts.size) } == source
+}
+
 fn adds(step: Step, name: Str) -> Bool { step is :add(add) and add.field == name }

@@ -7,6 +7,7 @@ import server/verbs { Verbs }
 import ./conversion { Conversion, Finding, Repair, Status }
 import ./drafts
 import ./model { Fields, Value }
+import ./origin { Origin }
 import ./state { Repairs, State, admin_role, database, require_revision }
 import ./steps { Plan }
 
@@ -174,4 +175,26 @@ fn clear_repairs(edit state: State, change_id: Str, item_id: Str, seen: Int) {
 
   require_revision(state.repairs_revision(change_id, item_id), seen)
   state.repairs.put((change_id, item_id), Repairs { list: [], revision: seen + 1 })
+}
+
+// Call this when an editor replaces an item's fields. In every open change, it ends the repairs
+// that come from a field whose value is no longer the same.
+pub fn lapse(edit state: State, content_type: Str, item_id: Str, was: Fields, now: Fields) {
+  claim identical(state, State { ..old state, repairs: state.repairs })
+
+  change_ids = state.changes.all().keys().filter(id => state.repairs.has((id, item_id)))
+  if change_ids.is_empty() { return }
+
+  history = state.steps_since(content_type, 0)
+  edited = (was.keys() + now.keys())
+    .filter(name => was.get(name) != now.get(name))
+    .map(name => Origin.of(name, history))
+  for change_id in change_ids {
+    Repairs { list, revision } =
+      state.repairs.get((change_id, item_id)) else panic("it has repairs")
+    kept = list.filter(repair => not edited.any(field => repair.field_origin().comes_from(field)))
+    if kept.size < list.size {
+      state.repairs.put((change_id, item_id), Repairs { list: kept, revision: revision + 1 })
+    }
+  }
 }

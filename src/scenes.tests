@@ -75,9 +75,12 @@ pub fn rewrite(author: TestClient, item: Str, fields: Str) {
   draft: Text = if item.starts_with("/entries/") { revise_entry(author, item) } else { item }
   seen = author.get(draft)
   (revision, version) = (seen.int_at("revision"), seen.int_at("model_version"))
-  body = `{"revision":` + "{revision}" + `,"model_version":` + "{version}" + `,"fields":` + "{fields}}"
+  body =
+    `{"revision":` + "{revision}" + `,"model_version":` + "{version}" + `,"fields":` + "{fields}}"
   expect author.put(draft, body).status() == 200
-  if draft != item { expect author.post("{draft}/publish", `{"revision":2}`).status() == 200 }
+  if draft != item {
+    expect author.post("{draft}/publish", `{"revision":2}`).status() == 200
+  }
 }
 
 // Publishes revision 1 of a change, and accepts the losses that this trial of it showed.
