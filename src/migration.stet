@@ -22,6 +22,18 @@ pub fn Migration.new(start: Model, steps: Steps, history: Map<Text, List<Step>>)
 
   var plans = Map<Text, Plan>(), model = copy start
   for content_type, type_steps in steps {
+    invariant every name, its_steps in steps {
+      _rest.has(name) or is_planned(start, name, its_steps, plans, model)
+    }
+
+    invariant every name: Text {
+      if plans.has(name) {
+        any known, _ in steps { known == name }
+      } else {
+        identical(model.get(name), start.get(name))
+      }
+    }
+
     earlier = history.get(content_type) else []
     plan = Plan(start.get(content_type) else Shape(), type_steps, earlier) catch bad {
       fail error.with_field(misfit_error(bad.misfit), "steps.{content_type}[{bad.index}]")
@@ -41,14 +53,7 @@ pub fn Migration.new(start: Model, steps: Steps, history: Map<Text, List<Step>>)
 // Each type that has steps goes through them from its shape in `start`. No other type changes.
 pub spec fn Migration.follows(self, start: Model, steps: Steps) -> Bool {
   (every content_type, type_steps in steps {
-    @plans.get(content_type) is some(plan)
-      and plan.steps == type_steps
-      and (if start.get(content_type) is some(shape) {
-        identical(plan.shapes[0], shape)
-      } else {
-        plan.shapes[0].is_empty()
-      })
-      and identical(@model.get(content_type), some(plan.final_shape()))
+    is_planned(start, content_type, type_steps, @plans, @model)
   })
     and every content_type: Text {
       if @plans.has(content_type) {
@@ -57,6 +62,23 @@ pub spec fn Migration.follows(self, start: Model, steps: Steps) -> Bool {
         identical(@model.get(content_type), start.get(content_type))
       }
     }
+}
+
+spec fn is_planned(
+  start: Model,
+  content_type: Str,
+  type_steps: [Step],
+  plans: Map<Text, Plan>,
+  model: Model,
+) -> Bool {
+  plans.get(content_type) is some(plan)
+    and plan.steps == type_steps
+    and (if start.get(content_type) is some(shape) {
+      identical(plan.shapes[0], shape)
+    } else {
+      plan.shapes[0].is_empty()
+    })
+    and identical(model.get(content_type), some(plan.final_shape()))
 }
 
 table misfit_error(misfit: Misfit) -> error.Error {
