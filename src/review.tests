@@ -81,3 +81,17 @@ test "a trial lists every finding of an item, beside one that's been repaired" {
     expect [0, 1].map(at => tried.text_at("items.0.findings.{at}.value")) == ["Ann", "Tea"]
   })
 }
+
+test "a later page's fingerprint doesn't accept a loss that came to an earlier page unseen" {
+  with_articles((admin, ann) => {
+    for _ in 0..2 { _ = new_entry(ann, `{"title":"Tea","byline":"Ann"}`) }
+    change = draft_change(admin, [`{"op":"remove","field":"byline"}`])
+    first = admin.get("{change}/trial?limit=1")
+
+    // Drafts come before entries, so this belongs on the page that has been read.
+    _ = new_draft(ann, `{"byline":"Bo"}`)
+    last = admin.get("{change}/trial?limit=1&from={first.text_at("next")}")
+    expect last.json_at("next") == "null" and not last.contains(`"Bo"`)
+    expect last.json_at("losses_fingerprint") == "null"
+  })
+}
