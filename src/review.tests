@@ -95,3 +95,41 @@ test "a later page's fingerprint doesn't accept a loss that came to an earlier p
     expect last.json_at("losses_fingerprint") == "null"
   })
 }
+
+// An edit to one of three entries, which gives it a byline that's never been used, or takes it
+// away.
+type Place = first | second | third
+data Edit { entry: Place, has_byline: Bool }
+
+test "the last page of a trial accepts only losses that its pages showed" (edits: [Edit?; 2]) {
+  with_articles((admin, ann) => {
+    var bylines: List<Text?> = ["A", "B", "C"]
+    entries = ["A", "B", "C"].map(name => new_entry(ann, `{"title":"T","byline":"` + name + `"}`))
+    change = draft_change(admin, [`{"op":"remove","field":"byline"}`])
+
+    var page = admin.get("{change}/trial?limit=1"), shown = copy page.body
+    for at, planned in edits {
+      if page.json_at("next") == "null" { break }
+      if planned is some(it) {
+        byline: Text? = if it.has_byline { "New {at}" } else { none }
+        fields = json.object().put("title", "T").put("byline", byline else "")
+        scenes.rewrite(ann, entries[Int(it.entry)], fields.finish())
+        bylines[Int(it.entry)] = byline
+      }
+
+      page = admin.get("{change}/trial?limit=1&from={page.text_at("next")}")
+      shown.add(page.body)
+    }
+
+    body = `{"revision":1,"accept_losses":` + page.json_at("losses_fingerprint") + "}"
+    if admin.post("{change}/publish", body).status() == 200 {
+      expect bylines.all(byline => if byline is some(lost) {
+        shown.contains(json.quote(lost))
+      } else {
+        true
+      })
+    } else {
+      expect edits.any(planned => planned is not none)
+    }
+  })
+}
