@@ -85,7 +85,7 @@ and often a `field`. A list takes `?limit=` and `?from=`, which is the last page
 | `DELETE /drafts/:id` | For its author or an administrator |
 | `DELETE /entries/:type/:id?revision=` | Withdraws an entry |
 | `GET /changes`, `/changes/:id` | The open changes, and the model that one leads to |
-| `GET /changes/:id/trial?only=` | Counts, and a list of items with their findings. `only` is `needs_repair` or `loss` |
+| `GET /changes/:id/trial?only=` | Counts, and a list of items with their findings. `only` is `needs_repair` or `loss`. A later page has no `losses_fingerprint` if the losses have changed since the first, so start again |
 | `GET /changes/:id/preview?item=` | One item as it would be, and its `repairs_revision`. `item` is its path, as in the trial |
 | `POST /changes/:id/repairs` `{revision, item, step, saw?, value, repairs_revision?}` | Answers the finding with that `step`, whose value is `saw`. A null `value` gives it up, which is a loss. To take the place of an earlier repair, send `repairs_revision` |
 | `DELETE /changes/:id/repairs?item=&repairs_revision=` | Withdraws an item's repairs |
@@ -95,7 +95,7 @@ and often a `field`. A list takes `?limit=` and `?from=`, which is the last page
 |-|-|
 | `POST /changes` `{steps}` | `steps` has a list for each type that changes |
 | `PUT /changes/:id` `{revision, steps}`, `DELETE /changes/:id` | |
-| `POST /changes/:id/publish` `{revision, accept_losses?}` | `accept_losses` is the trial's `losses_fingerprint`, and accepts exactly the losses that it listed |
+| `POST /changes/:id/publish` `{revision, accept_losses?}` | `accept_losses` is the trial's `losses_fingerprint`. It accepts exactly that trial's losses, on all of its pages, so read them and send the last page's |
 | `POST /members` `{name, password}`, `DELETE /members/:id` | Adds or disables an editor |
 
 ## Limits

@@ -16,6 +16,11 @@ pub fn add_routes(edit router: http.Router<Text>) {
 
 data Wanted is http.Query { only: Trouble?, from: Text = "", limit: PageSize = 50 }
 
+// A page's `next` is its fingerprint, if it has one, and then the path of the next page's first
+// item.
+fn Wanted.earlier_fingerprint(self) -> Str { @from.cut('/').0 }
+fn Wanted.first_path(self) -> Str { @from[@earlier_fingerprint().size..] }
+
 data Troubled { item: Text, findings: List<Finding> }
 
 // The summary covers all of the content, whichever page of items this is.
@@ -28,18 +33,18 @@ const max_page_bytes = 4 << 20
 fn report(_: SignedIn<Text>, request: Request, id: Str, wanted: Wanted) -> Report {
   database.read(request, state => {
     change = state.current_change(id)
-    var items = List<Troubled>(), page_bytes = 0, next: Text? = none
+    var items = List<Troubled>(), page_bytes = 0, next_path: Text? = none
     tried = trial.run(
       state,
       id,
       state.migration(change),
       keeps_results: false,
       (item, converted) => {
-        if next is not none or item.path() < wanted.from { return }
+        if next_path is not none or item.path() < wanted.first_path() { return }
         findings = converted.findings.filter(it => wanted.only is none or wanted.only == it.trouble)
         if findings.is_empty() { return }
         if items.size == wanted.limit or page_bytes >= max_page_bytes {
-          next = item.path()
+          next_path = item.path()
         } else {
           page_bytes += json.encode(findings).size
           items.push(Troubled { item: item.path(), findings })
@@ -47,6 +52,13 @@ fn report(_: SignedIn<Text>, request: Request, id: Str, wanted: Wanted) -> Repor
       },
     )
 
-    Report { revision: change.revision, summary: format.Flat(tried.summary), items, next }
+    // If the losses have changed since an earlier page was read, that page may have lacked one.
+    var summary = copy tried.summary
+    if not wanted.from.is_empty() and summary.losses_fingerprint != wanted.earlier_fingerprint() {
+      summary.losses_fingerprint = none
+    }
+
+    next = next_path.map(path => (summary.losses_fingerprint else "") + path)
+    Report { revision: change.revision, summary: format.Flat(summary), items, next }
   })
 }

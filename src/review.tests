@@ -92,7 +92,7 @@ test "a later page's fingerprint doesn't accept a loss that came to an earlier p
     _ = new_draft(ann, `{"byline":"Bo"}`)
     last = admin.get("{change}/trial?limit=1&from={first.text_at("next")}")
     expect last.json_at("next") == "null" and not last.contains(`"Bo"`)
-    expect last.json_at("losses_fingerprint") == "null"
+    expect last.int_at("losses") == 3 and not last.contains("losses_fingerprint")
   })
 }
 
@@ -121,15 +121,12 @@ test "the last page of a trial accepts only losses that its pages showed" (edits
       shown.add(page.body)
     }
 
-    body = `{"revision":1,"accept_losses":` + page.json_at("losses_fingerprint") + "}"
-    if admin.post("{change}/publish", body).status() == 200 {
-      expect bylines.all(byline => if byline is some(lost) {
-        shown.contains(json.quote(lost))
-      } else {
-        true
-      })
-    } else {
+    if not page.contains("losses_fingerprint") {
       expect edits.any(planned => planned is not none)
+      return
     }
+
+    expect scenes.publish_accepting(admin, change, page).status() == 200
+    for byline in bylines { expect shown.contains(json.quote(byline else continue)) }
   })
 }
