@@ -72,7 +72,7 @@ pub fn State.shape(self, content_type: Str) -> Shape? { @shape_at(content_type, 
 pub fn State.steps_since(self, content_type: Str, version: Int) -> List<Step> {
   var found = List<Step>()
   for row in @versions.all().after(version) {
-    for changed, type_steps in row.value().steps {
+    for changed, type_steps in row.read(published => copy published.steps) {
       if changed == content_type { found.extend(type_steps) }
     }
   }
@@ -116,7 +116,7 @@ pub fn State.migration(self, change: Change) -> Migration {
   start = @model_at(change.base_version) else panic("a change starts from a published model")
   var history = Map<Text, List<Step>>()
   for row in @versions.all().through(change.base_version) {
-    for changed, type_steps in row.read(version => copy version.steps) {
+    for changed, type_steps in row.read(published => copy published.steps) {
       if change.steps.has(changed) { history.get_or_insert(changed, []).extend(type_steps) }
     }
   }

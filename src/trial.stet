@@ -93,7 +93,7 @@ fn affected_items(state: State, migration: Migration) -> List<Item> {
       every earlier in 0..at { items[earlier] != items[at] }
     }
 
-    content_type = row.value().content_type
+    content_type = row.read(draft => copy draft.content_type)
     if migration.plans.has(content_type) {
       items.push(Item { status: :draft, content_type, id: row.key() })
     }
