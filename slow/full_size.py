@@ -29,7 +29,7 @@ class Client:
         response = self.connection.getresponse()
         reply = response.read()
         assert response.status == status, (method, path, response.status, reply[:300])
-        return json.loads(reply)
+        return json.loads(reply or "null")
 
     def timed(self, label, *request):
         began = time.monotonic()
@@ -64,8 +64,12 @@ def publish(admin, label, steps, losses):
     admin.timed(f"publication of {label}", "POST", f"{change}/publish", approval)
 
 
+def log_in():
+    return Client().call("POST", "/login", {"name": "root", "password": "root passphrase"})["token"]
+
+
 def exercise():
-    token = Client().call("POST", "/login", {"name": "root", "password": "root passphrase"})["token"]
+    token = log_in()
     admin = Client(token)
     change = admin.draft_change([{"op": "add", "field": name, "kind": "text"} for name in article(0)["fields"]])
     admin.call("POST", f"{change}/publish", {"revision": 1})
@@ -92,7 +96,8 @@ def exercise():
     publish(admin, "a loss in every item", [{"op": "remove", "field": "body"}], losses=ITEMS)
 
 
-def main():
+def run(scene):
+    """Calls `scene` while a new server runs, and prints the server's peak memory."""
     with tempfile.TemporaryDirectory() as folder:
         settings = {"PORT": str(PORT), "ADMIN_NAME": "root", "ADMIN_PASSWORD": "root passphrase"}
         server = subprocess.Popen(
@@ -100,7 +105,7 @@ def main():
         )
         try:
             server.stdout.readline()
-            exercise()
+            scene()
             with open(f"/proc/{server.pid}/status") as status:
                 print(next(line for line in status if line.startswith("VmHWM")), end="")
         finally:
@@ -109,4 +114,4 @@ def main():
 
 
 if __name__ == "__main__":
-    main()
+    run(exercise)

@@ -1,0 +1,36 @@
+#!/usr/bin/env python3
+"""Abandons a change that has a repair for each of 100,000 drafts, which have 200 fields.
+
+Usage: slow/abandon.py PROGRAM [PORT]
+"""
+from concurrent.futures import ProcessPoolExecutor
+
+from full_size import ITEMS, WRITERS, Client, log_in, run
+
+FIELDS = {f"f{number}": "a few" for number in range(200)}
+
+
+def write_and_repair(token, change):
+    client = Client(token)
+    for _ in range(ITEMS // WRITERS):
+        draft = client.call("POST", "/drafts", {"content_type": "article", "model_version": 1, "fields": FIELDS}, 201)
+        repair = {"revision": 1, "item": f"/drafts/{draft['id']}", "step": 0, "saw": "a few", "value": 3}
+        client.call("POST", f"{change}/repairs", repair)
+
+
+def exercise():
+    token = log_in()
+    admin = Client(token)
+    change = admin.draft_change([{"op": "add", "field": name, "kind": "text"} for name in FIELDS])
+    admin.call("POST", f"{change}/publish", {"revision": 1})
+    change = admin.draft_change([{"op": "change_type", "field": "f0", "to": "integer"}])
+    with ProcessPoolExecutor(WRITERS) as pool:
+        list(pool.map(write_and_repair, [token] * WRITERS, [change] * WRITERS))
+
+    admin = Client(token)  # The first connection may have been closed as idle.
+    admin.timed("abandoning the change", "DELETE", change, None, 204)
+    admin.call("GET", change, None, 404)
+
+
+if __name__ == "__main__":
+    run(exercise)
