@@ -102,9 +102,10 @@ and often a `field`. A list takes `?limit=` and `?from=`, which is the last page
 There can be 100,000 entries and drafts together, 200 types, 200 fields in a type, 100 open changes,
 and 500 steps for a type in one change. A draft is sent in up to 1 MiB, and a change in 64 KiB.
 
-Content is kept in memory as well as on disk. Other writes wait for a publication, which has a
-minute of CPU time. With 100,000 items of 2 KB, one took 4 s (15 s with 500 steps), and the server
-peaked at 0.9 GB. `slow/full_size.py tmp/main` measures that.
+Content is kept in memory as well as on disk. Other writes wait while a change is published or
+abandoned, which has a minute of CPU time. With 100,000 items of 2 KB, a publication took 4 s (15 s
+with 500 steps), and the server peaked at 0.9 GB. `slow/full_size.py tmp/main` measures that, and
+`slow/abandon.py tmp/main` abandons a change that has a repair for every item.
 
 ## How sure it is
 The numbers are those of the rules in NOTES.md. Every proof takes the store's word for what its

@@ -1,6 +1,7 @@
 // The routes with which an administrator drafts a model change.
 import error
 import json { Json }
+import system
 import server/http { Created, Reply, Request, Response, SignedIn, Staff }
 import server/verbs { Verbs }
 import ./migration { Steps }
@@ -12,8 +13,12 @@ pub fn add_routes(edit router: http.Router<Text>) {
   router.read("GET /changes/:id", show)
   router.write("POST /changes", create)
   router.write("PUT /changes/:id", replace_steps)
-  router.write("DELETE /changes/:id", abandon)
+  router.with(closing_limits, group => group.write("DELETE /changes/:id", abandon))
 }
+
+// Publishing or abandoning a change may touch a row for every entry and draft, so it needs more
+// than an ordinary request is given.
+pub const closing_limits = http.Options { time_limit: 120s, cpu: 60s, memory: system.no_limit }
 
 data ChangeSummary is Json { id: Text, revision: Int, base_version: Int, is_outdated: Bool }
 data ChangeList is Json { changes: List<ChangeSummary> }

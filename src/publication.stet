@@ -3,9 +3,9 @@ part validity
 
 import error
 import json { Json }
-import system
 import server/http { Request, Response, Staff }
 import server/verbs { Verbs }
+import ./changes
 import ./conversion { Conversion }
 import ./fingerprint
 import ./migration { Migration }
@@ -13,10 +13,7 @@ import ./state { Draft, Entry, SetAside, State, Version, database, require_revis
 import ./trial { Item, Summary, Trial, Tried }
 
 pub fn add_routes(edit router: http.Router<Text>) {
-  // This rewrites every entry, so it needs more than an ordinary request is given.
-  router.with(http.Options { time_limit: 120s, cpu: 60s, memory: system.no_limit }, group => {
-    group.write("POST /changes/:id/publish", publish)
-  })
+  router.with(changes.closing_limits, group => group.write("POST /changes/:id/publish", publish))
 }
 
 // `accept_losses` is the `losses_fingerprint` of the trial that the administrator read.

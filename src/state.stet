@@ -172,10 +172,9 @@ pub State is saved_state.Stored {
     tx.guard_rule("only the team changes content", tx.user_id != "" or content_untouched)
 
     repaired_by_author = repairs.all_changes(before.repairs, ((_, item_id), was, now) => {
-      draft = drafts.get(item_id) else return true
+      author = drafts.read(item_id, draft => copy draft.author) else return true
       earlier = was?.list else []
-      draft.author == tx.user_id
-        or (now?.list else []).all(it => it.value is none or earlier.has(it))
+      author == tx.user_id or (now?.list else []).all(it => it.value is none or earlier.has(it))
     })
 
     tx.guard_rule("only its author gives a draft new values in a repair", repaired_by_author)
