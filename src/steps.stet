@@ -103,9 +103,9 @@ pub fn Step.reshape(self, before: Shape) -> Shape {
 pub type Plan {
   pub readonly steps: List<Step>,
   pub readonly shapes: List<Shape>,
-  history: List<Step>,  // the published steps that led to the first shape
+  history: List<Step>,  // the published steps that led to the first shape, and then these
 }
-  claim @shapes.size == @steps.size + 1
+  claim @shapes.size == @steps.size + 1 and @history.size >= @steps.size
   claim every at in 0..@steps.size {
     @steps[at].misfit(@shapes[at]) is none
       and identical(@shapes[at + 1], @steps[at].reshape(@shapes[at]))
@@ -113,7 +113,7 @@ pub type Plan {
 
 pub data BadStep { index: Int, misfit: Misfit }
 
-pub fn Plan.new(start: Shape, steps: [Step], take history: List<Step> = []) -> Plan {
+pub fn Plan.new(start: Shape, steps: [Step], earlier: [Step] = []) -> Plan {
   claim if succeeds { identical(result.shapes[0], start) and result.steps == steps }
 
   var shapes: List<Shape> = [start]
@@ -122,7 +122,7 @@ pub fn Plan.new(start: Shape, steps: [Step], take history: List<Step> = []) -> P
     shapes.push(step.reshape(shapes[index]))
   }
 
-  Plan { steps, shapes, history }
+  Plan { steps, shapes, history: earlier + steps }
 }
 
 pub fn Plan.final_shape(self) -> read Shape { @shapes[@steps.size] }
@@ -138,5 +138,5 @@ pub fn Plan.occurrence(self, at: Int) -> Int {
 pub fn Plan.origin(self, at: Int) -> Origin {
   require 0 <= at < @steps.size
 
-  Origin.of(@steps[at].field(), @history + @steps[..at])
+  Origin.of(@steps[at].field(), @history[..@history.size - @steps.size + at])
 }
