@@ -13,6 +13,14 @@
 - **Does deleting count as overwriting, in rule 6?** Here it does for entries and repairs, whose
   withdrawal has to name the latest revision. Discarding a draft or abandoning a change names none,
   and removes even the edits and repairs that its sender hasn't seen.
+- **Should a repair name the revision of its item?** Here it names only the value that it replaces.
+  So one that fills a gap is accepted even if the item was edited after its sender read the trial.
+- **Is a default an edit?** Here it isn't. If the field is made optional again, a draft from before
+  can be published over the entry, and the default goes with no warning.
+- **Are steps that cancel out reversible?** Here each is undone in turn. After text to integer and
+  back, an app from before is refused a new "abc", though that would fit its model.
+- **Is there a limit on an entry's size?** Here there's only one on a request. Repairs and defaults
+  can take an entry past 1 MiB, and a draft of it then can't be saved without being shortened.
 
 ## Rules that must always hold
 1. Every published entry satisfies the published model.
@@ -35,7 +43,8 @@
 - A draft with values set aside can't be published until its author clears them.
 - A draft whose entry has been withdrawn can't be published. Its fields can go in a new draft.
 - A draft's unconvertible value holds up the change until its author repairs or edits it. An
-  administrator may give the value up instead, which is then a loss to accept.
+  administrator may give the value up instead, which is then a loss to accept. Only the author can
+  withdraw that.
 - A repair takes effect only when its change is published. It survives other edits to the item and
   to the steps. It ends for good when its field is edited, or the field that it's split from, and
   it isn't used while its step is gone or meets another value.

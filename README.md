@@ -88,7 +88,7 @@ and often a `field`. A list takes `?limit=` and `?from=`, which is the last page
 | `GET /changes/:id/trial?only=` | Counts, and a list of items with their findings. `only` is `needs_repair` or `loss`. A later page has no `losses_fingerprint` if the losses have changed since the first, so start again |
 | `GET /changes/:id/preview?item=` | One item as it would be, and its `repairs_revision`. `item` is its path, as in the trial |
 | `POST /changes/:id/repairs` `{revision, item, step, saw?, value, repairs_revision?}` | Answers the finding with that `step`, whose value is `saw`. A null `value` gives it up, which is a loss. To take the place of an earlier repair, send `repairs_revision` |
-| `DELETE /changes/:id/repairs?item=&repairs_revision=` | Withdraws an item's repairs |
+| `DELETE /changes/:id/repairs?item=&repairs_revision=` | Withdraws an item's repairs. A draft's are only for its author |
 | `GET /members`, `POST /logout`, `POST /password` `{old_password, password}` | |
 
 | Administrators | |
@@ -107,6 +107,9 @@ abandoned, which has a minute of CPU time. With 100,000 items of 2 KB, a publica
 with 500 steps), and the server peaked at 0.9 GB. `slow/full_size.py tmp/main` measures that, and
 `slow/abandon.py tmp/main` abandons a change that has a repair for every item.
 
+Give the server about five times as much memory as its content takes. With less, a publication can
+be refused with 503 or 507 although its trial passed. Nothing is changed then.
+
 ## How sure it is
 The numbers are those of the rules in NOTES.md. Every proof takes the store's word for what its
 tables do, and covers the calls that return. None of them is about HTTP, sign-in or the disk.
@@ -117,13 +120,15 @@ tables do, and covers the calls that return. None of them is about HTTP, sign-in
   a kind accepts, and what shape a step leads to, are only tested.
 - **A conversion accounts for every value (2, 3).** At each step, the value is carried over so that
   it can be worked out again, or a finding quotes it, or a repair that was made for that step and
-  that value replaces it. No other field's value changes, a draft gets no default, and a value that
-  converts exactly is never listed. What a value converts to, and whether a finding is a loss or
-  needs repair, are only tested.
+  an equal value replaces it. No other field's value changes, a draft gets no default, and a value
+  that converts exactly is never listed. What a value converts to, and whether a finding is a loss or
+  needs repair, are only tested. So is that a repair stays with its own field, and ends when that
+  field is edited.
 - **A trial misses nothing (2).** It converts each entry and draft whose type has steps, once, from
   its own fields and repairs. Its counts are right, and its fingerprint is of exactly its losses,
   so two lists of losses could share one only by a collision in SHA-256. That the report's pages
-  show every finding is only tested.
+  show every finding, and that the last page's fingerprint covers only what they showed, are only
+  tested.
 - **A publication saves what was tried (2, 3, 4).** Any route that adds a version of the model
   saves, in the same write, each item's own conversion by an open change's steps. None of them
   needs repair, and no other entry or draft is added, changed or removed. A draft keeps its author,
@@ -141,7 +146,8 @@ tables do, and covers the calls that return. None of them is about HTTP, sign-in
   from. Saving or publishing a draft, replacing or withdrawing an entry, replacing a change's steps
   and withdrawing repairs each succeed only if the revision that was named is the latest. A new route
   has to make that comparison itself. That a good edit is accepted and saved as it was sent is only
-  tested.
+  tested. Three things remove work that their sender may not have seen: discarding a draft,
+  abandoning a change, and editing a field that has a repair.
 - **Who writes and who sees (7).** Outside a conversion, only its author writes a draft, though an
   administrator may discard it. Published versions are never altered. What `GET /model` and the two
   `GET /entries` routes reply, or refuse with, doesn't depend on any draft, open change or repair.
