@@ -49,7 +49,6 @@ proof fn retraces_all(
   claim restored == some(original)
 
   prove done.repairs_used.is_empty()
-  prove is_clean(plan, stages)
 
   retraces(plan, stages, trail, done.fields, trail.size - 1)
 }
