@@ -107,8 +107,8 @@ abandoned, which has a minute of CPU time. With 100,000 items of 2 KB, a publica
 with 500 steps), and the server peaked at 0.9 GB. `slow/full_size.py tmp/main` measures that, and
 `slow/abandon.py tmp/main` abandons a change that has a repair for every item.
 
-Give the server about five times as much memory as its content takes. With less, a publication can
-be refused with 503 or 507 although its trial passed. Nothing is changed then.
+A publication needs far more memory than its trial. Without enough, it gets 503 or 507 and changes
+nothing. For those 200 MB of content, `STET_MEMORY=1400M` was enough, and 1000M wasn't.
 
 ## How sure it is
 The numbers are those of the rules in NOTES.md. Every proof takes the store's word for what its
