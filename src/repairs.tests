@@ -2,7 +2,7 @@ import tasks
 import server/scenarios { Reply, TestClient, anonymous }
 import ./scenes {
   draft_change, new_draft, new_editor, new_entry, publish_accepting, refusal, revise_entry, rewrite,
-  with_articles,
+  with_articles, with_fields,
 }
 
 with scenarios
@@ -219,5 +219,76 @@ test "a repair that has lapsed doesn't replace an equal value that's written lat
     rewrite(ann, item, `{"title":"Tea","minutes":"12"}`)
     rewrite(ann, item, vague)
     expect admin.get("{change}/trial").int_at("repairs_needed") == 1
+  })
+}
+
+// Replaces the "TBC" that a change's first step can't convert.
+fn repair_tbc(editor: TestClient, change: Str, item: Str, seen: Int, value_json: Str) -> Reply {
+  body = `{"revision":1,"step":0,"saw":"TBC","item":"` + item + `","item_revision":` + "{seen}"
+  editor.post("{change}/repairs", body + `,"value":` + "{value_json}}")
+}
+
+test "a repair is refused if its entry has changed since its editor read it" {
+  with_fields(["byline"], (admin, ann, bob) => {
+    entry = new_entry(ann, `{"byline":"Cher"}`)
+    change = draft_change(admin, [
+      `{"op":"split","field":"byline","separator":" ","first":"given","second":"family"}`,
+      `{"op":"make_required","field":"family"}`,
+    ])
+    (trial, preview) = (ann.get("{change}/trial"), ann.get("{change}/preview?item={entry}"))
+    rewrite(bob, entry, `{"byline":"Madonna"}`)
+
+    opening = `{"revision":1,"step":1,"item":"` + entry + `",`
+    expect ann.post("{change}/repairs", opening + `"value":"Sarkisian"}`).status() == 400
+    expect trial.int_at("items.0.item_revision") == 1 and preview.int_at("item_revision") == 1
+    late = ann.post("{change}/repairs", opening + `"item_revision":1,"value":"Sarkisian"}`)
+    expect refusal(late) == "409 stale_revision"
+
+    again = ann.get("{change}/trial")
+    expect again.int_at("repairs_needed") == 1 and again.int_at("items.0.item_revision") == 2
+    informed = ann.post("{change}/repairs", opening + `"item_revision":2,"value":"Ciccone"}`)
+    expect informed.status() == 200
+    expect admin.post("{change}/publish", `{"revision":1}`).status() == 200
+    expect ann.get(entry).json_at("fields") == `{"given":"Madonna","family":"Ciccone"}`
+  })
+}
+
+test "giving a value up names the draft's revision too, and a saved repair outlasts other edits" {
+  with_fields(["title", "minutes"], (admin, ann, bob) => {
+    draft = new_draft(ann, `{"title":"A","minutes":"TBC"}`)
+    change = draft_change(admin, [minutes_to_integer])
+    rewrite(ann, draft, `{"title":"B","minutes":"TBC"}`)
+    expect refusal(repair_tbc(admin, change, draft, each(1, 3), "null")) == "409 stale_revision"
+    for seen in 1..=2 {
+      expect refusal(repair_tbc(bob, change, draft, seen, "null")) == "403 not_author"
+    }
+
+    expect ann.get("{change}/trial").int_at("items.0.item_revision") == 2
+    expect repair_tbc(ann, change, draft, 2, "5").int_at("item_revision") == 2
+    rewrite(ann, draft, `{"title":"C","minutes":"TBC"}`)
+    preview = ann.get("{change}/preview?item={draft}")
+    expect preview.json_at("fields") == `{"title":"C","minutes":5}`
+    expect preview.int_at("findings.size") == 0 and preview.int_at("item_revision") == 3
+  })
+}
+
+test "a repair that races an edit of its field is refused or ended, and never used" {
+  with_fields(["byline"], (admin, ann, bob) => {
+    entry = new_entry(ann, `{"byline":"Cher"}`)
+    change = draft_change(admin, [
+      `{"op":"split","field":"byline","separator":" ","first":"given","second":"family"}`,
+      `{"op":"make_required","field":"family"}`,
+    ])
+    draft = revise_entry(bob, entry)
+    rewrite(bob, draft, `{"byline":"Madonna"}`)
+    repair = `{"revision":1,"step":1,"item_revision":1,"value":"Sarkisian","item":"` + entry + `"}`
+    replies = simulate(only: [], () => tasks.map_index(2, n => {
+      if n == 0 { return bob.post("{draft}/publish", `{"revision":2}`) }
+      ann.post("{change}/repairs", repair)
+    }))
+
+    expect replies[0].status() == 200
+    expect replies[1].status() == 200 or refusal(replies[1]) == "409 stale_revision"
+    expect ann.get("{change}/preview?item={entry}").json_at("fields") == `{"given":"Madonna"}`
   })
 }

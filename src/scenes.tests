@@ -49,6 +49,16 @@ pub fn with_articles(scene: fn(TestClient, TestClient)) {
   })
 }
 
+// Runs a scene as an administrator, Ann and Bob, where an article has just these optional texts.
+pub fn with_fields(names: [Str], scene: fn(TestClient, TestClient, TestClient)) {
+  with_server(() => {
+    admin = signed_in("root")
+    additions = names.map(name => `{"op":"add","kind":"text","field":"` + name + `"}`)
+    publish_steps(admin, [additions.join(",")])
+    scene(admin, new_editor(admin, "ann"), new_editor(admin, "bob"))
+  })
+}
+
 // Starts a draft of an article in the latest model, and returns its path.
 pub fn new_draft(author: TestClient, fields: Str) -> Text {
   version = author.get("/model").int_at("model_version")
