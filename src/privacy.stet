@@ -26,6 +26,7 @@ pub fn keeps_unpublished_work_secret(
   state.drafts = copy other.drafts
   state.changes = copy other.changes
   state.repairs = copy other.repairs
+  state.seen = copy other.seen
   after = outcome_of(state, asked)
   proof_only(identical(before, after))
 }

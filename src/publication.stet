@@ -37,7 +37,7 @@ fn publish_change(edit state: State, id: Str, approval: Approval, now: Moment) -
           and approval.accept_losses == tried.summary.losses_fingerprint))
   }
 
-  // `State.rules` needs these three.
+  // `State.rules` needs these four.
   claim if succeeds { is_publication(old state, state, id) }
   claim if succeeds {
     state.model_version() == (old state).model_version() + 1
@@ -46,6 +46,10 @@ fn publish_change(edit state: State, id: Str, approval: Approval, now: Moment) -
   }
 
   claim if succeeds and (old state).is_valid() { state.is_valid() }
+  claim every key: (Text, Text) {
+    state.repairs.row(key) is none
+      or identical(state.repairs.row(key), (old state).repairs.row(key))
+  }
 
   // What's saved is what was tried, and the losses that were accepted are all of its losses.
   claim if succeeds {

@@ -7,6 +7,7 @@ import ./migration { Migration, Steps }
 import ./model { Fields, Model, Shape, Value }
 import ./publication { is_publication }
 import ./steps { Step }
+import ./trial { Item }
 
 // Every other member of the team is an editor.
 pub const admin_role = 1
@@ -40,6 +41,9 @@ pub data Draft {
   set_aside: List<SetAside> = [],
 }
 
+// What a request says that its sender has read.
+pub type Seen = item(Item, revision: Int)
+
 pub type State {
   // Versions are numbered from 1. Version 0 is the empty model, which has no row.
   pub versions: store.Table<Int, Version> = store.Table(),
@@ -47,6 +51,9 @@ pub type State {
   pub repairs: store.Table<(Text, Text), Repairs> = store.Table(),  // by change, and entry or draft
   pub entries: store.Table<(Text, Text), Entry> = store.Table(),    // by type and id
   pub drafts: store.Table<Text, Draft> = store.Table(),
+
+  // The rules can't see a request, so a route puts what it named here, under its sender's id.
+  pub seen: store.Table<Text, Seen, store.Unsaved> = store.Table(),
 }
 
 pub State is store.Tables
@@ -98,6 +105,14 @@ pub fn State.current_change(self, id: Str) -> Change {
   change
 }
 
+// Returns none if there's no such entry or draft.
+pub fn State.item_revision(self, item: Item) -> Int? {
+  match item.status {
+    :live => @entries.read((item.content_type, item.id), entry => entry.revision)
+    :draft => @drafts.read(item.id, draft => draft.revision)
+  }
+}
+
 pub fn State.repairs_for(self, change_id: Str, item_id: Str) -> List<Repair> {
   @repairs.get((change_id, item_id))?.list else []
 }
@@ -147,7 +162,7 @@ pub State is saved_state.Stored {
     }
 
     // A new table won't compile until it's listed here.
-    State { versions, changes, repairs, entries, drafts } = after
+    State { versions, changes, repairs, entries, drafts, seen } = after
 
     only_appended = versions.all_changes(before.versions, (number, was, _) => {
       was is none and number == before.model_version() + 1
@@ -195,6 +210,14 @@ pub State is saved_state.Stored {
     kept_revisions =
       tx.keeps_rule("each edit raises its row's revision by one", edits_are_counted(before, after))
     proved require kept_revisions
+
+    named = seen.get(tx.user_id)
+    kept_repairs = tx.keeps_rule(
+      "a repair is saved only for the revision of the item that its editor named",
+      repairs_are_informed(before, after, named),
+    )
+
+    proved require kept_repairs
   }
 }
 
@@ -240,6 +263,16 @@ inline fn edits_are_counted(before: State, after: State) -> Bool {
       follows(was?.revision, now?.revision)
         and (now is not none or not after.changes.has(change_id))
     })
+}
+
+inline fn repairs_are_informed(before: State, after: State, named: Seen?) -> Bool {
+  after.repairs.all_changes(before.repairs, ((_, item_id), was, now) => {
+    earlier = was?.list else []
+    (now?.list else []).all(repair => earlier.has(repair))
+      or (named is some(:item(item, revision))
+        and item.id == item_id
+        and after.item_revision(item) == revision)
+  })
 }
 
 // Whether a row was added with revision 1, moved on to its next revision, or removed.

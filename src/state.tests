@@ -110,7 +110,12 @@ test "a conversion publishes nothing and drops nothing" {
   expect broken_by_conversion(state => state.drafts.put("d", draft_by("admin", Fields()))) == rule
 }
 
+fn seen_draft(id: Str, revision: Int) -> Seen {
+  :item(Item { status: :draft, content_type: "article", id }, revision)
+}
+
 fn repair_draft(edit state: State, take value: Value?) {
+  for user_id in ["ann", "bo", "admin"] { state.seen.put(user_id, seen_draft("d", 1)) }
   step = title_to_integer()
   state.repairs.put(("c", "d"), Repairs { list: [Repair { step, saw: :text("few"), value }] })
 }
@@ -148,4 +153,30 @@ test "a draft can't be moved past an entry's edits, and a revision of repairs ca
   expect broken_rule("ann", state => state.drafts.put("d", rebased)) == rule
   expect broken_rule("ann", state => state.repairs.remove(("open", "e"))) == rule
   expect broken_rule("admin", state => state.close_change("open")) == ""
+}
+
+// Like `broken_rule`, for an edit whose request named this.
+fn broken_having_seen(user_id: Str, named: Seen?, make_edit: fn(edit State)) -> Text {
+  broken_rule(user_id, state => {
+    make_edit(edit state)
+    if named is some(seen) { state.seen.put(user_id, seen) } else { state.seen.remove(user_id) }
+  })
+}
+
+fn repair_entry(edit state: State) {
+  repair = Repair { step: title_to_integer(), saw: :text("Tea"), value: :integer(3) }
+  state.repairs.put(("open", "e"), Repairs { list: [repair], revision: 2 })
+}
+
+test "a repair is saved only for the revision of the item that its editor named" {
+  rule = "a repair is saved only for the revision of the item that its editor named"
+  revision = each(0, 1, 2)
+  expected = if revision == 1 { "" } else { rule }
+  entry = Seen.item(Item { status: :live, content_type: "article", id: "e" }, revision)
+  draft = seen_draft("d", revision)
+  expect broken_having_seen("ann", entry, state => repair_entry(edit state)) == expected
+  expect broken_having_seen("admin", draft, state => repair_draft(edit state, none)) == expected
+
+  expect broken_having_seen("ann", draft, state => repair_entry(edit state)) == rule
+  expect broken_having_seen("ann", none, state => repair_entry(edit state)) == rule
 }
