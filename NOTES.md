@@ -13,8 +13,6 @@
 - **Does deleting count as overwriting, in rule 6?** Here it does for entries and repairs, whose
   withdrawal has to name the latest revision. Discarding a draft or abandoning a change names none,
   and removes even the edits and repairs that its sender hasn't seen.
-- **Should a repair name the revision of its item?** Here it names only the value that it replaces.
-  So one that fills a gap is accepted even if the item was edited after its sender read the trial.
 - **Is a default an edit?** Here it isn't. If the field is made optional again, a draft from before
   can be published over the entry, and the default goes with no warning.
 - **Are steps that cancel out reversible?** Here each is undone in turn. After text to integer and
@@ -32,6 +30,7 @@
 6. Nobody's edit is overwritten by someone who hadn't seen it.
 7. Only an administrator changes the model, only the team changes content, and only the team sees
    drafts.
+8. A repair is saved only for the revision of the item that its editor named.
 
 ## Other rules
 - A field that's sent as null, "" or [] has no value, so it doesn't satisfy a required field.

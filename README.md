@@ -38,7 +38,8 @@ E=/entries/author/$(api /drafts/$D/publish '{"revision":1}' | get id)
 C=$(api /changes '{"steps":{"author":[{"op":"change_type","field":"born","to":"integer"},
   {"op":"split","field":"name","separator":" ","first":"given","second":"family"}]}}' | get id)
 api /changes/$C/trial
-api /changes/$C/repairs '{"revision":1,"item":"'$E'","step":0,"saw":"about 1970","value":1970}'
+api /changes/$C/repairs '{"revision":1,"item":"'$E'","item_revision":1,
+  "step":0,"saw":"about 1970","value":1970}'
 api /changes/$C/publish '{"revision":1}'
 api $E                    # born 1970, given "Ann", family "Lee"
 api "$E?model_version=1"  # born "1970", name "Ann Lee"
@@ -85,9 +86,9 @@ and often a `field`. A list takes `?limit=` and `?from=`, which is the last page
 | `DELETE /drafts/:id` | For its author or an administrator |
 | `DELETE /entries/:type/:id?revision=` | Withdraws an entry |
 | `GET /changes`, `/changes/:id` | The open changes, and the model that one leads to |
-| `GET /changes/:id/trial?only=` | Counts, and a list of items with their findings. `only` is `needs_repair` or `loss`. A later page has no `losses_fingerprint` if the losses have changed since the first, so start again |
-| `GET /changes/:id/preview?item=` | One item as it would be, and its `repairs_revision`. `item` is its path, as in the trial |
-| `POST /changes/:id/repairs` `{revision, item, step, saw?, value, repairs_revision?}` | Answers the finding with that `step`, whose value is `saw`. A null `value` gives it up, which is a loss. To take the place of an earlier repair, send `repairs_revision` |
+| `GET /changes/:id/trial?only=` | Counts, and a list of items, each with its `item_revision` and its findings. `only` is `needs_repair` or `loss`. A later page has no `losses_fingerprint` if the losses have changed since the first, so start again |
+| `GET /changes/:id/preview?item=` | One item as it would be, with its `item_revision` and `repairs_revision`. `item` is its path, as in the trial |
+| `POST /changes/:id/repairs` `{revision, item, item_revision, step, saw?, value, repairs_revision?}` | Answers the finding with that `step`, whose value is `saw`. `revision` is the change's, and `item_revision` is the entry's or draft's own. A null `value` gives it up, which is a loss. To take the place of an earlier repair, send `repairs_revision` |
 | `DELETE /changes/:id/repairs?item=&repairs_revision=` | Withdraws an item's repairs. A draft's are only for its author |
 | `GET /members`, `POST /logout`, `POST /password` `{old_password, password}` | |
 

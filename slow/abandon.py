@@ -14,7 +14,8 @@ def write_and_repair(token, change):
     client = Client(token)
     for _ in range(ITEMS // WRITERS):
         draft = client.call("POST", "/drafts", {"content_type": "article", "model_version": 1, "fields": FIELDS}, 201)
-        repair = {"revision": 1, "item": f"/drafts/{draft['id']}", "step": 0, "saw": "a few", "value": 3}
+        item = f"/drafts/{draft['id']}"
+        repair = {"revision": 1, "item": item, "item_revision": 1, "step": 0, "saw": "a few", "value": 3}
         client.call("POST", f"{change}/repairs", repair)
 
 

@@ -26,7 +26,8 @@ fn set_up_editor(name: Str) -> Customer {
   )
 
   change = scenes.draft_change(admin, [`{"op":"change_type","field":"minutes","to":"integer"}`])
-  repair = `{"revision":1,"step":0,"saw":"a few","value":3,"item":"` + entry + `"}`
+  repair =
+    `{"revision":1,"item_revision":1,"step":0,"saw":"a few","value":3,"item":"` + entry + `"}`
   _ = editor.post("{change}/repairs", repair)
   _ = editor.get("{change}/preview?item={entry}")
   other = scenes.draft_change(admin, [`{"op":"remove","field":"byline"}`])
@@ -83,7 +84,7 @@ test "a stranger can't tell that there's a draft, a change or a repair" with sce
       "change" => ("/changes", `{"steps":{"event":[{"op":"add","field":"day","kind":"date"}]}}`)
       else => (
         "{change}/repairs",
-        `{"revision":1,"step":0,"saw":"a few","value":3,"item":"` + entry + `"}`,
+        `{"revision":1,"item_revision":1,"step":0,"saw":"a few","value":3,"item":"` + entry + `"}`,
       )
     }
 

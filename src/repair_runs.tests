@@ -75,6 +75,7 @@ fn Desk.act(edit self, action: Action, number: Int, admin: TestClient, ann: Test
       body = json.object()
         .put("revision", @revision)
         .put("item", @item)
+        .put("item_revision", ann.get(@item).int_at("revision"))
         .put("step", @steps.size - 1)
         .put("saw", @texts[Int(@aimed_at)])
         .put("value", number)

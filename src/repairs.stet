@@ -4,12 +4,13 @@ import error
 import json { Json }
 import server/http { Request, Response, SignedIn }
 import server/verbs { Verbs }
-import ./conversion { Conversion, Finding, Repair, Status }
+import ./conversion { Conversion, Finding, Repair }
 import ./drafts
 import ./model { Fields, Value }
 import ./origin { Origin }
 import ./state { Repairs, State, admin_role, database, require_revision }
 import ./steps { Plan }
+import ./trial { Item }
 
 pub fn add_routes(edit router: http.Router<Text>) {
   router.read("GET /changes/:id/preview", preview)
@@ -23,8 +24,8 @@ pub fn add_routes(edit router: http.Router<Text>) {
 
 // An entry or a draft, and what a change has in store for it.
 type Subject {
-  id: Text,
-  status: Status,
+  item: Item,
+  revision: Int,
   author: Text?,  // only for a draft
   fields: Fields,
   plan: Plan,
@@ -37,19 +38,21 @@ fn find_subject(state: State, change_id: Str, path: Str) -> Subject {
     ["", "drafts", id] => {
       draft = error.found(state.drafts.get(id))
       plan = error.found(copy plans.get(draft.content_type))
-      Subject { id, status: :draft, author: draft.author, fields: draft.fields, plan }
+      item = Item { status: :draft, content_type: draft.content_type, id }
+      Subject { item, revision: draft.revision, author: draft.author, fields: draft.fields, plan }
     }
     ["", "entries", content_type, id] => {
       entry = error.found(state.entries.get((content_type, id)))
       plan = error.found(copy plans.get(content_type))
-      Subject { id, status: :live, author: none, fields: entry.fields, plan }
+      item = Item { status: :live, content_type, id }
+      Subject { item, revision: entry.revision, author: none, fields: entry.fields, plan }
     }
     else => fail error.not_found()
   }
 }
 
 fn Subject.convert(self, repairs: [Repair]) -> Conversion {
-  conversion.convert(@plan, @status, @fields, repairs)
+  conversion.convert(@plan, @item.status, @fields, repairs)
 }
 
 fn Subject.is_anothers_draft(self, user_id: Str) -> Bool {
@@ -57,6 +60,7 @@ fn Subject.is_anothers_draft(self, user_id: Str) -> Bool {
 }
 
 data Preview is Json {
+  item_revision: Int,
   fields: Fields,
   findings: List<Finding>,
   repairs: List<Repair>,
@@ -65,7 +69,7 @@ data Preview is Json {
 
 fn Subject.preview(self, repairs: [Repair], repairs_revision: Int) -> Preview {
   Conversion { fields, findings, repairs_used } = @convert(repairs)
-  Preview { fields, findings, repairs: repairs_used, repairs_revision }
+  Preview { item_revision: @revision, fields, findings, repairs: repairs_used, repairs_revision }
 }
 
 data Wanted is http.Query { item: Text }
@@ -73,16 +77,21 @@ data Wanted is http.Query { item: Text }
 fn preview(_: SignedIn<Text>, request: Request, id: Str, wanted: Wanted) -> Preview {
   database.read(request, state => {
     subject = find_subject(state, id, wanted.item)
-    subject.preview(state.repairs_for(id, subject.id), state.repairs_revision(id, subject.id))
+    subject.preview(
+      state.repairs_for(id, subject.item.id),
+      state.repairs_revision(id, subject.item.id),
+    )
   })
 }
 
-// `step` and `saw` are a finding's `step` and `value`, and `revision` is the change's. `value` has
-// to be sent, even if it's null, so that nobody gives a value up by leaving it out.
+// `step` and `saw` are a finding's `step` and `value`. `revision` is the change's, and
+// `item_revision` is the entry's or the draft's. `value` has to be sent, even if it's null, so that
+// nobody gives a value up by leaving it out.
 // `repairs_revision` is the preview's, and is needed to take the place of an earlier repair.
 data NewRepair is Json {
   revision: Int,
   item: Text,
+  item_revision: Int,
   step: Int,
   saw: Value?,
   value: Value??,
@@ -101,6 +110,8 @@ fn add(caller: SignedIn<Text>, request: Request, id: Str, new: NewRepair) -> Res
       fail drafts.not_author()
     }
 
+    require_revision(subject.revision, new.item_revision)
+    state.seen.put(tx.user_id, :item(subject.item, new.item_revision))
     http.json_of(200, save_repair(edit state, id, subject, new, value))
   })
 }
@@ -114,39 +125,39 @@ fn save_repair(
 ) -> Preview {
   // The only new repair is the one that was sent, for the step and the value that its editor saw.
   claim if succeeds {
-    every saved in state.repairs_for(id, subject.id) {
-      (old state).repairs_for(id, subject.id).has(saved)
+    every saved in state.repairs_for(id, subject.item.id) {
+      (old state).repairs_for(id, subject.item.id).has(saved)
         or (saved.answers(subject.plan, new.step, new.saw) and saved.value == value)
     }
   }
 
   // Unless that editor has seen the latest repairs, each one that was in use still is.
   claim if succeeds
-      and (new.repairs_revision else 0) != (old state).repairs_revision(id, subject.id) {
-    every earlier in subject.convert((old state).repairs_for(id, subject.id)).repairs_used {
-      subject.convert(state.repairs_for(id, subject.id)).repairs_used.has(earlier)
+      and (new.repairs_revision else 0) != (old state).repairs_revision(id, subject.item.id) {
+    every earlier in subject.convert((old state).repairs_for(id, subject.item.id)).repairs_used {
+      subject.convert(state.repairs_for(id, subject.item.id)).repairs_used.has(earlier)
     }
   }
 
   claim if succeeds {
-    state.repairs.differs_only_at(old state.repairs, (id, subject.id))
+    state.repairs.differs_only_at(old state.repairs, (id, subject.item.id))
   }
 
-  so_far = subject.convert(state.repairs_for(id, subject.id))
+  so_far = subject.convert(state.repairs_for(id, subject.item.id))
   if not so_far.findings.any(finding => finding.step == new.step and finding.value == new.saw) {
     fail error.conflict("That step has no trouble with that value now.", code: "no_such_finding")
   }
 
   (occurrence, origin) = (subject.plan.occurrence(new.step), subject.plan.origin(new.step))
   repair = Repair { step: subject.plan.steps[new.step], occurrence, saw: new.saw, value, origin }
-  if not repair.fits(subject.plan.shapes[new.step + 1], subject.status) {
+  if not repair.fits(subject.plan.shapes[new.step + 1], subject.item.status) {
     fail error.new(422, "The field can't have that value after the step.", code: "bad_repair")
   }
 
   var list =
     so_far.repairs_used.filter(earlier => not earlier.answers(subject.plan, new.step, new.saw))
   list.push(repair)
-  revision = state.repairs_revision(id, subject.id)
+  revision = state.repairs_revision(id, subject.item.id)
   reply = subject.preview(list, revision + 1)
 
   // It may replace a repair of the same value, or leave one of a later step with nothing to do.
@@ -154,7 +165,7 @@ fn save_repair(
     require_revision(revision, new.repairs_revision else 0)
   }
 
-  state.repairs.put((id, subject.id), Repairs { list, revision: revision + 1 })
+  state.repairs.put((id, subject.item.id), Repairs { list, revision: revision + 1 })
   reply
 }
 
@@ -165,7 +176,7 @@ fn withdraw(caller: SignedIn<Text>, request: Request, id: Str, seen: Seen) -> Re
   database.write(request, caller, (state, tx) => {
     subject = find_subject(state, id, seen.item)
     if subject.is_anothers_draft(tx.user_id) { fail drafts.not_author() }
-    clear_repairs(edit state, id, subject.id, seen.repairs_revision)
+    clear_repairs(edit state, id, subject.item.id, seen.repairs_revision)
     http.empty(204)
   })
 }

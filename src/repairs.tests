@@ -12,8 +12,8 @@ const vague = `{"title":"Tea","minutes":"a few"}`
 
 // Repairs the "a few" that a change's first step can't convert.
 fn repair_minutes(editor: TestClient, change: Str, item: Str, value_json: Str) -> Reply {
-  body = `{"revision":1,"step":0,"saw":"a few","item":"` + item + `","value":` + "{value_json}}"
-  editor.post("{change}/repairs", body)
+  opening = `{"revision":1,"item_revision":1,"step":0,"saw":"a few","item":"` + item
+  editor.post("{change}/repairs", opening + `","value":` + "{value_json}}")
 }
 
 fn withdraw_repairs(editor: TestClient, change: Str, item: Str, seen: Int) -> Reply {
@@ -43,7 +43,7 @@ test "a repair fills a new required field, and an older draft doesn't replace it
       `{"op":"add","field":"day","kind":"date"}`,
       `{"op":"make_required","field":"day"}`,
     ])
-    body = `{"revision":1,"step":1,"item":"` + entry + `","value":`
+    body = `{"revision":1,"item_revision":1,"step":1,"item":"` + entry + `","value":`
     expect refusal(admin.post("{change}/repairs", "{body}null}")) == "422 bad_repair"
     expect admin.post("{change}/repairs", body + `"2027-03-01"}`).status() == 200
     expect admin.post("{change}/publish", `{"revision":1}`).status() == 200
@@ -115,7 +115,8 @@ test "a repair leaves another field's equal value alone, even if an equal step m
     expect repair_minutes(ann, change, entry, "3").int_at("findings.size") == 1
     expect refusal(admin.post("{change}/publish", `{"revision":1}`)) == "409 repairs_needed"
 
-    second = `{"revision":1,"step":3,"saw":"a few","value":4,"item":"` + entry + `"}`
+    second =
+      `{"revision":1,"item_revision":1,"step":3,"saw":"a few","value":4,"item":"` + entry + `"}`
     expect ann.post("{change}/repairs", second).status() == 200
     expect admin.post("{change}/publish", `{"revision":1}`).status() == 200
     expect ann.get(entry).json_at("fields") == `{"title":"Tea","length":3,"minutes":4}`
@@ -145,7 +146,7 @@ test "a repair takes another's place only if its editor has seen that one" {
 
     // Ann gives the value up, or fills the gap that it leaves.
     answer = each(`"step":0,"saw":"a few","value":null}`, `"step":1,"value":5}`)
-    opening = `{"revision":1,"item":"` + entry + `",`
+    opening = `{"revision":1,"item_revision":1,"item":"` + entry + `",`
     hers = ann.post("{change}/repairs", opening + answer)
     expect refusal(repair_minutes(admin, change, entry, "3")) == "409 stale_revision"
     expect ann.get("{change}/preview?item={entry}").body == hers.body
@@ -164,8 +165,8 @@ test "two editors repair different values of an entry at once, and both repairs 
     ])
     editors = [ann, admin]
     replies = simulate(only: [], () => tasks.map_index(2, n => {
-      body = `{"revision":1,"saw":"a few","item":"` + entry + `","step":` + "{n}" + `,"value":`
-      editors[n].post("{change}/repairs", "{body}{n}}")
+      opening = `{"revision":1,"item_revision":1,"saw":"a few","item":"` + entry + `","step":`
+      editors[n].post("{change}/repairs", "{opening}{n}" + `,"value":` + "{n}}")
     }))
 
     expect replies.all(reply => reply.status() == 200)
@@ -202,7 +203,7 @@ test "a repair of a name's missing part isn't added to another name" {
       `{"op":"split","field":"byline","separator":" ","first":"given","second":"family"}`,
       `{"op":"make_required","field":"family"}`,
     ])
-    repair = `{"revision":1,"step":1,"value":"Sarkisian","item":"` + entry + `"}`
+    repair = `{"revision":1,"item_revision":1,"step":1,"value":"Sarkisian","item":"` + entry + `"}`
     expect admin.post("{change}/repairs", repair).status() == 200
 
     rewrite(ann, entry, `{"title":"Tea","byline":"Madonna"}`)

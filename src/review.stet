@@ -21,7 +21,7 @@ data Wanted is http.Query { only: Trouble?, from: Text = "", limit: PageSize = 5
 fn Wanted.earlier_fingerprint(self) -> Str { @from.cut('/').0 }
 fn Wanted.first_path(self) -> Str { @from[@earlier_fingerprint().size..] }
 
-data Troubled { item: Text, findings: List<Finding> }
+data Troubled { item: Text, item_revision: Int, findings: List<Finding> }
 
 // The summary covers all of the content, whichever page of items this is.
 data Report { revision: Int, summary: format.Flat<Summary>, items: List<Troubled>, next: Text? }
@@ -47,7 +47,8 @@ fn report(_: SignedIn<Text>, request: Request, id: Str, wanted: Wanted) -> Repor
           next_path = item.path()
         } else {
           page_bytes += json.encode(findings).size
-          items.push(Troubled { item: item.path(), findings })
+          item_revision = state.item_revision(item) else panic("an item that was tried is there")
+          items.push(Troubled { item: item.path(), item_revision, findings })
         }
       },
     )

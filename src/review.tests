@@ -73,7 +73,8 @@ test "a trial lists every finding of an item, beside one that's been repaired" {
     entry = new_entry(ann, `{"title":"Tea","byline":"Ann","minutes":"a few"}`)
     removals = ["byline", "title"].map(name => `{"op":"remove","field":"` + name + `"}`)
     change = draft_change(admin, [minutes_to_integer, removals[0], removals[1]])
-    repair = `{"revision":1,"step":0,"saw":"a few","value":3,"item":"` + entry + `"}`
+    repair =
+      `{"revision":1,"item_revision":1,"step":0,"saw":"a few","value":3,"item":"` + entry + `"}`
     expect ann.post("{change}/repairs", repair).status() == 200
 
     tried = admin.get("{change}/trial")
