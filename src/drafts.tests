@@ -1,6 +1,6 @@
 import tasks
 import server/scenarios { anonymous }
-import ./scenes { new_draft, new_editor, publish_steps, refusal, with_articles }
+import ./scenes { new_draft, new_editor, publish_steps, refusal, rewrite, with_articles }
 
 with scenarios
 
@@ -33,6 +33,42 @@ test "only its author edits a draft, though an administrator may discard it" {
     expect refusal(admin.put(draft, body)) == "403 not_author"
     expect refusal(bo.delete(draft)) == "403 not_author"
     expect admin.delete(draft).status() == 204
+  })
+}
+
+test "a draft is discarded only by someone who has seen its latest revision" {
+  with_articles((admin, ann) => {
+    (draft, bob) = (new_draft(ann, `{}`), new_editor(admin, "bob"))
+    rewrite(ann, draft, `{"title":"An afternoon's work"}`)
+    saved = ann.get(draft)
+    for sender in [admin, ann] {
+      expect sender.delete(draft).status() == 400
+      expect sender.delete("{draft}?revision=").status() == 400
+      expect refusal(sender.delete("{draft}?revision=1")) == "409 stale_revision"
+      expect refusal(sender.delete("{draft}?revision=3")) == "409 stale_revision"
+    }
+
+    for seen in 1..=2 {
+      expect refusal(bob.delete("{draft}?revision={seen}")) == "403 not_author"
+    }
+
+    expect ann.get(draft).body == saved.body
+
+    expect [admin, ann][each(0, 1)].delete("{draft}?revision=2").status() == 204
+    expect ann.get(draft).status() == 404
+  })
+}
+
+test "of a save and a discard from the same revision, one is refused" {
+  with_articles((admin, ann) => {
+    draft = new_draft(ann, `{}`)
+    replies = simulate(only: [], () => tasks.map_index(2, n => {
+      if n == 0 { return admin.delete("{draft}?revision=1") }
+      ann.put(draft, `{"revision":1,"model_version":1,"fields":{"title":"Tea"}}`)
+    }))
+
+    statuses = replies.map(reply => reply.status()) + [ann.get(draft).status()]
+    expect statuses == [204, 404, 404] or statuses == [409, 200, 200]
   })
 }
 
