@@ -9,6 +9,7 @@ import ./drafts
 import ./model
 import ./repairs
 import ./state { Base, Draft, Entry, State, database, require_revision }
+import ./trial { Item }
 
 pub fn add_routes(edit router: http.Router<Text>) {
   router.write("POST /drafts/:id/publish", publish)
@@ -62,6 +63,8 @@ fn publish_draft(edit state: State, edit tx: Tx, id: Str, approval: Approval) ->
   }
 
   if draft.base is none { state.entries.insert(key, entry) } else { state.entries.put(key, entry) }
+  item = Item { status: :draft, content_type: draft.content_type, id }
+  state.seen.put(tx.user_id, :item(item, approval.revision))
   state.drafts.remove(id)
   reply
 }

@@ -218,6 +218,13 @@ pub State is saved_state.Stored {
     )
 
     proved require kept_repairs
+
+    kept_removals = tx.keeps_rule(
+      "a draft is removed only by someone who named its latest revision",
+      is_conversion or draft_removals_are_informed(before, after, named),
+    )
+
+    proved require kept_removals
   }
 }
 
@@ -272,6 +279,13 @@ inline fn repairs_are_informed(before: State, after: State, named: Seen?) -> Boo
       or (named is some(:item(item, revision))
         and item.id == item_id
         and after.item_revision(item) == revision)
+  })
+}
+
+inline fn draft_removals_are_informed(before: State, after: State, named: Seen?) -> Bool {
+  after.drafts.all_changes(before.drafts, (id, was, now) => {
+    now is not none
+      or (named is some(:item(item, revision)) and item.id == id and was?.revision == revision)
   })
 }
 

@@ -70,7 +70,8 @@ test "only its author writes a draft" {
     == rule
   expect broken_rule("bo", state => state.drafts.put("d", draft_by("bo", Fields()))) == rule
   expect broken_rule("bo", state => state.drafts.remove("d")) == rule
-  expect broken_rule(each("ann", "admin"), state => state.drafts.remove("d")) == ""
+  remover = each("ann", "admin")
+  expect broken_having_seen(remover, seen_draft("d", 1), state => state.drafts.remove("d")) == ""
 }
 
 test "every entry and draft fits the published model" {
@@ -179,4 +180,13 @@ test "a repair is saved only for the revision of the item that its editor named"
 
   expect broken_having_seen("ann", draft, state => repair_entry(edit state)) == rule
   expect broken_having_seen("ann", none, state => repair_entry(edit state)) == rule
+}
+
+test "a draft is removed only by someone who named its latest revision" {
+  rule = "a draft is removed only by someone who named its latest revision"
+  wrong: List<Seen?> = [none, seen_draft("d", 0), seen_draft("d", 2), seen_draft("other", 1)]
+  for named in wrong {
+    expect broken_having_seen(each("ann", "admin"), named, state => state.drafts.remove("d"))
+      == rule
+  }
 }
