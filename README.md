@@ -83,7 +83,7 @@ and often a `field`. A list takes `?limit=` and `?from=`, which is the last page
 | `GET /drafts?author=`, `/drafts/:id` | A draft shows its `missing` fields, and its values that were `set_aside` |
 | `PUT /drafts/:id` `{revision, model_version, fields, clear_set_aside?}` | Replaces the fields. Only for its author |
 | `POST /drafts/:id/publish` `{revision, replaces_revision?}` | Only for its author. If the entry has changed meanwhile, name its new revision |
-| `DELETE /drafts/:id` | For its author or an administrator |
+| `DELETE /drafts/:id?revision=` | For its author or an administrator |
 | `DELETE /entries/:type/:id?revision=` | Withdraws an entry |
 | `GET /changes`, `/changes/:id` | The open changes, and the model that one leads to |
 | `GET /changes/:id/trial?only=` | Counts, and a list of items, each with its `item_revision` and its findings. `only` is `needs_repair` or `loss`. A later page has no `losses_fingerprint` if the losses have changed since the first, so start again |

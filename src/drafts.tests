@@ -31,8 +31,8 @@ test "only its author edits a draft, though an administrator may discard it" {
     body = `{"revision":1,"model_version":1,"fields":{"title":"Mine"}}`
     expect refusal(bo.put(draft, body)) == "403 not_author"
     expect refusal(admin.put(draft, body)) == "403 not_author"
-    expect refusal(bo.delete(draft)) == "403 not_author"
-    expect admin.delete(draft).status() == 204
+    expect refusal(bo.delete("{draft}?revision=1")) == "403 not_author"
+    expect admin.delete("{draft}?revision=1").status() == 204
   })
 }
 

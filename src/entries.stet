@@ -9,7 +9,6 @@ import ./drafts
 import ./model
 import ./repairs
 import ./state { Base, Draft, Entry, State, database, require_revision }
-import ./trial { Item }
 
 pub fn add_routes(edit router: http.Router<Text>) {
   router.write("POST /drafts/:id/publish", publish)
@@ -63,8 +62,7 @@ fn publish_draft(edit state: State, edit tx: Tx, id: Str, approval: Approval) ->
   }
 
   if draft.base is none { state.entries.insert(key, entry) } else { state.entries.put(key, entry) }
-  item = Item { status: :draft, content_type: draft.content_type, id }
-  state.seen.put(tx.user_id, :item(item, approval.revision))
+  state.seen.put(tx.user_id, :item(draft.item(id), approval.revision))
   state.drafts.remove(id)
   reply
 }

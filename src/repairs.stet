@@ -38,7 +38,7 @@ fn find_subject(state: State, change_id: Str, path: Str) -> Subject {
     ["", "drafts", id] => {
       draft = error.found(state.drafts.get(id))
       plan = error.found(copy plans.get(draft.content_type))
-      item = Item { status: :draft, content_type: draft.content_type, id }
+      item = draft.item(id)
       Subject { item, revision: draft.revision, author: draft.author, fields: draft.fields, plan }
     }
     ["", "entries", content_type, id] => {

@@ -41,6 +41,10 @@ pub data Draft {
   set_aside: List<SetAside> = [],
 }
 
+pub fn Draft.item(self, id: Str) -> Item {
+  Item { status: :draft, content_type: @content_type, id }
+}
+
 // What a request says that its sender has read.
 pub type Seen = item(Item, revision: Int)
 
