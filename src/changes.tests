@@ -1,5 +1,9 @@
-import server/scenarios { anonymous }
-import ./scenes { draft_change, new_editor, refusal, signed_in, with_server }
+import json
+import tasks
+import server/scenarios { TestClient, anonymous, kill, start }
+import ./scenes {
+  draft_change, new_editor, new_entry, publish_steps, refusal, signed_in, with_fields, with_server,
+}
 
 with scenarios
 
@@ -54,5 +58,85 @@ test "there are at most 200 types, and 100 open changes" {
 
     for _ in 1..100 { _ = draft_change(admin, [add_title]) }
     expect refusal(admin.post("/changes", most)) == "409 too_many_changes"
+  })
+}
+
+const minutes_to_integer = `{"op":"change_type","field":"minutes","to":"integer"}`
+
+fn abandon_at(
+  sender: TestClient,
+  change: Str,
+  revision: Int,
+  repairs_revision: Int,
+) -> scenarios.Reply {
+  sender.delete("{change}?revision={revision}&repairs_revision={repairs_revision}")
+}
+
+// Replaces the "TBC" that a change's first step can't convert.
+fn repair_tbc(editor: TestClient, change: Str, item: Str) -> scenarios.Reply {
+  body = json.object()
+    .put("revision", editor.get(change).int_at("revision"))
+    .put("item", item)
+    .put("item_revision", editor.get(item).int_at("revision"))
+    .put("step", 0)
+    .put("saw", "TBC")
+    .put("value", 5)
+  editor.post("{change}/repairs", body.finish())
+}
+
+test "a change is abandoned only by someone who has seen that it has repairs" {
+  with_fields(["minutes"], (admin, ann, _) => {
+    entry = new_entry(ann, `{"minutes":"TBC"}`)
+    change = draft_change(admin, [minutes_to_integer])
+    untouched = admin.get(change)
+    expect repair_tbc(ann, change, entry).status() == 200
+
+    for query in ["?revision=1", "?repairs_revision=1", ""] {
+      expect admin.delete("{change}{query}").status() == 400
+    }
+
+    expect untouched.int_at("revision") == 1 and untouched.int_at("repairs_revision") == 0
+    expect refusal(abandon_at(admin, change, 1, 0)) == "409 stale_revision"
+    expect ann.get("{change}/preview?item={entry}").int_at("fields.minutes") == 5
+
+    seen = admin.get(change).int_at("repairs_revision")
+    expect seen > 0 and admin.get(change).int_at("revision") == 1
+    kill()
+    start([])
+    expect admin.get(change).int_at("repairs_revision") == seen
+    expect admin.get("/changes").int_at("changes.0.repairs_revision") == seen
+
+    for named in [0, seen] { expect abandon_at(ann, change, 1, named).status() == 403 }
+    expect refusal(abandon_at(admin, change, 1, seen + 1)) == "409 stale_revision"
+    expect abandon_at(admin, change, 1, seen).status() == 204
+    expect abandon_at(admin, change, 1, seen).status() == 404
+  })
+}
+
+test "an outdated change is abandoned only by someone who has seen its latest steps" {
+  with_fields(["minutes"], (admin, _, _) => {
+    change = draft_change(admin, [minutes_to_integer])
+    steps = `{"revision":1,"steps":{"article":[` + minutes_to_integer + "]}}"
+    expect admin.put(change, steps).int_at("revision") == 2
+    publish_steps(admin, [add_title])
+    expect admin.get(change).json_at("is_outdated") == "true"
+
+    expect refusal(abandon_at(admin, change, 1, 0)) == "409 stale_revision"
+    expect abandon_at(admin, change, 2, 0).status() == 204
+  })
+}
+
+test "of a repair and an abandonment that hasn't seen it, one is refused" {
+  with_fields(["minutes"], (admin, ann, _) => {
+    entry = new_entry(ann, `{"minutes":"TBC"}`)
+    change = draft_change(admin, [minutes_to_integer])
+    repair =
+      `{"revision":1,"item_revision":1,"step":0,"saw":"TBC","value":5,"item":"` + entry + `"}`
+    replies = simulate(only: [], () => tasks.map_index(2, n => {
+      if n == 0 { abandon_at(admin, change, 1, 0) } else { ann.post("{change}/repairs", repair) }
+    }))
+
+    statuses = replies.map(reply => reply.status()) + [ann.get(change).status()]
+    expect statuses == [204, 404, 404] or statuses == [409, 200, 200]
   })
 }
