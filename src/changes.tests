@@ -2,7 +2,7 @@ import json
 import tasks
 import server/scenarios { TestClient, anonymous, kill, start }
 import ./scenes {
-  draft_change, new_editor, new_entry, publish_steps, refusal, signed_in, with_fields, with_server,
+  draft_change, new_draft, new_editor, new_entry, rewrite, publish_steps, refusal, signed_in, with_fields, with_server,
 }
 
 with scenarios
@@ -138,5 +138,69 @@ test "of a repair and an abandonment that hasn't seen it, one is refused" {
 
     statuses = replies.map(reply => reply.status()) + [ann.get(change).status()]
     expect statuses == [204, 404, 404] or statuses == [409, 200, 200]
+  })
+}
+
+type Which = first | second
+
+// There are two changes, and two items: an entry and a draft.
+type Action =
+  | repair(change: Which, item: Which)
+  | withdraw_repairs(change: Which, item: Which)
+  | rewrite(item: Which, is_vague: Bool)
+  | resend_steps(change: Which)
+  | crash
+
+type Actions = List<Action> where it.size <= 10
+
+// A change's `repairs_revision`, and then that of each item in it.
+fn repairs_revisions(reader: TestClient, change: Str, items: [Text]) -> (Int, List<Int>) {
+  of_items = items.map(item => reader.get("{change}/preview?item={item}").int_at("repairs_revision"))
+  (reader.get(change).int_at("repairs_revision"), of_items)
+}
+
+test "a change's repairs_revision rises just when one of its items' does" (actions: Actions) {
+  set_time_limit(120s)
+  with_fields(["title", "minutes"], (admin, ann, _) => {
+    items = [new_entry(ann, `{"minutes":"TBC"}`), new_draft(ann, `{"minutes":"TBC"}`)]
+    changes = List.filled_by(2, _ => draft_change(admin, [minutes_to_integer]))
+    for number, action in actions {
+      before = changes.map(change => repairs_revisions(ann, change, items))
+      match action {
+        :repair(change, item) => _ = repair_tbc(ann, changes[Int(change)], items[Int(item)])
+        :withdraw_repairs(change, item) => {
+          query = "item={items[Int(item)]}&repairs_revision={before[Int(change)].1[Int(item)]}"
+          expect ann.delete("{changes[Int(change)]}/repairs?{query}").status() == 204
+        }
+        :rewrite(item, is_vague) => {
+          minutes = if is_vague { "TBC" } else { "7" }
+          fields = json.object().put("title", "{number}").put("minutes", minutes)
+          rewrite(ann, items[Int(item)], fields.finish())
+        }
+        :resend_steps(which) => {
+          change = changes[Int(which)]
+          opening = `{"revision":` + ann.get(change).json_at("revision")
+          steps = opening + `,"steps":{"article":[` + minutes_to_integer + "]}}"
+          expect admin.put(change, steps).status() == 200
+        }
+        :crash => {
+          kill()
+          start([])
+        }
+      }
+
+      for at, change in changes {
+        (was, items_were) = before[at]
+        (now, items_are) = repairs_revisions(ann, change, items)
+        expect if items_are == items_were { now == was } else { now > was }
+        expect ann.get("/changes").int_at("changes.{at}.repairs_revision") == now
+      }
+    }
+
+    // A draft's repairs go on counting when it's gone, so that no number comes twice.
+    last = ann.get(changes[0]).int_at("repairs_revision")
+    draft = items[1]
+    expect ann.delete("{draft}?revision={ann.get(draft).int_at("revision")}").status() == 204
+    expect ann.get(changes[0]).int_at("repairs_revision") == last
   })
 }

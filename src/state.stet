@@ -22,6 +22,14 @@ pub data Change { base_version: Int, revision: Int, steps: Steps }
 // changes to them. The row stays when they're withdrawn, so that no revision is used twice.
 pub data Repairs { list: List<Repair>, revision: Int = 1 }
 
+pub data RepairTotals { by_change: store.Index<Text> }
+
+pub RepairTotals is store.Indexes<(Text, Text), Repairs> {
+  fn add_keys(edit self, key: (Text, Text), repairs: Repairs) {
+    @by_change.add_amount(key.0, Size(repairs.revision))
+  }
+}
+
 // A published entry. `revision` counts the edits that editors have published.
 pub data Entry { revision: Int, fields: Fields, published_at: Moment }
 
@@ -46,15 +54,17 @@ pub fn Draft.item(self, id: Str) -> Item {
 }
 
 // What a request says that its sender has read.
-pub type Seen = item(Item, revision: Int)
+pub type Seen = item(Item, revision: Int) | change(id: Text, revision: Int, repairs_revision: Int)
 
 pub type State {
   // Versions are numbered from 1. Version 0 is the empty model, which has no row.
   pub versions: store.Table<Int, Version> = store.Table(),
   pub changes: store.Table<Text, Change> = store.Table(),
-  pub repairs: store.Table<(Text, Text), Repairs> = store.Table(),  // by change, and entry or draft
-  pub entries: store.Table<(Text, Text), Entry> = store.Table(),    // by type and id
+  pub entries: store.Table<(Text, Text), Entry> = store.Table(),  // by type and id
   pub drafts: store.Table<Text, Draft> = store.Table(),
+
+  // By change, and entry or draft.
+  pub repairs: store.Table<(Text, Text), Repairs, store.InMemory, RepairTotals> = store.Table(),
 
   // The rules can't see a request, so a route puts what it named here, under its sender's id.
   pub seen: store.Table<Text, Seen, store.Unsaved> = store.Table(),
@@ -123,6 +133,12 @@ pub fn State.repairs_for(self, change_id: Str, item_id: Str) -> List<Repair> {
 
 pub fn State.repairs_revision(self, change_id: Str, item_id: Str) -> Int {
   @repairs.read((change_id, item_id), row => row.revision) else 0
+}
+
+// The sum of its items' revisions. Those only rise, and stay while the change is open, so this
+// rises just when one of them does.
+pub fn State.change_repairs_revision(self, change_id: Str) -> Int {
+  @repairs.sum_by(it => it.by_change, change_id)
 }
 
 // Removes a change that has been published or abandoned.
@@ -229,6 +245,13 @@ pub State is saved_state.Stored {
     )
 
     proved require kept_removals
+
+    kept_changes = tx.keeps_rule(
+      "a change is abandoned only by someone who named its latest steps and repairs",
+      is_conversion or change_removals_are_informed(before, after, named),
+    )
+
+    proved require kept_changes
   }
 }
 
@@ -290,6 +313,16 @@ inline fn draft_removals_are_informed(before: State, after: State, named: Seen?)
   after.drafts.all_changes(before.drafts, (id, was, now) => {
     now is not none
       or (named is some(:item(item, revision)) and item.id == id and was?.revision == revision)
+  })
+}
+
+inline fn change_removals_are_informed(before: State, after: State, named: Seen?) -> Bool {
+  after.changes.all_changes(before.changes, (id, was, now) => {
+    now is not none
+      or (named is some(:change(named_id, revision, repairs_revision))
+        and named_id == id
+        and was?.revision == revision
+        and before.change_repairs_revision(id) == repairs_revision)
   })
 }
 

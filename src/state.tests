@@ -153,7 +153,8 @@ test "a draft can't be moved past an entry's edits, and a revision of repairs ca
 
   expect broken_rule("ann", state => state.drafts.put("d", rebased)) == rule
   expect broken_rule("ann", state => state.repairs.remove(("open", "e"))) == rule
-  expect broken_rule("admin", state => state.close_change("open")) == ""
+  expect broken_having_seen("admin", :change("open", 1, 1), state => state.close_change("open"))
+    == ""
 }
 
 // Like `broken_rule`, for an edit whose request named this.
@@ -189,4 +190,13 @@ test "a draft is removed only by someone who named its latest revision" {
     expect broken_having_seen(each("ann", "admin"), named, state => state.drafts.remove("d"))
       == rule
   }
+}
+
+test "a change is abandoned only by someone who named its latest steps and repairs" {
+  rule = "a change is abandoned only by someone who named its latest steps and repairs"
+  (id, revision, repairs_revision) = (each("open", "other"), each(0, 1, 2), each(0, 1, 2))
+  named = Seen.change(id, revision, repairs_revision)
+  expected = if named == :change("open", 1, 1) { "" } else { rule }
+  expect broken_having_seen("admin", named, state => state.close_change("open")) == expected
+  expect broken_having_seen("admin", none, state => state.changes.remove("open")) == rule
 }
