@@ -10,9 +10,6 @@
   are for the team alone, and everyone on the team may read them all.
 - **Is removing an optional field reversible?** Here it isn't. An older app is refused, and not told
   that the entry never had the value.
-- **Does deleting count as overwriting, in rule 6?** Here it does for entries and repairs, whose
-  withdrawal has to name the latest revision. Discarding a draft or abandoning a change names none,
-  and removes even the edits and repairs that its sender hasn't seen.
 - **Is a default an edit?** Here it isn't. If the field is made optional again, a draft from before
   can be published over the entry, and the default goes with no warning.
 - **Are steps that cancel out reversible?** Here each is undone in turn. After text to integer and
@@ -31,6 +28,7 @@
 7. Only an administrator changes the model, only the team changes content, and only the team sees
    drafts.
 8. A repair is saved only for the revision of the item that its editor named.
+9. Nobody discards a draft or abandons a change without naming its latest state.
 
 ## Other rules
 - A field that's sent as null, "" or [] has no value, so it doesn't satisfy a required field.
@@ -58,3 +56,5 @@
 - As text, a list's items are joined with ", ". "yes", "no", "1" and "0" convert to booleans, as a
   loss of spelling.
 - Types can't be renamed or removed, and the order of an entry's fields means nothing.
+- A request that leaves out a revision that it needs gets 400, even if it's for someone else's draft.
+  One that names a revision gets its 403 first, whichever revision of the draft that is.

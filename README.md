@@ -68,7 +68,8 @@ an `op` and a `field`.
 ## Routes
 Bodies are JSON, and `?` marks what may be left out. An error has a code in `error`, a `message`,
 and often a `field`. A list takes `?limit=` and `?from=`, which is the last page's `next`. A
-`revision` is the one that you last read, and gets 409 if there's a newer one.
+`revision`, an `item_revision` or a `repairs_revision` is the one that you last read, and gets 409
+`stale_revision` unless it's the latest.
 
 | Anyone | |
 |-|-|
@@ -85,7 +86,7 @@ and often a `field`. A list takes `?limit=` and `?from=`, which is the last page
 | `POST /drafts/:id/publish` `{revision, replaces_revision?}` | Only for its author. If the entry has changed meanwhile, name its new revision |
 | `DELETE /drafts/:id?revision=` | For its author or an administrator |
 | `DELETE /entries/:type/:id?revision=` | Withdraws an entry |
-| `GET /changes`, `/changes/:id` | The open changes, and the model that one leads to |
+| `GET /changes`, `/changes/:id` | The open changes, and the model that one leads to. A change's `repairs_revision` starts at 0, and rises whenever one of its items' does |
 | `GET /changes/:id/trial?only=` | Counts, and a list of items, each with its `item_revision` and its findings. `only` is `needs_repair` or `loss`. A later page has no `losses_fingerprint` if the losses have changed since the first, so start again |
 | `GET /changes/:id/preview?item=` | One item as it would be, with its `item_revision` and `repairs_revision`. `item` is its path, as in the trial |
 | `POST /changes/:id/repairs` `{revision, item, item_revision, step, saw?, value, repairs_revision?}` | Answers the finding with that `step`, whose value is `saw`. `revision` is the change's, and `item_revision` is the entry's or draft's own. A null `value` gives it up, which is a loss. To take the place of an earlier repair, send `repairs_revision` |
@@ -95,7 +96,8 @@ and often a `field`. A list takes `?limit=` and `?from=`, which is the last page
 | Administrators | |
 |-|-|
 | `POST /changes` `{steps}` | `steps` has a list for each type that changes |
-| `PUT /changes/:id` `{revision, steps}`, `DELETE /changes/:id` | |
+| `PUT /changes/:id` `{revision, steps}` | |
+| `DELETE /changes/:id?revision=&repairs_revision=` | Abandons a change and its repairs, even if it's outdated. Both numbers are the change's |
 | `POST /changes/:id/publish` `{revision, accept_losses?}` | `accept_losses` is the trial's `losses_fingerprint`. It accepts exactly that trial's losses, on all of its pages, so read them and send the last page's |
 | `POST /members` `{name, password}`, `DELETE /members/:id` | Adds or disables an editor |
 

@@ -29,7 +29,9 @@ def exercise():
         list(pool.map(write_and_repair, [token] * WRITERS, [change] * WRITERS))
 
     admin = Client(token)  # The first connection may have been closed as idle.
-    admin.timed("abandoning the change", "DELETE", change, None, 204)
+    [listed] = admin.timed("listing the changes", "GET", "/changes")["changes"]
+    assert listed["repairs_revision"] == ITEMS
+    admin.timed("abandoning the change", "DELETE", f"{change}?revision=1&repairs_revision={ITEMS}", None, 204)
     admin.call("GET", change, None, 404)
 
 

@@ -20,7 +20,14 @@ pub fn add_routes(edit router: http.Router<Text>) {
 // than an ordinary request is given.
 pub const closing_limits = http.Options { time_limit: 120s, cpu: 60s, memory: system.no_limit }
 
-data ChangeSummary is Json { id: Text, revision: Int, base_version: Int, is_outdated: Bool }
+data ChangeSummary is Json {
+  id: Text,
+  revision: Int,
+  repairs_revision: Int,
+  base_version: Int,
+  is_outdated: Bool,
+}
+
 data ChangeList is Json { changes: List<ChangeSummary> }
 
 fn list(_: SignedIn<Text>, request: Request) -> ChangeList {
@@ -28,6 +35,7 @@ fn list(_: SignedIn<Text>, request: Request) -> ChangeList {
     changes = state.changes.all().to_list().map(((id, change)) => ChangeSummary {
       id,
       revision: change.revision,
+      repairs_revision: state.change_repairs_revision(id),
       base_version: change.base_version,
       is_outdated: state.is_outdated(change),
     })
@@ -39,6 +47,7 @@ fn list(_: SignedIn<Text>, request: Request) -> ChangeList {
 data ChangeView is Json {
   id: Text,
   revision: Int,
+  repairs_revision: Int,
   base_version: Int,
   is_outdated: Bool,
   steps: Steps,
@@ -49,7 +58,8 @@ data ChangeView is Json {
 fn view(state: State, id: Str, change: Change) -> ChangeView {
   Change { revision, base_version, steps } = change
   types = state.migration(change).model
-  ChangeView { id, revision, base_version, is_outdated: state.is_outdated(change), steps, types }
+  (repairs_revision, is_outdated) = (state.change_repairs_revision(id), state.is_outdated(change))
+  ChangeView { id, revision, repairs_revision, base_version, is_outdated, steps, types }
 }
 
 fn show(_: SignedIn<Text>, request: Request, id: Str) -> ChangeView {
@@ -98,9 +108,13 @@ fn save_steps(edit state: State, id: Str, new: NewSteps) -> ChangeView {
   reply
 }
 
-fn abandon(caller: Staff<Text>, request: Request, id: Str) -> Response {
-  database.write(request, caller, (state, _) => {
-    if not state.changes.has(id) { fail error.not_found() }
+data Seen is http.Query { revision: Int, repairs_revision: Int }
+
+fn abandon(caller: Staff<Text>, request: Request, id: Str, seen: Seen) -> Response {
+  database.write(request, caller, (state, tx) => {
+    require_revision(error.found(state.changes.get(id)).revision, seen.revision)
+    require_revision(state.change_repairs_revision(id), seen.repairs_revision)
+    state.seen.put(tx.user_id, :change(id, seen.revision, seen.repairs_revision))
     state.close_change(id)
     http.empty(204)
   })

@@ -2,7 +2,8 @@ import json
 import tasks
 import server/scenarios { TestClient, anonymous, kill, start }
 import ./scenes {
-  draft_change, new_draft, new_editor, new_entry, rewrite, publish_steps, refusal, signed_in, with_fields, with_server,
+  draft_change, new_draft, new_editor, new_entry, rewrite, publish_steps, refusal, signed_in,
+  with_fields, with_server,
 }
 
 with scenarios
@@ -20,7 +21,7 @@ test "a drafted change shows the new model, and leaves the published one alone" 
     expect anonymous().get("/model").int_at("model_version") == 0
 
     expect ann.delete(change).status() == 403
-    expect admin.delete(change).status() == 204
+    expect abandon_at(admin, change, 1, 0).status() == 204
     expect ann.get(change).status() == 404
   })
 }
@@ -155,7 +156,8 @@ type Actions = List<Action> where it.size <= 10
 
 // A change's `repairs_revision`, and then that of each item in it.
 fn repairs_revisions(reader: TestClient, change: Str, items: [Text]) -> (Int, List<Int>) {
-  of_items = items.map(item => reader.get("{change}/preview?item={item}").int_at("repairs_revision"))
+  of_items =
+    items.map(item => reader.get("{change}/preview?item={item}").int_at("repairs_revision"))
   (reader.get(change).int_at("repairs_revision"), of_items)
 }
 
