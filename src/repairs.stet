@@ -8,7 +8,7 @@ import ./conversion { Conversion, Finding, Repair }
 import ./drafts
 import ./model { Fields, Value }
 import ./origin { Origin }
-import ./state { Repairs, State, admin_role, database, require_revision }
+import ./state { Repairs, State, admin_role, database, ends_its_repairs, require_revision }
 import ./steps { Plan }
 import ./trial { Item }
 
@@ -192,6 +192,7 @@ fn clear_repairs(edit state: State, change_id: Str, item_id: Str, seen: Int) {
 // that come from a field whose value is no longer the same.
 pub fn lapse(edit state: State, content_type: Str, item_id: Str, was: Fields, now: Fields) {
   claim identical(state, State { ..old state, repairs: state.repairs })
+  claim ends_its_repairs(old state, state.repairs, content_type, item_id, was, now)
 
   change_ids = state.changes.all().keys().filter(id => state.repairs.has((id, item_id)))
   if change_ids.is_empty() { return }
@@ -200,12 +201,39 @@ pub fn lapse(edit state: State, content_type: Str, item_id: Str, was: Fields, no
   edited = (was.keys() + now.keys())
     .filter(name => was.get(name) != now.get(name))
     .map(name => Origin.of(name, history))
-  for change_id in change_ids {
+  prove identical(history, (old state).steps_since(content_type, 0))
+  prove every name: Text {
+    was.get(name) == now.get(name) or edited.has(Origin.of(name, history))
+  }
+
+  for done, change_id in change_ids {
+    invariant every earlier in change_ids[..done] {
+      every repair in state.repairs.row((earlier, item_id))?.list else [] {
+        every field in edited { not repair.field_origin().comes_from(field) }
+      }
+    }
+
     Repairs { list, revision } =
       state.repairs.get((change_id, item_id)) else panic("it has repairs")
     kept = list.filter(repair => not edited.any(field => repair.field_origin().comes_from(field)))
     if kept.size < list.size {
       state.repairs.put((change_id, item_id), Repairs { list: kept, revision: revision + 1 })
     }
+  }
+
+  spec open_ids = (old state).changes.all().keys()
+  prove every id in open_ids {
+    state.repairs.row((id, item_id)) is none or change_ids.has(id)
+  }
+
+  prove every id in open_ids {
+    every repair in state.repairs.row((id, item_id))?.list else [] {
+      every field in edited { not repair.field_origin().comes_from(field) }
+    }
+  }
+
+  spec left = open_ids.flat_map(id => state.repairs.get((id, item_id))?.list else [])
+  prove every repair in left {
+    every field in edited { not repair.field_origin().comes_from(field) }
   }
 }

@@ -293,3 +293,19 @@ test "a repair that races an edit of its field is refused or ended, and never us
     expect ann.get("{change}/preview?item={entry}").json_at("fields") == `{"given":"Madonna"}`
   })
 }
+
+test "a repair that's ended by an edit leaves the preview, and its change shows that" {
+  with_fields(["minutes"], (admin, ann, _) => {
+    fields = `{"minutes":"TBC"}`
+    item = if each(true, false) { new_entry(ann, fields) } else { new_draft(ann, fields) }
+    change = draft_change(admin, [minutes_to_integer])
+    expect repair_tbc(ann, change, item, 1, "5").status() == 200
+    repaired = ann.get(change).int_at("repairs_revision")
+
+    rewrite(ann, item, `{"minutes":"7"}`)
+    rewrite(ann, item, fields)
+    expect ann.get("{change}/trial").int_at("repairs_needed") == 1
+    expect ann.get("{change}/preview?item={item}").int_at("repairs.size") == 0
+    expect ann.get(change).int_at("repairs_revision") > repaired
+  })
+}

@@ -5,6 +5,7 @@ import server/store
 import ./conversion { Repair }
 import ./migration { Migration, Steps }
 import ./model { Fields, Model, Shape, Value }
+import ./origin { Origin }
 import ./publication { is_publication }
 import ./steps { Step }
 import ./trial { Item }
@@ -21,6 +22,9 @@ pub data Change { base_version: Int, revision: Int, steps: Steps }
 // The repairs that one entry or draft is to get if a change is published. `revision` counts the
 // changes to them. The row stays when they're withdrawn, so that no revision is used twice.
 pub data Repairs { list: List<Repair>, revision: Int = 1 }
+
+// By change, and entry or draft.
+pub type RepairTable = store.Table<(Text, Text), Repairs, store.InMemory, RepairTotals>
 
 pub data RepairTotals { by_change: store.Index<Text> }
 
@@ -60,11 +64,9 @@ pub type State {
   // Versions are numbered from 1. Version 0 is the empty model, which has no row.
   pub versions: store.Table<Int, Version> = store.Table(),
   pub changes: store.Table<Text, Change> = store.Table(),
+  pub repairs: RepairTable = store.Table(),
   pub entries: store.Table<(Text, Text), Entry> = store.Table(),  // by type and id
   pub drafts: store.Table<Text, Draft> = store.Table(),
-
-  // By change, and entry or draft.
-  pub repairs: store.Table<(Text, Text), Repairs, store.InMemory, RepairTotals> = store.Table(),
 
   // The rules can't see a request, so a route puts what it named here, under its sender's id.
   pub seen: store.Table<Text, Seen, store.Unsaved> = store.Table(),
@@ -252,6 +254,13 @@ pub State is saved_state.Stored {
     )
 
     proved require kept_changes
+
+    kept_lapses = tx.keeps_rule(
+      "a repair ends when its field is edited",
+      is_conversion or edits_end_repairs(before, after),
+    )
+
+    proved require kept_lapses
   }
 }
 
@@ -323,6 +332,39 @@ inline fn change_removals_are_informed(before: State, after: State, named: Seen?
         and named_id == id
         and was?.revision == revision
         and before.change_repairs_revision(id) == repairs_revision)
+  })
+}
+
+inline fn edits_end_repairs(before: State, after: State) -> Bool {
+  after.entries.all_changes(before.entries, ((content_type, id), was, now) => {
+    (some(old_entry), some(entry)) = (was, now) else return true
+    ends_its_repairs(before, after.repairs, content_type, id, old_entry.fields, entry.fields)
+  })
+    and after.drafts.all_changes(before.drafts, (id, was, now) => {
+      (some(old_draft), some(draft)) = (was, now) else return true
+      ends_its_repairs(
+        before, after.repairs, old_draft.content_type, id, old_draft.fields, draft.fields,
+      )
+    })
+}
+
+// No open change is left with a repair of the item that comes from a field whose value has changed.
+pub fn ends_its_repairs(
+  before: State,
+  repairs: RepairTable,
+  content_type: Str,
+  item_id: Str,
+  was: Fields,
+  now: Fields,
+) -> Bool {
+  left = before.changes.all().keys().flat_map(id => repairs.get((id, item_id))?.list else [])
+  if left.is_empty() { return true }
+
+  history = before.steps_since(content_type, 0)
+  (was.keys() + now.keys()).all(name => {
+    if was.get(name) == now.get(name) { return true }
+    edited = Origin.of(name, history)
+    not left.any(repair => repair.field_origin().comes_from(edited))
   })
 }
 

@@ -23,6 +23,12 @@ fn put_entry(edit state: State, id: Str, take fields: Fields) {
   state.entries.put(("article", id), Entry { revision, fields, published_at: Moment.epoch() })
 }
 
+// An edit of the live entry's title has to end its repair too.
+fn replace_entry(edit state: State, take entry: Entry) {
+  state.entries.put(("article", "e"), entry)
+  state.repairs.put(("open", "e"), Repairs { list: [], revision: 2 })
+}
+
 fn draft_by(author: Str, take fields: Fields) -> Draft {
   Draft { content_type: "article", author, fields }
 }
@@ -37,7 +43,10 @@ fn add_version(edit state: State, number: Int, title: Field) {
 
 // Returns the name of the rule that `user_id` would break by making this edit, or "".
 fn broken_rule(user_id: Str, make_edit: fn(edit State)) -> Text {
-  before = sample()
+  broken_from(sample(), user_id, make_edit)
+}
+
+fn broken_from(before: State, user_id: Str, make_edit: fn(edit State)) -> Text {
   role = if user_id == "admin" { admin_role } else { 0 }
   var after = copy before, tx = saved_state.fake_tx(user_id, Moment.epoch(), role)
   make_edit(edit after)
@@ -76,7 +85,8 @@ test "only its author writes a draft" {
 
 test "every entry and draft fits the published model" {
   rule = "every entry and draft fits the published model"
-  expect broken_rule("ann", state => put_entry(edit state, "e", titled(:text("Milk")))) == ""
+  fitting = Entry { revision: 2, fields: titled(:text("Milk")), published_at: Moment.epoch() }
+  expect broken_rule("ann", state => replace_entry(edit state, fitting)) == ""
   expect broken_rule("ann", state => put_entry(edit state, "e", Fields())) == rule
   expect broken_rule("ann", state => put_entry(edit state, "new", titled(:integer(7)))) == rule
   expect broken_rule("ann", state => state.drafts.put("d", draft_by("ann", titled(:integer(7)))))
@@ -134,7 +144,7 @@ test "each edit raises its row's revision by one" {
   expected = if revision == 2 { "" } else { rule }
   fields = titled(:text("Milk"))
   entry = Entry { revision, fields, published_at: Moment.epoch() }
-  expect broken_rule("ann", state => state.entries.put(("article", "e"), entry)) == expected
+  expect broken_rule("ann", state => replace_entry(edit state, entry)) == expected
   draft = Draft { ..draft_by("ann", fields), revision }
   expect broken_rule("ann", state => state.drafts.put("d", draft)) == expected
   change = Change { base_version: 0, revision, steps: Map() }
@@ -199,4 +209,26 @@ test "a change is abandoned only by someone who named its latest steps and repai
   expected = if named == :change("open", 1, 1) { "" } else { rule }
   expect broken_having_seen("admin", named, state => state.close_change("open")) == expected
   expect broken_having_seen("admin", none, state => state.changes.remove("open")) == rule
+}
+
+test "a repair ends when its field is edited" {
+  rule = "a repair ends when its field is edited"
+  var before = sample()
+  before.drafts.put("d", draft_by("ann", titled(:text("few"))))
+  repair_draft(edit before, :integer(3))
+  before.changes.put("c", Change { base_version: 0, revision: 1, steps: Map() })
+
+  for title in ["Tea", "Milk"] {
+    expected = if title == "Tea" { "" } else { rule }
+    expect broken_from(before, "ann", state => put_entry(edit state, "e", titled(:text(title))))
+      == expected
+  }
+
+  fields = each(titled(:text("7")), Fields())
+  edited = Draft { ..draft_by("ann", fields), revision: 2 }
+  expect broken_from(before, "ann", state => state.drafts.put("d", edited)) == rule
+  expect broken_from(before, "ann", state => {
+    state.drafts.put("d", edited)
+    state.repairs.put(("c", "d"), Repairs { list: [], revision: 2 })
+  }) == ""
 }
