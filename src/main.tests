@@ -1,7 +1,7 @@
 // Tests that find every route by themselves, including any that are added later.
 import server/access_test { Customer }
 import server/request_search
-import server/scenarios { anonymous }
+import server/scenarios { anonymous, fill_in_path, served_routes }
 import server/two_worlds
 import ./scenes
 
@@ -96,5 +96,29 @@ test "a stranger can't tell that there's a draft, a change or a repair" with sce
       "/entries/event",
       "{change}/trial",
     ])
+  })
+}
+
+// A proof can't tell whether the fingerprint that a route passes on really came from its request.
+test "no route publishes a loss without its trial's fingerprint" with scenarios {
+  scenes.with_fields(["name", "fax"], (admin, ann, _) => {
+    fields = `{"name":"Ann","fax":"555"}`
+    entry = scenes.new_entry(ann, fields)
+    change = scenes.draft_change(admin, [`{"op":"remove","field":"fax"}`])
+    trial = admin.get("{change}/trial")
+    bodies: List<Text> = ["", `{}`, `{"revision":1}`, `{"revision":1,"accept_losses":"all"}`]
+    for (method, pattern) in served_routes() {
+      if pattern == "/logout" { continue }
+      for path in fill_in_path(pattern, [change.trim_prefix("/changes/")]) {
+        for query in ["", "?revision=1"] {
+          for body in bodies { _ = admin.call(method, "{path}{query}", body) }
+        }
+      }
+
+      expect (pattern, ann.get(entry).json_at("fields")) == (pattern, fields)
+    }
+
+    expect scenes.publish_accepting(admin, change, trial).status() == 200
+    expect ann.get(entry).json_at("fields") == `{"name":"Ann"}`
   })
 }

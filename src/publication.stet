@@ -4,6 +4,7 @@ part validity
 import error
 import json { Json }
 import server/http { Request, Response, Staff }
+import server/saved_state { Tx }
 import server/verbs { Verbs }
 import ./changes
 import ./conversion { Conversion }
@@ -22,12 +23,12 @@ data Published is Json { model_version: Int, losses_accepted: Int }
 
 fn publish(caller: Staff<Text>, request: Request, id: Str, approval: Approval) -> Response {
   database.write(request, caller, (state, tx) => {
-    http.json_of(200, publish_change(edit state, id, approval, tx.now))
+    http.json_of(200, publish_change(edit state, tx, id, approval))
   })
 }
 
 // The trial is run again here, since the content may have changed since anyone looked.
-fn publish_change(edit state: State, id: Str, approval: Approval, now: Moment) -> Published {
+fn publish_change(edit state: State, tx: Tx, id: Str, approval: Approval) -> Published {
   // Nothing is converted while repairs are needed, or while a loss hasn't been accepted.
   claim before save_converted(_, _, _, _) {
     last trial.run returned tried
@@ -37,8 +38,17 @@ fn publish_change(edit state: State, id: Str, approval: Approval, now: Moment) -
           and approval.accept_losses == tried.summary.losses_fingerprint))
   }
 
-  // `State.rules` needs these four.
-  claim if succeeds { is_publication(old state, state, id) }
+  // What's saved is what was tried, and the losses that were accepted are all of its losses.
+  claim if succeeds { is_publication(old state, state, id, approval.accept_losses) }
+
+  // `State.rules` needs that, and these.
+  claim if succeeds {
+    state.seen.row(tx.user_id) is some(:trial(named_id, accepted))
+      and named_id == id
+      and accepted == approval.accept_losses
+      and state.changes.differs_only_at(old state.changes, id)
+  }
+
   claim if succeeds {
     state.model_version() == (old state).model_version() + 1
       and (old state).versions.row(state.model_version()) is none
@@ -49,13 +59,6 @@ fn publish_change(edit state: State, id: Str, approval: Approval, now: Moment) -
   claim every key: (Text, Text) {
     state.repairs.row(key) is none
       or identical(state.repairs.row(key), (old state).repairs.row(key))
-  }
-
-  // What's saved is what was tried, and the losses that were accepted are all of its losses.
-  claim if succeeds {
-    any done: Publication {
-      done.leads_from(old state, state, id) and done.is_accepted_by(approval.accept_losses)
-    }
   }
 
   spec before = state
@@ -69,8 +72,9 @@ fn publish_change(edit state: State, id: Str, approval: Approval, now: Moment) -
   spec done = Publication { migration, tried }
   old_version = state.model_version()
   save_all(edit state, kept, old_version)
-  version = Version { model: migration.model, steps: change.steps, published_at: now }
+  version = Version { model: migration.model, steps: change.steps, published_at: tx.now }
   state.versions.insert(old_version + 1, version)
+  state.seen.put(tx.user_id, :trial(id, approval.accept_losses))
   state.close_change(id)
 
   prove done.leads_from(before, state, id)
@@ -78,9 +82,16 @@ fn publish_change(edit state: State, id: Str, approval: Approval, now: Moment) -
   Published { model_version: old_version + 1, losses_accepted: summary.losses }
 }
 
-pub spec fn is_publication(before: State, after: State, change_id: Str) -> Bool {
+pub spec fn is_publication(
+  before: State,
+  after: State,
+  change_id: Str,
+  accept_losses: Text?,
+) -> Bool {
   opaque
-  any done: Publication { done.leads_from(before, after, change_id) }
+  any done: Publication {
+    done.leads_from(before, after, change_id) and done.is_accepted_by(accept_losses)
+  }
 }
 
 // One change, and what its trial made of each item.

@@ -58,7 +58,10 @@ pub fn Draft.item(self, id: Str) -> Item {
 }
 
 // What a request says that its sender has read.
-pub type Seen = item(Item, revision: Int) | change(id: Text, revision: Int, repairs_revision: Int)
+pub type Seen =
+  | item(Item, revision: Int)
+  | change(id: Text, revision: Int, repairs_revision: Int)
+  | trial(change_id: Text, accept_losses: Text?)
 
 pub type State {
   // Versions are numbered from 1. Version 0 is the empty model, which has no row.
@@ -174,10 +177,12 @@ pub State is saved_state.Stored {
   fn rules(before: State, after: State, edit tx: Tx) {
     // These two are proved of every route, and never run.
     if not tx.skips_proof {
-      // The model moves on only with the rows that a trial of an open change came to. To test that
-      // here would take a second conversion of everything.
+      // The model moves on only with the rows that a trial of an open change came to, and only if
+      // its sender accepted that trial's losses. To test that here would take a second conversion
+      // of everything.
       proved require after.model_version() == before.model_version()
-        or any id: Text { is_publication(before, after, id) }
+        or (after.seen.row(tx.user_id) is some(:trial(id, accept_losses))
+          and is_publication(before, after, id, accept_losses))
 
       // Content goes on fitting the published model. `content_fits` also guards that, below.
       proved require if before.is_valid() { after.is_valid() }
@@ -250,7 +255,7 @@ pub State is saved_state.Stored {
 
     kept_changes = tx.keeps_rule(
       "a change is abandoned only by someone who named its latest steps and repairs",
-      is_conversion or change_removals_are_informed(before, after, named),
+      change_removals_are_informed(before, after, named),
     )
 
     proved require kept_changes
@@ -326,8 +331,10 @@ inline fn draft_removals_are_informed(before: State, after: State, named: Seen?)
 }
 
 inline fn change_removals_are_informed(before: State, after: State, named: Seen?) -> Bool {
+  is_conversion = after.model_version() != before.model_version()
   after.changes.all_changes(before.changes, (id, was, now) => {
     now is not none
+      or (is_conversion and named is some(:trial(published_id, _)) and published_id == id)
       or (named is some(:change(named_id, revision, repairs_revision))
         and named_id == id
         and was?.revision == revision

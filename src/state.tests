@@ -211,6 +211,16 @@ test "a change is abandoned only by someone who named its latest steps and repai
   expect broken_having_seen("admin", none, state => state.changes.remove("open")) == rule
 }
 
+test "a publication closes only the change that it names" {
+  rule = "a change is abandoned only by someone who named its latest steps and repairs"
+  id = each("open", "other")
+  expect broken_having_seen("admin", :trial(id, none), state => state.close_change("open")) == rule
+  expect broken_having_seen("admin", :trial(id, none), state => {
+    add_version(edit state, 2, Field { kind: :text })
+    state.close_change("open")
+  }) == if id == "open" { "" } else { rule }
+}
+
 test "a repair ends when its field is edited" {
   rule = "a repair ends when its field is edited"
   var before = sample()
