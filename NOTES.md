@@ -1,21 +1,11 @@
 # Notes
 
 ## Open questions about the spec
-- **May an accepted loss take a value out of someone's draft?** The spec allows accepted losses, and
-  also forbids overwriting an author's edits. Here the value leaves the draft's fields only if the
-  loss was accepted, and even then it stays on the draft, set aside, until its author clears it.
-- **Is a change of spelling a loss?** Here it is: "007" becomes 7 only if that's accepted, since 7
-  doesn't convert back to "007".
-- **Who may read published entries?** Here anyone may, without signing in. Drafts and model changes
-  are for the team alone, and everyone on the team may read them all.
-- **Is removing an optional field reversible?** Here it isn't. An older app is refused, and not told
-  that the entry never had the value.
-- **Is a default an edit?** Here it isn't. If the field is made optional again, a draft from before
-  can be published over the entry, and the default goes with no warning.
-- **Are steps that cancel out reversible?** Here each is undone in turn. After text to integer and
-  back, an app from before is refused a new "abc", though that would fit its model.
-- **Is there a limit on an entry's size?** Here there's only one on a request. Repairs and defaults
-  can take an entry past 1 MiB, and a draft of it then can't be saved without being shortened.
+- **Should publishing one change's repair end another change's repairs of that field?** Here it
+  doesn't, since only an editor's save or publication of a draft does. Say that an entry has no byline,
+  and one change splits that field and has the family name "Sarkisian" as a repair. Another change
+  repairs the byline to "Madonna", and is published. Once the first one's steps are sent again, it
+  gives "Madonna Sarkisian", with no finding.
 
 ## Rules that must always hold
 1. Every published entry satisfies the published model.
@@ -58,3 +48,13 @@
 - Types can't be renamed or removed, and the order of an entry's fields means nothing.
 - A request that leaves out a revision that it needs gets 400, even if it's for someone else's draft.
   One that names a revision gets its 403 first, whichever revision of the draft that is.
+- An accepted loss may take a value out of a draft's fields. It stays on the draft, set aside.
+- A change of spelling is a loss, so "007" becomes 7 only if that's accepted.
+- Anyone may read published entries, without signing in. Everyone on the team may read every draft
+  and change.
+- Removing a field isn't reversible, even an optional one. An older app that had it is refused.
+- A default isn't an edit. If its field is made optional again, a draft from before can be published
+  over the entry, and the default goes with no warning.
+- Steps that cancel out are still undone one by one. After text to integer and back, an app from
+  before is refused a new "abc", though that would fit its model.
+- Only a request has a limit on its size, and an entry or a draft has none.

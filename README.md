@@ -105,6 +105,10 @@ and often a `field`. A list takes `?limit=` and `?from=`, which is the last page
 There can be 100,000 entries and drafts together, 200 types, 200 fields in a type, 100 open changes,
 and 500 steps for a type in one change. A draft is sent in up to 1 MiB, and a change in 64 KiB.
 
+Only requests have a limit on their size. A repair is sent in up to 2 MiB, so repairs and defaults
+can take an entry past 1 MiB. It can still be read and converted, and a draft of it can be started and
+published as it is. But a save sends all of the fields, so it gets 413 until they're shortened to fit.
+
 Content is kept in memory as well as on disk. Other writes wait while a change is published or
 abandoned, which has a minute of CPU time. With 100,000 items of 2 KB, a publication took 4 s (15 s
 with 500 steps), and the server peaked at 0.9 GB. `slow/full_size.py tmp/main` measures that, and
