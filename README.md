@@ -129,8 +129,10 @@ tables do, and covers the calls that return. None of them is about HTTP, sign-in
   it can be worked out again, or a finding quotes it, or a repair that was made for that step and
   an equal value replaces it. No other field's value changes, a draft gets no default, and a value
   that converts exactly is never listed. What a value converts to, and whether a finding is a loss or
-  needs repair, are only tested. So is that a repair stays with its own field, and ends when that
-  field is edited.
+  needs repair, are only tested. So is that a repair stays with its own field.
+- **A repair ends when its field is edited (2, 6).** Outside a conversion, any route that changes a
+  field of an entry or a draft leaves no open change with a repair that comes from that field. Working
+  out which field a repair comes from is only tested, and so is that the other repairs stay.
 - **A trial misses nothing (2).** It converts each entry and draft whose type has steps, once, from
   its own fields and repairs. Its counts are right, and its fingerprint is of exactly its losses,
   so two lists of losses could share one only by a collision in SHA-256. That the report's pages
@@ -139,9 +141,9 @@ tables do, and covers the calls that return. None of them is about HTTP, sign-in
 - **A publication saves what was tried (2, 3, 4).** Any route that adds a version of the model
   saves, in the same write, each item's own conversion by an open change's steps. None of them
   needs repair, and no other entry or draft is added, changed or removed. A draft keeps its author,
-  and has each value from its findings set aside. That any losses were accepted by their fingerprint
-  is proved of `POST /changes/:id/publish`, and wouldn't bind a second route that published. That a
-  publication goes ahead when it should is only tested.
+  and has each value from its findings set aside. If there are losses, the route was given the
+  fingerprint of exactly those. That it took this from the request is only tested, by sending a lossy
+  change to every route. That a publication goes ahead when it should is only tested.
 - **An older app gets its own shape (5).** An entry that's asked for by id satisfies the version
   that was named. Restoring an entry undoes each of the steps that it's given, and keeps every value
   that they lead to, optional or not. It refuses only if a value can't be converted back exactly or
@@ -153,8 +155,13 @@ tables do, and covers the calls that return. None of them is about HTTP, sign-in
   from. Saving or publishing a draft, replacing or withdrawing an entry, replacing a change's steps
   and withdrawing repairs each succeed only if the revision that was named is the latest. A new route
   has to make that comparison itself. That a good edit is accepted and saved as it was sent is only
-  tested. Three things remove work that their sender may not have seen: discarding a draft,
-  abandoning a change, and editing a field that has a repair.
+  tested. Editing a field ends its repairs even if its editor hasn't seen them, and publishing a change
+  uses its latest repairs without naming them.
+- **Nothing is repaired, discarded or abandoned unseen (8, 9).** Any route that adds a repair or
+  removes a draft was given that item's latest revision. Any that removes a change without publishing
+  it was given its latest `revision` and `repairs_revision`. That a route takes those numbers from
+  the request, that replies show the right ones, and that a change's `repairs_revision` rises just when
+  an item's does, are only tested.
 - **Who writes and who sees (7).** Outside a conversion, only its author writes a draft, though an
   administrator may discard it. Published versions are never altered. What `GET /model` and the two
   `GET /entries` routes reply, or refuse with, doesn't depend on any draft, open change or repair.
@@ -162,8 +169,8 @@ tables do, and covers the calls that return. None of them is about HTTP, sign-in
 
 **Checked at run time:**
 - Before any write is saved: only an administrator changes the model, only the team changes content,
-  and only its author gives a draft values in a repair. Rule 1 is checked there too, and so is that a
-  conversion adds and removes no entry or draft.
+  and only its author gives a draft values in a repair. Rules 1, 8 and 9 are checked there too, and so
+  is that an edit ends its field's repairs, and that a conversion adds and removes no entry or draft.
 - On every repair: the item's other repairs are still in use, unless the sender has seen them.
 - On every read: an entry in an older shape satisfies that shape.
 
