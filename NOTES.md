@@ -1,11 +1,10 @@
 # Notes
 
 ## Open questions about the spec
-- **Should publishing one change's repair end another change's repairs of that field?** Here it
-  doesn't, since only an editor's save or publication of a draft does. Say that an entry has no byline,
-  and one change splits that field and has the family name "Sarkisian" as a repair. Another change
-  repairs the byline to "Madonna", and is published. Once the first one's steps are sent again, it
-  gives "Madonna Sarkisian", with no finding.
+- **What if new options would take a later step's repair out of use?** Say that a row gives up "TBC",
+  and an editor fills the gap where a later step makes the field required. If the row now gives 0,
+  that step meets a value that the editor never saw. Using the repair would break rule 2, and dropping
+  it would break rule 12. So here those options get 409, until the repair is withdrawn.
 
 ## Rules that must always hold
 1. Every published entry satisfies the published model.
@@ -19,6 +18,10 @@
    drafts.
 8. A repair is saved only for the revision of the item that its editor named.
 9. Nobody discards a draft or abandons a change without naming its latest state.
+10. A date that a step's formats read in two ways is never guessed. Only a row or a repair settles it.
+11. If an entry was converted with no finding, repair or default, an older app reads back exactly
+    what it held.
+12. Editing a step's options never undoes an editor's repair.
 
 ## Other rules
 - A field that's sent as null, "" or [] has no value, so it doesn't satisfy a required field.
@@ -26,7 +29,7 @@
 - A save that names a model version from before its type last changed gets 409. Older apps can read
   an earlier shape, but not write it.
 - A conversion raises a draft's revision if it changes the draft. It raises an entry's only if the
-  entry was repaired.
+  entry was repaired, and a step's options aren't repairs.
 - A draft with values set aside can't be published until its author clears them.
 - A draft whose entry has been withdrawn can't be published. Its fields can go in a new draft.
 - A draft's unconvertible value holds up the change until its author repairs or edits it. An
@@ -35,6 +38,10 @@
 - A repair takes effect only when its change is published. It survives other edits to the item and
   to the steps. It ends for good when its field is edited, or the field that it's split from, and
   it isn't used while its step is gone or meets another value.
+- A publication that uses a repair or a row on an item's field ends other changes' repairs that come
+  from that field, even if the value stays the same. A format, a separator or a default doesn't.
+- Steps that differ only in their options are the same step. Its repairs beat every option, even
+  where the value would now convert exactly.
 - A repair is for one field, and never passes to another that takes that field's name. If a change
   has equal steps, a repair answers only one of them: the first, say, or the second.
 - A repair that would replace another, or leave it unused, gets 409 unless it names the latest
@@ -45,6 +52,11 @@
 - An older app sees the defaults and repairs that an entry has been given since its version.
 - As text, a list's items are joined with ", ". "yes", "no", "1" and "0" convert to booleans, as a
   loss of spelling.
+- With `date_formats` or `separator`, whitespace is any of Unicode's, such as a no-break space. Inside
+  a date, the spaces and the comma have to be just as in the format.
+- An option that's sent as null is left out, and a format may be listed twice. A row's "" or [] is of
+  the wrong kind, so only null gives a value up.
+- A row with a null `to` goes by whether the field is required at its own step.
 - Types can't be renamed or removed, and the order of an entry's fields means nothing.
 - A request that leaves out a revision that it needs gets 400, even if it's for someone else's draft.
   One that names a revision gets its 403 first, whichever revision of the draft that is.
