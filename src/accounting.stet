@@ -1,5 +1,5 @@
 // What a conversion owes each value that it's given. Only claims use this.
-import ./casts { cast, cast_exactly }
+import ./casts { read_exactly, read_value, write_back }
 import ./conversion { Conversion, Finding, Repair, Status }
 import ./model { Fields, Shape, Value }
 import ./steps { Plan, Step }
@@ -77,7 +77,7 @@ pub spec fn has_trouble(step: Step, shape: Shape, status: Status, value: Value?)
   match (step, value) {
     (:remove(_), some(_)) => true
     (:change_type(change), some(held)) =>
-      shape.get(change.field) is some(field) and cast_exactly(held, field.kind, change.to) is none
+      shape.get(change.field) is some(field) and read_exactly(change, field.kind, held) is none
     (:make_required(required), none) => status is :live and required.default is none
     else => false
   }
@@ -135,8 +135,8 @@ pub spec fn is_recoverable(step: Step, shape: Shape, value: Value, after: Fields
     }
     :change_type(change) => after.get(change.field) is some(converted)
       and shape.get(change.field) is some(field)
-      and cast(value, change.to) == some(converted)
-      and cast(converted, field.kind) == some(value)
+      and read_value(change, value) == some(converted)
+      and write_back(change, field.kind, converted) == some(value)
     else => after.get(step.field()) == some(value)
   }
 }

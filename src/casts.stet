@@ -1,8 +1,50 @@
 // Converting one value from one kind to another.
+import time { Date }
+import ./dates
 import ./model { Kind, Value }
+import ./steps { ChangeType }
+
+// Returns the value as the step reads it, or none if it can't be read.
+pub fn read_value(change: ChangeType, value: Value) -> Value? {
+  claim if result is some(converted) { change.to.accepts(converted) }
+
+  if change.date_formats is some(formats) and value is :text(text) {
+    return cast(:text((try dates.read(text, formats)).text()), change.to)
+  }
+
+  cast(value, change.to)
+}
+
+// Returns a value of the step's new kind as it's written in the old kind, `from`.
+pub fn write_back(change: ChangeType, from: Kind, value: Value) -> Value? {
+  claim if result is some(back) { from.accepts(back) }
+
+  if change.date_formats is some(formats) and value is :text(text) {
+    return cast(:text(formats[0].write(try Date.parse(text))), from)
+  }
+
+  cast(value, from)
+}
+
+// Reads the value only if nothing is lost, so that it's written back as it was.
+pub fn read_exactly(change: ChangeType, from: Kind, value: Value) -> Value? {
+  converted = try read_value(change, value)
+  if write_back(change, from, converted) == some(value) { converted } else { none }
+}
+
+// Writes the value back only if it would be read as the same again. A date is written in the step's
+// first format even if another could read that differently.
+pub fn for_older_app(change: ChangeType, from: Kind, value: Value) -> Value? {
+  back = try write_back(change, from, value)
+  if change.date_formats is not none or read_value(change, back) == some(value) {
+    back
+  } else {
+    none
+  }
+}
 
 // Returns the closest value of that kind, or none if there's no sensible one.
-pub fn cast(value: Value, to: Kind) -> Value? {
+fn cast(value: Value, to: Kind) -> Value? {
   claim if result is some(converted) { to.accepts(converted) }
 
   if to.accepts(value) { return value }
@@ -12,12 +54,6 @@ pub fn cast(value: Value, to: Kind) -> Value? {
   }
 
   if to.accepts(closest) { closest } else { none }
-}
-
-// Returns the value of kind `to` only if nothing is lost, so that it converts back to `value`.
-pub fn cast_exactly(value: Value, from: Kind, to: Kind) -> Value? {
-  converted = try cast(value, to)
-  if cast(converted, from) == some(value) { converted } else { none }
 }
 
 fn as_text(value: Value) -> Text {

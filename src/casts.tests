@@ -3,8 +3,9 @@ import json
 // Describes a cast, as in "7 exactly", "7 with a loss" or "impossible".
 fn outcome(value_json: Str, from: Kind, to: Kind) -> Text {
   value = json.decode<Value>(value_json)
-  converted = json.encode(cast(value, to) else return "impossible")
-  if cast_exactly(value, from, to) is none {
+  change = ChangeType { field: "f", to }
+  converted = json.encode(read_value(change, value) else return "impossible")
+  if read_exactly(change, from, value) is none {
     "{converted} with a loss"
   } else {
     "{converted} exactly"
@@ -28,5 +29,6 @@ expect outcome("2", :integer, :boolean) == "impossible"
 expect outcome("false", :boolean, :integer) == "0 exactly"
 
 test "every integer survives as text" (number: Int) {
-  expect cast_exactly(:integer(number), :integer, :text) == :text("{number}")
+  expect read_exactly(ChangeType { field: "f", to: :text }, :integer, :integer(number))
+    == :text("{number}")
 }

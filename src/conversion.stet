@@ -3,10 +3,10 @@ import json { Json }
 import ./accounting {
   Stages, accounts_for_all, accounts_for_step, has_trouble, is_carried, is_real, is_recoverable,
 }
-import ./casts { cast, cast_exactly }
+import ./casts { read_exactly, read_value }
 import ./model { Fields, Kind, Shape, Value, is_complete, is_well_typed }
 import ./origin { Origin }
-import ./steps { Plan, Split, Step }
+import ./steps { ChangeType, Plan, Split, Step }
 
 // A live entry has to end up with its required fields. A draft doesn't, and is given no defaults.
 pub type Status = live | draft
@@ -218,9 +218,7 @@ fn apply(step: Step, shape: Shape, status: Status, edit fields: Fields) -> Troub
       fields[rename.to] = value
     }
     :split(split) => split_field(split, edit fields)
-    :change_type(change) => {
-      return change_type(change.field, shape[change.field].kind, change.to, edit fields)
-    }
+    :change_type(change) => return change_type(change, shape[change.field].kind, edit fields)
     :make_required(required) => if status is :live and not fields.has(required.field) {
       fields[required.field] = required.default else return :needs_repair
     }
@@ -242,13 +240,14 @@ fn split_field(split: Split, edit fields: Fields) {
   }
 }
 
-fn change_type(field: Str, from: Kind, to: Kind, edit fields: Fields) -> Trouble? {
+fn change_type(change: ChangeType, from: Kind, edit fields: Fields) -> Trouble? {
+  field = change.field
   value = try fields.swap_remove(field)
-  if cast_exactly(value, from, to) is some(exact) {
+  if read_exactly(change, from, value) is some(exact) {
     fields[field] = exact
     return none
   }
 
-  fields[field] = cast(value, to) else return :needs_repair
+  fields[field] = read_value(change, value) else return :needs_repair
   :loss
 }

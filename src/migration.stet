@@ -86,5 +86,6 @@ table misfit_error(misfit: Misfit) -> error.Error {
   :name_taken      => error.new(422, "Another field has that name.", code: "name_taken")
   :not_text        => error.new(422, "Only a text field can be split.", code: "not_text")
   :bad_default     => error.new(422, "The default isn't of the field's kind.", code: "bad_default")
+  :bad_option      => error.new(422, "That option isn't for these kinds.", code: "bad_option")
   :too_many_fields => error.new(422, "A type has at most 200 fields.", code: "too_many_fields")
 }

@@ -2,7 +2,7 @@
 part round_trip
 
 import ./accounting { Stages, accounts_for_all, fills, has_trouble, is_carried }
-import ./casts { cast, cast_exactly }
+import ./casts { for_older_app, read_value, write_back }
 import ./conversion { Conversion, Repair }
 import ./model { Fields, Shape, Value }
 import ./steps { Plan, Split, Step }
@@ -129,7 +129,7 @@ spec fn is_stuck(step: Step, shape: Shape, after: Fields) -> Bool {
   step is :change_type(change)
     and after.get(change.field) is some(value)
     and shape.get(change.field) is some(field)
-    and cast_exactly(value, change.to, field.kind) is none
+    and for_older_app(change, field.kind, value) is none
 }
 
 // The step's field has all that the step's results hold in `after`, and the other fields are kept.
@@ -147,8 +147,8 @@ spec fn is_undone(step: Step, shape: Shape, after: Fields, before: Fields) -> Bo
     :change_type(change) => if after.get(change.field) is some(converted) {
       shape.get(change.field) is some(field)
         and value is some(back)
-        and cast(converted, field.kind) == some(back)
-        and cast(back, change.to) == some(converted)
+        and write_back(change, field.kind, converted) == some(back)
+        and (change.date_formats is not none or read_value(change, back) == some(converted))
     } else {
       value is none
     }
@@ -178,7 +178,7 @@ fn undo(step: Step, shape: Shape, edit fields: Fields) -> Bool {
     :split(split) => join_parts(split, edit fields)
     :change_type(change) => if fields.swap_remove(change.field) is some(value) {
       fields[change.field] =
-        cast_exactly(value, change.to, shape[change.field].kind) else return false
+        for_older_app(change, shape[change.field].kind, value) else return false
     }
   }
 

@@ -1,6 +1,9 @@
 // Helpers for the tests that run the real server on a simulated network, disk and clock.
+import json
 import server/scenarios { Reply, TestClient, anonymous, as_user }
 import ./main
+import ./conversion { Finding }
+import ./model { Fields }
 
 pub fn with_server(scene: fn()) {
   scenarios.run(main.main, settings: ["ADMIN_NAME=root", "ADMIN_PASSWORD=root passphrase"], scene)
@@ -97,4 +100,61 @@ pub fn rewrite(author: TestClient, item: Str, fields: Str) {
 pub fn publish_accepting(admin: TestClient, change: Str, trial: Reply) -> Reply {
   fingerprint = trial.text_at("losses_fingerprint")
   admin.post("{change}/publish", `{"revision":1,"accept_losses":"` + fingerprint + `"}`)
+}
+
+// Publishes a change as it is now, and accepts any losses.
+pub fn publish_latest(admin: TestClient, change: Str) -> Reply {
+  trial = admin.get("{change}/trial")
+  var body = json.object().put("revision", trial.int_at("revision"))
+  if trial.int_at("losses") > 0 {
+    body = body.put("accept_losses", trial.text_at("losses_fingerprint"))
+  }
+
+  admin.post("{change}/publish", body.finish())
+}
+
+// Replaces the latest steps of a change to the articles.
+pub fn resend_steps(admin: TestClient, change: Str, steps: [Str]) -> Reply {
+  opening = `{"revision":` + admin.get(change).json_at("revision")
+  admin.put(change, opening + `,"steps":{"article":[` + steps.join(",") + "]}}")
+}
+
+// A change of type. `options` are its other members, as JSON.
+pub fn retype(field: Str, to: Str, options: Str = "") -> Text {
+  opening = `{"op":"change_type","field":"` + field + `","to":` + json.quote(to)
+  if options.is_empty() { "{opening}}" } else { "{opening},{options}}" }
+}
+
+// Publishes an article for each of the texts, and returns their paths.
+pub fn entries_with(author: TestClient, field: Str, texts: [Str]) -> List<Text> {
+  texts.map(text => new_entry(author, json.object().put(field, text).finish()))
+}
+
+// What a change makes of each item: any trouble, and then the field's value, as in "loss 7".
+pub fn outcomes(editor: TestClient, change: Str, items: [Text], field: Str) -> List<Text> {
+  items.map(item => {
+    preview = editor.get("{change}/preview?item={item}")
+    var words = findings_in(preview).map(finding => "{finding.trouble.name}")
+    fields = json.decode<Fields>(preview.json_at("fields"))
+    if fields.get(field) is some(value) { words.push(json.encode(value)) }
+    words.join(" ")
+  })
+}
+
+fn findings_in(preview: Reply) -> List<Finding> {
+  json.decode<List<Finding>>(preview.json_at("findings"))
+}
+
+// Answers the item's first finding, as an editor who has just read its preview would.
+pub fn repair(editor: TestClient, change: Str, item: Str, value_json: Str) {
+  preview = editor.get("{change}/preview?item={item}")
+  findings = findings_in(preview)
+  var body = json.object()
+    .put("revision", editor.get(change).int_at("revision"))
+    .put("item", item)
+    .put("item_revision", preview.int_at("item_revision"))
+    .put("step", findings[0].step)
+    .put("value", json.decode<json.RawJson>(value_json))
+  if findings[0].value is some(saw) { body = body.put("saw", saw) }
+  expect editor.post("{change}/repairs", body.finish()).status() == 200
 }

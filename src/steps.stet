@@ -1,5 +1,6 @@
 // The steps that a model change is made of, and what they do to the shape of one type of entry.
 import json { Json }
+import ./dates { DateFormat }
 import ./model { Field, Kind, Name, Shape, Value }
 import ./origin { Origin }
 
@@ -19,7 +20,11 @@ pub Step is Json { tag = :member("op") }
 pub data Add { field: Name, kind: Kind }
 pub data OneField { field: Name }
 pub data Rename { field: Name, to: Name }
-pub data ChangeType { field: Name, to: Kind }
+
+// The options say how values are read. A date is written back in the first of its formats.
+pub data ChangeType { field: Name, to: Kind, date_formats: DateFormats? = none }
+
+pub type DateFormats = List<DateFormat> where not it.is_empty(), "can't be empty"
 
 // Live entries that have no value get the default.
 pub data MakeRequired { field: Name, default: Value? = none }
@@ -42,7 +47,7 @@ pub fn Step.field(self) -> Str {
 }
 
 // Why a step can't be taken from some shape.
-pub type Misfit = no_such_field | name_taken | not_text | bad_default | too_many_fields
+pub type Misfit = no_such_field | name_taken | not_text | bad_default | bad_option | too_many_fields
 
 pub const max_fields = 200
 
@@ -67,9 +72,15 @@ pub fn Step.misfit(self, shape: Shape) -> Misfit? {
     :make_required(step) => {
       if step.default is some(value) and not field.kind.accepts(value) { return :bad_default }
     }
-    :remove(_) | :change_type(_) | :make_optional(_) => {}
+    :change_type(change) => return change.misfit(field.kind)
+    :remove(_) | :make_optional(_) => {}
   }
 
+  none
+}
+
+fn ChangeType.misfit(self, from: Kind) -> Misfit? {
+  if @date_formats is not none and not (from is :text and @to is :date) { return :bad_option }
   none
 }
 
