@@ -1,5 +1,6 @@
 // Converting one value from one kind to another.
 import time { Date }
+import unicode
 import ./dates
 import ./model { Kind, Value }
 import ./steps { ChangeType }
@@ -12,6 +13,11 @@ pub fn read_value(change: ChangeType, value: Value) -> Value? {
     return cast(:text((try dates.read(text, formats)).text()), change.to)
   }
 
+  if change.separator is some(separator) and value is :text(text) {
+    items = Value.list(cut_items(text, separator))
+    return if change.to.accepts(items) { items } else { none }
+  }
+
   cast(value, change.to)
 }
 
@@ -21,6 +27,10 @@ pub fn write_back(change: ChangeType, from: Kind, value: Value) -> Value? {
 
   if change.date_formats is some(formats) and value is :text(text) {
     return cast(:text(formats[0].write(try Date.parse(text))), from)
+  }
+
+  if change.separator is some(separator) and value is :list(items) {
+    return cast(:text(items.join(separator)), from)
   }
 
   cast(value, from)
@@ -41,6 +51,18 @@ pub fn for_older_app(change: ChangeType, from: Kind, value: Value) -> Value? {
   } else {
     none
   }
+}
+
+// The separator is trimmed too, unless it's all whitespace, so ", " also cuts "a,b".
+fn cut_items(text: Str, separator: Str) -> List<Text> {
+  trimmed = unicode.trim(separator)
+  var items = List<Text>()
+  for part in text.split_text(if trimmed.is_empty() { separator } else { trimmed }) {
+    item = unicode.trim(part)
+    if not item.is_empty() { items.push(item) }
+  }
+
+  items
 }
 
 // Returns the closest value of that kind, or none if there's no sensible one.

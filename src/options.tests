@@ -1,4 +1,5 @@
 // Takes each option of a change of type through a trial, a publication and an older app's reads.
+import json
 import server/scenarios { TestClient, anonymous }
 import ./scenes {
   draft_change, entries_with, outcomes, publish_latest, refusal, repair, resend_steps, retype,
@@ -45,6 +46,46 @@ test "date formats have to be known ones, on a step from text to date" {
     expect refusal(propose(admin, twice)) == "422 bad_option"
     for bad in [`"date_formats":["D.M.YY"]`, `"date_formats":["iso"]`, `"date_formats":[]`] {
       expect propose(admin, retype("on", "date", bad)).status() == 400
+    }
+  })
+}
+
+test "a text is cut into a list, which an older app gets joined if it would be cut the same" {
+  with_fields(["tags"], (admin, ann, _) => {
+    entries = entries_with(ann, "tags", ["news, tech", "arts", "a,b ,,a", " , "])
+    change = draft_change(admin, [retype("tags", "text_list", `"separator":", "`)])
+    expect outcomes(ann, change, entries, "tags")
+      == [`["news","tech"]`, `["arts"]`, `loss ["a","b","a"]`, "needs_repair"]
+
+    repair(ann, change, entries[3], "null")
+    expect publish_latest(admin, change).int_at("losses_accepted") == 2
+    expect read_by_older_app(entries[..3], "tags") == ["news, tech", "arts", "a, b, a"]
+    expect anonymous().get("{entries[3]}?model_version=1").json_at("fields") == `{}`
+
+    place = scenes.new_entry(ann, `{"tags":["Paris, Texas"]}`)
+    expect refusal(anonymous().get("{place}?model_version=1")) == "409 entry_not_reversible"
+    page = anonymous().get("/entries/article?model_version=1")
+    expect page.int_at("entries.size") == 4 and place.ends_with(page.text_at("unavailable.0"))
+  })
+}
+
+test "a separator may be all whitespace" {
+  with_fields(["tags"], (admin, ann, _) => {
+    entries = entries_with(ann, "tags", ["a b"])
+    change = draft_change(admin, [retype("tags", "text_list", `"separator":" "`)])
+    expect outcomes(ann, change, entries, "tags") == [`["a","b"]`]
+  })
+}
+
+test "a separator has 1 to 64 bytes, on a step from text to a list" {
+  with_fields(["tags"], (admin, _, _) => {
+    comma = `"separator":","`
+    expect refusal(propose(admin, retype("tags", "integer", comma))) == "422 bad_option"
+    twice = retype("tags", "integer") + "," + retype("tags", "text_list", comma)
+    expect refusal(propose(admin, twice)) == "422 bad_option"
+    for (size, status) in [(0, 400), (64, 201), (65, 400)] {
+      option = `"separator":` + json.quote("-".repeat(size))
+      expect propose(admin, retype("tags", "text_list", option)).status() == status
     }
   })
 }

@@ -22,7 +22,12 @@ pub data OneField { field: Name }
 pub data Rename { field: Name, to: Name }
 
 // The options say how values are read. A date is written back in the first of its formats.
-pub data ChangeType { field: Name, to: Kind, date_formats: DateFormats? = none }
+pub data ChangeType {
+  field: Name,
+  to: Kind,
+  date_formats: DateFormats? = none,
+  separator: Separator? = none,
+}
 
 pub type DateFormats = List<DateFormat> where not it.is_empty(), "can't be empty"
 
@@ -81,6 +86,7 @@ pub fn Step.misfit(self, shape: Shape) -> Misfit? {
 
 fn ChangeType.misfit(self, from: Kind) -> Misfit? {
   if @date_formats is not none and not (from is :text and @to is :date) { return :bad_option }
+  if @separator is not none and not (from is :text and @to is :text_list) { return :bad_option }
   none
 }
 
