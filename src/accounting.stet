@@ -76,8 +76,8 @@ pub spec fn is_real(finding: Finding, plan: Plan, status: Status, before: Fields
 pub spec fn has_trouble(step: Step, shape: Shape, status: Status, value: Value?) -> Bool {
   match (step, value) {
     (:remove(_), some(_)) => true
-    (:change_type(change), some(held)) =>
-      shape.get(change.field) is some(field) and read_exactly(change, field.kind, held) is none
+    (:change_type(change), some(held)) => shape.get(change.field) is some(field)
+      and (change.row_for(held) is not none or read_exactly(change, field.kind, held) is none)
     (:make_required(required), none) => status is :live and required.default is none
     else => false
   }

@@ -4,7 +4,7 @@ import ./accounting {
   Stages, accounts_for_all, accounts_for_step, has_trouble, is_carried, is_real, is_recoverable,
 }
 import ./casts { read_exactly, read_value }
-import ./model { Fields, Kind, Shape, Value, is_complete, is_well_typed }
+import ./model { Field, Fields, Shape, Value, is_complete, is_well_typed }
 import ./origin { Origin }
 import ./steps { ChangeType, Plan, Split, Step }
 
@@ -218,7 +218,7 @@ fn apply(step: Step, shape: Shape, status: Status, edit fields: Fields) -> Troub
       fields[rename.to] = value
     }
     :split(split) => split_field(split, edit fields)
-    :change_type(change) => return change_type(change, shape[change.field].kind, edit fields)
+    :change_type(change) => return change_type(change, shape[change.field], status, edit fields)
     :make_required(required) => if status is :live and not fields.has(required.field) {
       fields[required.field] = required.default else return :needs_repair
     }
@@ -240,10 +240,18 @@ fn split_field(split: Split, edit fields: Fields) {
   }
 }
 
-fn change_type(change: ChangeType, from: Kind, edit fields: Fields) -> Trouble? {
+fn change_type(change: ChangeType, from: Field, status: Status, edit fields: Fields) -> Trouble? {
   field = change.field
   value = try fields.swap_remove(field)
-  if read_exactly(change, from, value) is some(exact) {
+  if change.row_for(value) is some(row) {
+    fields[field] = row.becomes() else {
+      return if status is :live and from.required { :needs_repair } else { :loss }
+    }
+
+    return :loss
+  }
+
+  if read_exactly(change, from.kind, value) is some(exact) {
     fields[field] = exact
     return none
   }

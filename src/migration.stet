@@ -87,5 +87,7 @@ table misfit_error(misfit: Misfit) -> error.Error {
   :not_text        => error.new(422, "Only a text field can be split.", code: "not_text")
   :bad_default     => error.new(422, "The default isn't of the field's kind.", code: "bad_default")
   :bad_option      => error.new(422, "That option isn't for these kinds.", code: "bad_option")
+  :bad_row         => error.new(422, "A row has a value of the wrong kind.", code: "bad_row")
+  :repeated_row    => error.new(422, "Two rows are from the same value.", code: "repeated_row")
   :too_many_fields => error.new(422, "A type has at most 200 fields.", code: "too_many_fields")
 }

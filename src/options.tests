@@ -89,3 +89,72 @@ test "a separator has 1 to 64 bytes, on a step from text to a list" {
     }
   })
 }
+
+test "only a row or a repair settles a date that's read in two ways" {
+  with_fields(["on"], (admin, ann, _) => {
+    entries =
+      entries_with(ann, "on", ["25/12/2026", "05/05/2026", "12/25/2026", "01/05/2026", "2/3/2026"])
+    formats = `"date_formats":["DD/MM/YYYY","MM/DD/YYYY"]`
+    change = draft_change(admin, [retype("on", "date", formats)])
+    expect outcomes(ann, change, entries, "on")
+      == [`"2026-12-25"`, `"2026-05-05"`, `loss "2026-12-25"`, "needs_repair", "needs_repair"]
+
+    with_row = formats + `,"values":[{"from":"01/05/2026","to":"2026-05-01"}]`
+    expect resend_steps(admin, change, [retype("on", "date", with_row)]).status() == 200
+    repair(ann, change, entries[4], `"2026-02-03"`)
+    expect outcomes(ann, change, entries[3..], "on") == [`loss "2026-05-01"`, `"2026-02-03"`]
+    expect publish_latest(admin, change).status() == 200
+    expect read_by_older_app(entries[3..], "on") == ["01/05/2026", "03/02/2026"]
+  })
+}
+
+test "a row is always a loss, and its result isn't converted further" {
+  with_fields(["section"], (admin, ann, _) => {
+    entries = entries_with(ann, "section", ["Tech", "tech", "TECH"])
+    rows = `"values":[{"from":"Tech","to":"tech"},{"from":"tech","to":"technology"}]`
+    change = draft_change(admin, [retype("section", "text", rows)])
+    expect outcomes(ann, change, entries, "section")
+      == [`loss "tech"`, `loss "technology"`, `"TECH"`]
+
+    expect refusal(admin.post("{change}/publish", `{"revision":1}`)) == "409 losses_not_accepted"
+    expect publish_latest(admin, change).int_at("losses_accepted") == 2
+    expect read_by_older_app(entries, "section") == ["tech", "technology", "TECH"]
+    expect entries.all(entry => ann.get(entry).int_at("revision") == 1)
+  })
+}
+
+test "a row gives a value up, except where a live entry needs one" {
+  with_fields(["minutes"], (admin, ann, _) => {
+    is_required = each(true, false)
+    if is_required {
+      scenes.publish_steps(admin, [`{"op":"make_required","field":"minutes"}`])
+    }
+
+    items = entries_with(ann, "minutes", ["0"]) + [scenes.new_draft(ann, `{"minutes":"0"}`)]
+    step = retype("minutes", "integer", `"values":[{"from":"0","to":null}]`)
+    change = draft_change(admin, [step])
+    scenarios.kill()
+    scenarios.start([])
+
+    expect ann.get(change).json_at("steps.article.0") == step
+    expect outcomes(ann, change, items, "minutes")
+      == [if is_required { "needs_repair" } else { "loss" }, "loss"]
+  })
+}
+
+test "each row has a `from` of its own and a `to`, of the right kinds" {
+  with_fields(["minutes"], (admin, _, _) => {
+    for (rows, expected) in [
+      (`[{"from":"x","to":5},{"from":"y","to":5},{"from":"x","to":5}]`, "422 repeated_row"),
+      (`[{"from":"x","to":"5"}]`, "422 bad_row"),
+      (`[{"from":5,"to":5}]`, "422 bad_row"),
+      (`[{"from":"","to":5}]`, "422 bad_row"),
+    ] {
+      expect refusal(propose(admin, retype("minutes", "integer", `"values":` + rows))) == expected
+    }
+
+    for rows in [`[]`, `[{"from":"x"}]`, `[{"to":5}]`, `[{"from":null,"to":5}]`] {
+      expect propose(admin, retype("minutes", "integer", `"values":` + rows)).status() == 400
+    }
+  })
+}

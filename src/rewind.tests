@@ -1,7 +1,8 @@
 import json
 import ./conversion { Status }
+import ./dates { DateFormat }
 import ./model { Field, Kind }
-import ./steps { Add, ChangeType, MakeRequired, OneField, Rename }
+import ./steps { Add, ChangeType, MakeRequired, OneField, Rename, Row }
 
 // Returns what an app that knows only a required name and an optional age would be given.
 fn seen_by_old_app(steps_json: [Str], fields_json: Str) -> Text {
@@ -52,6 +53,8 @@ table Sample | value: Str {
   digits     | `"7"`
   padded     | `"07"`
   day        | `"2027-03-01"`
+  slashed    | `"25/12/2026"`
+  two_ways   | `"01/05/2026"`
   one        | "1"
   yes        | "true"
   single     | `["7"]`
@@ -64,6 +67,9 @@ type Move =
   | rename(Slot, Slot)
   | split(Slot, Slot, Slot)
   | retype(Slot, Kind)
+  | read_dates(Slot, DateFormat, DateFormat)
+  | cut(Slot)
+  | look_up(Slot)
   | tighten(Slot)
   | loosen(Slot)
 
@@ -75,6 +81,13 @@ fn Move.step(self) -> Step {
     :split(at, first, second) =>
       :split(Split { field: at.name, separator: " ", first: first.name, second: second.name })
     :retype(at, to) => :change_type(ChangeType { field: at.name, to })
+    :read_dates(at, first, second) =>
+      :change_type(ChangeType { field: at.name, to: :date, date_formats: [first, second] })
+    :cut(at) => :change_type(ChangeType { field: at.name, to: :text_list, separator: " " })
+    :look_up(at) => {
+      row = Row { from: :text("7"), to: some(:integer(8)) }
+      :change_type(ChangeType { field: at.name, to: :integer, values: [row] })
+    }
     :tighten(at) => :make_required(MakeRequired { field: at.name })
     :loosen(at) => :make_optional(OneField { field: at.name })
   }

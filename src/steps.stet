@@ -27,9 +27,21 @@ pub data ChangeType {
   to: Kind,
   date_formats: DateFormats? = none,
   separator: Separator? = none,
+  values: Rows? = none,
 }
 
 pub type DateFormats = List<DateFormat> where not it.is_empty(), "can't be empty"
+pub type Rows = List<Row> where not it.is_empty(), "can't be empty"
+
+// `to` has to be sent, even if it's null, so that nobody gives a value up by leaving it out.
+pub data Row { from: Value, to: Value?? } where @to is not none, "needs a `to`"
+
+// Returns none if the row gives its value up.
+pub fn Row.becomes(self) -> Value? { @to else panic("a row has a `to`") }
+
+pub fn ChangeType.row_for(self, value: Value) -> read Row? {
+  (try @values).first_where(row => row.from == value)
+}
 
 // Live entries that have no value get the default.
 pub data MakeRequired { field: Name, default: Value? = none }
@@ -52,7 +64,15 @@ pub fn Step.field(self) -> Str {
 }
 
 // Why a step can't be taken from some shape.
-pub type Misfit = no_such_field | name_taken | not_text | bad_default | bad_option | too_many_fields
+pub type Misfit =
+  | no_such_field
+  | name_taken
+  | not_text
+  | bad_default
+  | bad_option
+  | bad_row
+  | repeated_row
+  | too_many_fields
 
 pub const max_fields = 200
 
@@ -87,6 +107,15 @@ pub fn Step.misfit(self, shape: Shape) -> Misfit? {
 fn ChangeType.misfit(self, from: Kind) -> Misfit? {
   if @date_formats is not none and not (from is :text and @to is :date) { return :bad_option }
   if @separator is not none and not (from is :text and @to is :text_list) { return :bad_option }
+
+  var seen = Set<Value>()
+  for row in try @values {
+    if not from.accepts(row.from) { return :bad_row }
+    if row.becomes() is some(value) and not @to.accepts(value) { return :bad_row }
+    if seen.has(row.from) { return :repeated_row }
+    seen.add(row.from)
+  }
+
   none
 }
 
