@@ -21,26 +21,32 @@ pub spec fn accounts_for_all(
     and identical(stages[0], original)
     and identical(stages[plan.steps.size], done.fields)
     and (every at, fields in stages { model.is_well_typed(plan.shapes[at], fields) })
-    and (every at in 0..plan.steps.size { accounts_for_step(plan, at, status, stages, done) })
+    and (every at in 0..plan.steps.size {
+      accounts_for_step(plan, at, status, repairs, stages, done)
+    })
     and (every finding in done.findings {
-      0 <= finding.step < plan.steps.size and is_real(finding, plan, status, stages[finding.step])
+      0 <= finding.step < plan.steps.size
+        and is_real(finding, plan, status, repairs, stages[finding.step])
     })
     and every repair in done.repairs_used { repairs.has(repair) }
 }
 
 // The step's field is carried over, or else that very value is listed in a finding or replaced by
-// a repair that was made for it. No other field changes.
+// a repair that was made for it. A repair of a change of type always has the last word. No other
+// field changes.
 pub spec fn accounts_for_step(
   plan: Plan,
   at: Int,
   status: Status,
+  repairs: [Repair],
   stages: [Fields],
   done: Conversion,
 ) -> Bool {
   if not (0 <= at < plan.steps.size and at + 1 < stages.size) { return false }
   (step, before, after) = (plan.steps[at], stages[at], stages[at + 1])
   (value, becomes) = (before.get(step.field()), after.get(step.field()))
-  if not has_trouble(step, plan.shapes[at], status, value) {
+  is_repair_due = is_overruled(plan, at, status, repairs, value)
+  if not is_repair_due and not has_trouble(step, plan.shapes[at], status, value) {
     return is_carried(step, plan.shapes[at], status, before, after)
   }
 
@@ -52,24 +58,51 @@ pub spec fn accounts_for_step(
   }
 
   is_repaired = any repair in done.repairs_used {
-    repair.step == step
-      and repair.saw == value
-      and repair.occurrence == plan.occurrence(at)
-      and repair.field_origin() == plan.origin(at)
-      and repair.value is not none
-      and becomes == repair.value
+    is_made_for(repair, plan, at, value) and becomes == repair.value
   }
 
-  (is_listed or is_repaired)
+  (is_listed or (is_repaired and becomes is not none))
+    and (is_repaired or not is_repair_due)
     and every name: Text { name == step.field() or after.get(name) == before.get(name) }
 }
 
-// The finding quotes what its step met, and the step does have trouble with that.
-pub spec fn is_real(finding: Finding, plan: Plan, status: Status, before: Fields) -> Bool {
+// It names this value, this field and this step, whatever the step's options are.
+pub spec fn is_made_for(repair: Repair, plan: Plan, at: Int, value: Value?) -> Bool {
+  0 <= at < plan.steps.size
+    and repair.step.is_same_as(plan.steps[at])
+    and repair.saw == value
+    and repair.occurrence == plan.occurrence(at)
+    and repair.field_origin() == plan.origin(at)
+}
+
+// The step is a change of type, and an editor has said what it's to make of this value.
+pub spec fn is_overruled(
+  plan: Plan,
+  at: Int,
+  status: Status,
+  repairs: [Repair],
+  value: Value?,
+) -> Bool {
+  0 <= at < plan.steps.size and plan.steps[at] is :change_type(_) and any repair in repairs {
+    is_made_for(repair, plan, at, value) and repair.fits(plan.shapes[at + 1], status)
+  }
+}
+
+// The finding quotes what its step met. The step does have trouble with that, or a repair gave it
+// up.
+pub spec fn is_real(
+  finding: Finding,
+  plan: Plan,
+  status: Status,
+  repairs: [Repair],
+  before: Fields,
+) -> Bool {
   0 <= finding.step < plan.steps.size
     and finding.field == plan.steps[finding.step].field()
     and finding.value == before.get(finding.field)
-    and has_trouble(plan.steps[finding.step], plan.shapes[finding.step], status, finding.value)
+    and (has_trouble(plan.steps[finding.step], plan.shapes[finding.step], status, finding.value)
+      or (finding.becomes is none
+        and is_overruled(plan, finding.step, status, repairs, finding.value)))
 }
 
 // Whether the step can't carry this value over, or can't do without one.

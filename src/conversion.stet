@@ -31,7 +31,7 @@ pub data Finding is Json {
 // another field of the same name, so `origin` says which field it's for, and `occurrence` says
 // which of several equal steps. `repairs.lapse` removes it when that field is edited.
 pub data Repair is Json {
-  step: Step,
+  step: Step,  // without its options
   occurrence: Int = 0,
   saw: Value?,
   value: Value?,
@@ -45,7 +45,7 @@ pub fn Repair.field_origin(self) -> Origin { @origin else Origin { added_as: @st
 pub fn Repair.answers(self, plan: Plan, at: Int, value: Value?) -> Bool {
   require 0 <= at < plan.steps.size
 
-  @step == plan.steps[at]
+  @step.is_same_as(plan.steps[at])
     and @saw == value
     and @occurrence == plan.occurrence(at)
     and @field_origin() == plan.origin(at)
@@ -61,7 +61,8 @@ pub proof fn a_repair_answers_one_step(
   second: Value?,
 ) {
   require 0 <= at < later < plan.steps.size
-  claim plan.steps[at] != plan.steps[later] or plan.occurrence(at) != plan.occurrence(later)
+  claim not plan.steps[at].is_same_as(plan.steps[later])
+    or plan.occurrence(at) != plan.occurrence(later)
   claim not (repair.answers(plan, at, first) and repair.answers(plan, later, second))
 }
 
@@ -130,11 +131,13 @@ pub fn convert(plan: Plan, status: Status, original: Fields, repairs: [Repair] =
 
     invariant every repair in done.repairs_used { repairs.has(repair) }
     invariant every finding in done.findings {
-      0 <= finding.step < at and is_real(finding, plan, status, stages[finding.step])
+      0 <= finding.step < at and is_real(finding, plan, status, repairs, stages[finding.step])
     }
 
     invariant if is_well_typed(plan.shapes[0], original) {
-      every earlier in 0..at { accounts_for_step(plan, earlier, status, stages, done) }
+      every earlier in 0..at {
+        accounts_for_step(plan, earlier, status, repairs, stages, done)
+      }
     }
 
     take_step(plan, at, status, repairs, edit done)
@@ -149,14 +152,17 @@ pub fn convert(plan: Plan, status: Status, original: Fields, repairs: [Repair] =
   done
 }
 
-// Takes the step at that position, and answers any trouble with a repair or else lists it.
+// Takes the step at that position, and answers any trouble with a repair or else lists it. A
+// repair of a change of type is used even if the step's options now leave it no trouble.
 fn take_step(plan: Plan, at: Int, status: Status, repairs: [Repair], edit done: Conversion) {
   require 0 <= at < plan.steps.size
 
   step = plan.steps[at]
   field = step.field()
   value = copy done.fields.get(field)
-  var trouble = apply(step, plan.shapes[at], status, edit done.fields) else return
+  var trouble = apply(step, plan.shapes[at], status, edit done.fields)
+  if trouble is none and step is not :change_type(_) { return }
+
   found =
     repairs.first_where(it => it.answers(plan, at, value) and it.fits(plan.shapes[at + 1], status))
   if found is some(repair) {
@@ -170,7 +176,10 @@ fn take_step(plan: Plan, at: Int, status: Status, repairs: [Repair], edit done: 
     trouble = :loss
   }
 
-  done.findings.push(Finding { trouble, step: at, field, value, becomes: done.fields.get(field) })
+  if trouble is some(listed) {
+    becomes = copy done.fields.get(field)
+    done.findings.push(Finding { trouble: listed, step: at, field, value, becomes })
+  }
 }
 
 // Takes one step. `shape` is the shape before it.

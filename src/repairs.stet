@@ -149,7 +149,8 @@ fn save_repair(
   }
 
   (occurrence, origin) = (subject.plan.occurrence(new.step), subject.plan.origin(new.step))
-  repair = Repair { step: subject.plan.steps[new.step], occurrence, saw: new.saw, value, origin }
+  step = subject.plan.steps[new.step].without_options()
+  repair = Repair { step, occurrence, saw: new.saw, value, origin }
   if not repair.fits(subject.plan.shapes[new.step + 1], subject.item.status) {
     fail error.new(422, "The field can't have that value after the step.", code: "bad_repair")
   }

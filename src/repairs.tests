@@ -2,7 +2,7 @@ import tasks
 import server/scenarios { Reply, TestClient, anonymous }
 import ./scenes {
   draft_change, new_draft, new_editor, new_entry, publish_accepting, refusal, revise_entry, rewrite,
-  with_articles, with_fields,
+  with_articles, with_fields, entries_with, outcomes, publish_latest, resend_steps, retype,
 }
 
 with scenarios
@@ -307,5 +307,55 @@ test "a repair that's ended by an edit leaves the preview, and its change shows 
     expect ann.get("{change}/trial").int_at("repairs_needed") == 1
     expect ann.get("{change}/preview?item={item}").int_at("repairs.size") == 0
     expect ann.get(change).int_at("repairs_revision") > repaired
+  })
+}
+
+test "a repair beats the options that its step is given later" {
+  with_fields(["on"], (admin, ann, _) => {
+    entries = entries_with(ann, "on", ["01/05/2026", "01/05/2026"])
+    change = draft_change(admin, [retype("on", "date")])
+    scenes.repair(ann, change, entries[0], `"2026-01-05"`)
+    (rows, losses, second) = each(
+      ("", 0, "2026-05-01"),
+      (`,"values":[{"from":"01/05/2026","to":"2026-12-31"}]`, 1, "2026-12-31"),
+    )
+    step = retype("on", "date", `"date_formats":["DD/MM/YYYY"]` + rows)
+    expect resend_steps(admin, change, [step]).status() == 200
+
+    for _ in 0..2 {
+      trial = ann.get("{change}/trial")
+      expect trial.int_at("repairs_needed") == 0 and trial.int_at("losses") == losses
+      preview = ann.get("{change}/preview?item={entries[0]}")
+      expect preview.text_at("repairs.0.value") == "2026-01-05"
+      expect preview.int_at("repairs_revision") == 1
+      scenarios.kill()
+      scenarios.start([])
+    }
+
+    expect publish_latest(admin, change).int_at("losses_accepted") == losses
+    expect entries.map(entry => ann.get(entry).text_at("fields.on")) == ["2026-01-05", second]
+  })
+}
+
+test "a repair of a row's loss outlasts the row, though the value now converts exactly" {
+  with_fields(["minutes"], (admin, ann, _) => {
+    entries = entries_with(ann, "minutes", ["8", "8", "8"])
+    change = draft_change(admin, [retype("minutes", "integer", `"values":[{"from":"8","to":80}]`)])
+    scenes.repair(ann, change, entries[0], "9")
+    scenes.repair(ann, change, entries[1], "null")
+    expect resend_steps(admin, change, [minutes_to_integer]).status() == 200
+    expect outcomes(ann, change, entries, "minutes") == ["9", "loss", "8"]
+  })
+}
+
+test "a repair answers only one of two steps that differ in their options" {
+  with_fields(["section"], (admin, ann, _) => {
+    entries = entries_with(ann, "section", ["a"])
+    change = draft_change(admin, [
+      retype("section", "text", `"values":[{"from":"x","to":"y"}]`),
+      retype("section", "text", `"values":[{"from":"a","to":"b"},{"from":"c","to":"d"}]`),
+    ])
+    scenes.repair(ann, change, entries[0], `"c"`)
+    expect outcomes(ann, change, entries, "section") == [`"c"`]
   })
 }

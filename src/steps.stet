@@ -63,6 +63,22 @@ pub fn Step.field(self) -> Str {
   }
 }
 
+// Editing a step's options doesn't make it another step.
+pub fn Step.is_same_as(self, other: Step) -> Bool {
+  claim result == (@without_options() == other.without_options())
+
+  if self is :change_type(this) and other is :change_type(that) {
+    this.field == that.field and this.to == that.to
+  } else {
+    self == other
+  }
+}
+
+pub fn Step.without_options(self) -> Step {
+  :change_type(change) = self else return self
+  :change_type(ChangeType { field: change.field, to: change.to })
+}
+
 // Why a step can't be taken from some shape.
 pub type Misfit =
   | no_such_field
@@ -173,11 +189,11 @@ pub fn Plan.new(start: Shape, steps: [Step], earlier: [Step] = []) -> Plan {
 
 pub fn Plan.final_shape(self) -> read Shape { @shapes[@steps.size] }
 
-// How many steps before the one at this position are equal to it.
+// How many steps before the one at this position are equal to it, options aside.
 pub fn Plan.occurrence(self, at: Int) -> Int {
   require 0 <= at < @steps.size
 
-  @steps[..at].count(step => step == @steps[at])
+  @steps[..at].count(step => step.is_same_as(@steps[at]))
 }
 
 // Where the field that the step at this position works on came from.
