@@ -6,19 +6,22 @@ import server/http { Created, Reply, Request, Response, SignedIn, Staff }
 import server/verbs { Verbs }
 import ./migration { Steps }
 import ./model { Model }
+import ./repairs
 import ./state { Change, State, database, require_revision }
 
 pub fn add_routes(edit router: http.Router<Text>) {
   router.read("GET /changes", list)
   router.read("GET /changes/:id", show)
   router.write("POST /changes", create)
-  router.write("PUT /changes/:id", replace_steps)
-  router.with(closing_limits, group => group.write("DELETE /changes/:id", abandon))
+  router.with(bulk_limits, group => {
+    group.write("PUT /changes/:id", replace_steps)
+    group.write("DELETE /changes/:id", abandon)
+  })
 }
 
-// Publishing or abandoning a change may touch a row for every entry and draft, so it needs more
-// than an ordinary request is given.
-pub const closing_limits = http.Options { time_limit: 120s, cpu: 60s, memory: system.no_limit }
+// Editing, publishing or abandoning a change may touch a row for every entry and draft, so it needs
+// more than an ordinary request is given.
+pub const bulk_limits = http.Options { time_limit: 120s, cpu: 60s, memory: system.no_limit }
 
 data ChangeSummary is Json {
   id: Text,
@@ -96,7 +99,8 @@ fn replace_steps(caller: Staff<Text>, request: Request, id: Str, new: NewSteps) 
 fn save_steps(edit state: State, id: Str, new: NewSteps) -> ChangeView {
   claim if succeeds { (old state).changes.row(id)?.revision == new.revision }
 
-  require_revision(error.found(state.changes.get(id)).revision, new.revision)
+  earlier = error.found(state.changes.get(id))
+  require_revision(earlier.revision, new.revision)
   change = Change {
     base_version: state.model_version(),
     revision: new.revision + 1,
@@ -104,6 +108,7 @@ fn save_steps(edit state: State, id: Str, new: NewSteps) -> ChangeView {
   }
 
   reply = view(state, id, change)
+  repairs.require_still_used(state, id, earlier, change)
   state.changes.put(id, change)
   reply
 }

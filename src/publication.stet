@@ -14,7 +14,7 @@ import ./state { Draft, Entry, SetAside, State, Version, database, require_revis
 import ./trial { Item, Summary, Trial, Tried }
 
 pub fn add_routes(edit router: http.Router<Text>) {
-  router.with(changes.closing_limits, group => group.write("POST /changes/:id/publish", publish))
+  router.with(changes.bulk_limits, group => group.write("POST /changes/:id/publish", publish))
 }
 
 // `accept_losses` is the `losses_fingerprint` of the trial that the administrator read.

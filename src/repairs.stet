@@ -8,7 +8,7 @@ import ./conversion { Conversion, Finding, Repair }
 import ./drafts
 import ./model { Fields, Value }
 import ./origin { Origin }
-import ./state { Repairs, State, admin_role, database, ends_its_repairs, require_revision }
+import ./state { Change, Repairs, State, admin_role, database, ends_its_repairs, require_revision }
 import ./steps { Plan }
 import ./trial { Item }
 
@@ -187,6 +187,32 @@ fn clear_repairs(edit state: State, change_id: Str, item_id: Str, seen: Int) {
 
   require_revision(state.repairs_revision(change_id, item_id), seen)
   state.repairs.put((change_id, item_id), Repairs { list: [], revision: seen + 1 })
+}
+
+// Call this before a change's steps are replaced. A step's own repairs beat its options, but new
+// options can also alter the value that a later step meets, which a repair may have been made for.
+// Fails with 409 if they would take such a repair out of use.
+pub fn require_still_used(state: State, id: Str, earlier: Change, edited: Change) {
+  var unedited = copy edited
+  for content_type, type_steps in edited.steps {
+    if earlier.steps.get(content_type) is some(earlier_steps) {
+      unedited.steps[content_type] = steps.with_earlier_options(type_steps, earlier_steps)
+    }
+  }
+
+  if unedited == edited or state.change_repairs_revision(id) == 0 { return }
+
+  // If the earlier options no longer fit, it's the steps that have changed their field's kind.
+  was = state.migration(unedited) catch error.Error { status: 422, .. } { return }
+  now = state.migration(edited)
+  for item in trial.affected_items(state, now) {
+    if not state.repairs.has((id, item.id)) { continue }
+    still_used = trial.convert_item(state, id, now, item).repairs_used
+    if not trial.convert_item(state, id, was, item).repairs_used.all(it => still_used.has(it)) {
+      failure = error.conflict("These options would undo a repair.", code: "repair_in_use")
+      fail error.with_field(failure, item.path())
+    }
+  }
 }
 
 // Call this when an editor replaces an item's fields. In every open change, it ends the repairs

@@ -359,3 +359,46 @@ test "a repair answers only one of two steps that differ in their options" {
     expect outcomes(ann, change, entries, "section") == [`"c"`]
   })
 }
+
+test "options that would undo a later step's repair are refused until it's withdrawn" {
+  with_fields(["minutes"], (admin, ann, _) => {
+    entries = entries_with(ann, "minutes", ["TBC"])
+    required = `{"op":"make_required","field":"minutes"}`
+    given_up = retype("minutes", "integer", `"values":[{"from":"TBC","to":null}]`)
+    change = draft_change(admin, [minutes_to_integer, required])
+    filling = `{"revision":1,"item_revision":1,"step":1,"value":5,"item":"` + entries[0] + `"}`
+    expect ann.post("{change}/repairs", filling).status() == 200
+    expect resend_steps(admin, change, [given_up, required]).status() == 200
+
+    // It makes no difference if a step is added at the same time.
+    zero = retype("minutes", "integer", `"values":[{"from":"TBC","to":0}]`)
+    opening = each("", `{"op":"add","field":"note","kind":"text"},`) + zero
+    refused = resend_steps(admin, change, [opening, required])
+    expect refusal(refused) == "409 repair_in_use" and refused.text_at("field") == entries[0]
+    expect outcomes(ann, change, entries, "minutes") == ["loss 5"]
+
+    expect withdraw_repairs(admin, change, entries[0], 1).status() == 204
+    expect resend_steps(admin, change, [opening, required]).status() == 200
+    expect outcomes(ann, change, entries, "minutes") == ["loss 0"]
+  })
+}
+
+test "a repair that races new options is refused or kept" {
+  with_fields(["minutes"], (admin, ann, _) => {
+    entries = entries_with(ann, "minutes", ["TBC"])
+    change = draft_change(admin, [minutes_to_integer])
+    zero = retype("minutes", "integer", `"values":[{"from":"TBC","to":0}]`)
+    replies = simulate(only: [], () => tasks.map_index(2, n => {
+      if n == 0 {
+        return admin.put(change, `{"revision":1,"steps":{"article":[` + zero + "]}}")
+      }
+
+      repair_tbc(ann, change, entries[0], 1, "5")
+    }))
+
+    expect replies[0].status() == 200
+    is_saved = replies[1].status() == 200
+    expect is_saved or refusal(replies[1]) == "409 stale_revision"
+    expect outcomes(ann, change, entries, "minutes") == [if is_saved { "5" } else { "loss 0" }]
+  })
+}

@@ -79,6 +79,18 @@ pub fn Step.without_options(self) -> Step {
   :change_type(ChangeType { field: change.field, to: change.to })
 }
 
+// Returns the steps, with each that's among the earlier ones given the options that it had there.
+pub fn with_earlier_options(steps: [Step], earlier: [Step]) -> List<Step> {
+  var unmatched = copy earlier
+  steps.map(step => {
+    if unmatched.find_where(it => it.is_same_as(step)) is some(at) {
+      unmatched.remove(at)
+    } else {
+      step
+    }
+  })
+}
+
 // Why a step can't be taken from some shape.
 pub type Misfit =
   | no_such_field

@@ -74,7 +74,8 @@ pub fn run(
   Trial { summary: tally.finish(), tried: proof_only(tried), kept }
 }
 
-fn affected_items(state: State, migration: Migration) -> List<Item> {
+// The items whose types have steps, in the order of their paths.
+pub fn affected_items(state: State, migration: Migration) -> List<Item> {
   claim every item: Item { result.has(item) == is_affected(state, migration, item) }
   claim every at in 0..result.size {
     every earlier in 0..at { result[earlier] != result[at] }
@@ -117,7 +118,7 @@ fn affected_items(state: State, migration: Migration) -> List<Item> {
   items
 }
 
-fn convert_item(state: State, change_id: Str, migration: Migration, item: Item) -> Conversion {
+pub fn convert_item(state: State, change_id: Str, migration: Migration, item: Item) -> Conversion {
   proved require is_affected(state, migration, item)
   claim is_conversion_of(state, change_id, migration, Tried { item, converted: result })
 
