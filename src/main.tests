@@ -30,6 +30,7 @@ fn set_up_editor(name: Str) -> Customer {
     `{"revision":1,"item_revision":1,"step":0,"saw":"a few","value":3,"item":"` + entry + `"}`
   _ = editor.post("{change}/repairs", repair)
   _ = editor.get("{change}/preview?item={entry}")
+  _ = editor.get("{change}/values?type=article&step=0")
   other = scenes.draft_change(admin, [`{"op":"remove","field":"byline"}`])
   _ = admin.put(
     other,

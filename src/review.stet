@@ -4,7 +4,7 @@ import json { Json }
 import server/http { Request, SignedIn }
 import server/verbs { Verbs }
 import ./conversion { Finding, Trouble }
-import ./paging { PageSize }
+import ./paging { PageSize, max_page_bytes }
 import ./state { database }
 import ./trial { Summary }
 
@@ -26,9 +26,6 @@ data Troubled { item: Text, item_revision: Int, findings: List<Finding> }
 // The summary covers all of the content, whichever page of items this is.
 data Report { revision: Int, summary: format.Flat<Summary>, items: List<Troubled>, next: Text? }
 Report is Json { writes_null = true }
-
-// A page ends early once its findings, which quote whole values, come to this size.
-const max_page_bytes = 4 << 20
 
 fn report(_: SignedIn<Text>, request: Request, id: Str, wanted: Wanted) -> Report {
   database.read(request, state => {
