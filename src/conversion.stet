@@ -78,6 +78,18 @@ pub fn Repair.fits(self, shape: Shape, status: Status) -> Bool {
 
 pub data Conversion { fields: Fields, findings: List<Finding>, repairs_used: List<Repair> = [] }
 
+// The fields on which this conversion by the plan used a repair or a row.
+pub fn Conversion.settled_fields(self, plan: Plan) -> List<Origin> {
+  by_rows = @findings.filter(finding => finding.has_row(plan)).map(it => plan.origin(it.step))
+  @repairs_used.map(repair => repair.field_origin()) + by_rows
+}
+
+fn Finding.has_row(self, plan: Plan) -> Bool {
+  plan.steps[@step] is :change_type(change)
+    and @value is some(value)
+    and change.row_for(value) is not none
+}
+
 pub spec fn needs_repair(findings: [Finding]) -> Bool {
   any finding in findings { finding.trouble is :needs_repair }
 }

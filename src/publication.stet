@@ -10,6 +10,7 @@ import ./changes
 import ./conversion { Conversion }
 import ./fingerprint
 import ./migration { Migration }
+import ./repairs
 import ./state { Draft, Entry, SetAside, State, Version, database, require_revision }
 import ./trial { Item, Summary, Trial, Tried }
 
@@ -57,8 +58,9 @@ fn publish_change(edit state: State, tx: Tx, id: Str, approval: Approval) -> Pub
 
   claim if succeeds and (old state).is_valid() { state.is_valid() }
   claim every key: (Text, Text) {
-    state.repairs.row(key) is none
-      or identical(state.repairs.row(key), (old state).repairs.row(key))
+    every repair in state.repairs.row(key)?.list else [] {
+      ((old state).repairs.row(key)?.list else []).has(repair)
+    }
   }
 
   spec before = state
@@ -71,6 +73,7 @@ fn publish_change(edit state: State, tx: Tx, id: Str, approval: Approval) -> Pub
 
   spec done = Publication { migration, tried }
   old_version = state.model_version()
+  repairs.lapse_settled(edit state, id, migration, kept)
   save_all(edit state, kept, old_version)
   version = Version { model: migration.model, steps: change.steps, published_at: tx.now }
   state.versions.insert(old_version + 1, version)

@@ -6,11 +6,12 @@ import server/http { Request, Response, SignedIn }
 import server/verbs { Verbs }
 import ./conversion { Conversion, Finding, Repair }
 import ./drafts
+import ./migration { Migration }
 import ./model { Fields, Value }
 import ./origin { Origin }
 import ./state { Change, Repairs, State, admin_role, database, ends_its_repairs, require_revision }
 import ./steps { Plan }
-import ./trial { Item }
+import ./trial { Item, Tried }
 
 pub fn add_routes(edit router: http.Router<Text>) {
   router.read("GET /changes/:id/preview", preview)
@@ -240,12 +241,7 @@ pub fn lapse(edit state: State, content_type: Str, item_id: Str, was: Fields, no
       }
     }
 
-    Repairs { list, revision } =
-      state.repairs.get((change_id, item_id)) else panic("it has repairs")
-    kept = list.filter(repair => not edited.any(field => repair.field_origin().comes_from(field)))
-    if kept.size < list.size {
-      state.repairs.put((change_id, item_id), Repairs { list: kept, revision: revision + 1 })
-    }
+    end_repairs(edit state, change_id, item_id, edited)
   }
 
   spec open_ids = (old state).changes.all().keys()
@@ -262,5 +258,25 @@ pub fn lapse(edit state: State, content_type: Str, item_id: Str, was: Fields, no
   spec left = open_ids.flat_map(id => state.repairs.get((id, item_id))?.list else [])
   prove every repair in left {
     every field in edited { not repair.field_origin().comes_from(field) }
+  }
+}
+
+// Call this when a change is published. Where it uses a repair or a row on an item's field, that
+// ends the other changes' repairs that come from the field, as an edit would.
+pub fn lapse_settled(edit state: State, published_id: Str, migration: Migration, tried: [Tried]) {
+  other_ids = state.changes.all().keys().filter(id => id != published_id)
+  for one in tried {
+    settled = one.converted.settled_fields(migration.plans[one.item.content_type])
+    if settled.is_empty() { continue }
+    for change_id in other_ids { end_repairs(edit state, change_id, one.item.id, settled) }
+  }
+}
+
+// Ends those of the change's repairs of the item that come from any of these fields.
+fn end_repairs(edit state: State, change_id: Str, item_id: Str, fields: [Origin]) {
+  Repairs { list, revision } = state.repairs.get((change_id, item_id)) else return
+  kept = list.filter(repair => not fields.any(field => repair.field_origin().comes_from(field)))
+  if kept.size < list.size {
+    state.repairs.put((change_id, item_id), Repairs { list: kept, revision: revision + 1 })
   }
 }

@@ -402,3 +402,97 @@ test "a repair that races new options is refused or kept" {
     expect outcomes(ann, change, entries, "minutes") == [if is_saved { "5" } else { "loss 0" }]
   })
 }
+
+const split_byline =
+  `{"op":"split","field":"byline","separator":" ","first":"given","second":"family"}`
+
+const require_family = `{"op":"make_required","field":"family"}`
+
+test "a publication's repair or row ends other changes' repairs that come from its field" {
+  with_fields(["byline"], (admin, ann, bob) => {
+    is_by_row = each(true, false)
+    entry = new_entry(ann, if is_by_row { `{"byline":"Cher"}` } else { `{}` })
+    first = draft_change(admin, [split_byline, require_family])
+    scenes.repair(ann, first, entry, `"Sarkisian"`)
+
+    other = draft_change(admin, [
+      if is_by_row {
+        retype("byline", "text", `"values":[{"from":"Cher","to":"Madonna"}]`)
+      } else {
+        `{"op":"make_required","field":"byline"}`
+      },
+    ])
+    if not is_by_row { scenes.repair(bob, other, entry, `"Madonna"`) }
+    expect publish_latest(admin, other).status() == 200
+    expect ann.get(first).int_at("repairs_revision") == 2
+
+    expect resend_steps(admin, first, [split_byline, require_family]).status() == 200
+    expect ann.get("{first}/trial").int_at("repairs_needed") == 1
+    preview = ann.get("{first}/preview?item={entry}")
+    expect preview.json_at("fields") == `{"given":"Madonna"}` and preview.json_at("repairs") == "[]"
+  })
+}
+
+test "a row ends the repairs of just the items and the field that it's used on" {
+  with_fields(["minutes", "pages"], (admin, ann, _) => {
+    items = [
+      new_entry(ann, `{"minutes":"TBC","pages":"TBC"}`),
+      new_draft(ann, `{"minutes":"TBC","pages":"TBC"}`),
+      new_entry(ann, `{"minutes":"a few","pages":"TBC"}`),
+    ]
+    first = draft_change(admin, [minutes_to_integer, retype("pages", "integer")])
+    for item in items {
+      for value in ["5", "6"] { scenes.repair(ann, first, item, value) }
+    }
+
+    // The row leaves the value as it was, in a field that has another name by then.
+    other = draft_change(admin, [
+      `{"op":"rename","field":"minutes","to":"length"}`,
+      retype("length", "text", `"values":[{"from":"TBC","to":"TBC"}]`),
+      `{"op":"rename","field":"length","to":"minutes"}`,
+    ])
+    expect publish_latest(admin, other).status() == 200
+    expect resend_steps(admin, first, [minutes_to_integer, retype("pages", "integer")]).status()
+      == 200
+    expect outcomes(ann, first, items, "minutes") == ["needs_repair", "needs_repair", "5"]
+    expect outcomes(ann, first, items, "pages") == ["needs_repair 6", "needs_repair 6", "6"]
+    expect ann.get(first).int_at("repairs_revision") == 8
+  })
+}
+
+test "a publication's separator or default ends no repair" {
+  with_fields(["byline"], (admin, ann, _) => {
+    (fields, steps) = each(
+      (`{}`, `{"op":"make_required","field":"byline","default":"Staff"}`),
+      (
+        `{"byline":"Cher,"}`,
+        retype("byline", "text_list", `"separator":","`) + "," + retype("byline", "text"),
+      ),
+    )
+    entry = new_entry(ann, fields)
+    first = draft_change(admin, [split_byline, require_family])
+    scenes.repair(ann, first, entry, `"Sarkisian"`)
+    expect publish_latest(admin, draft_change(admin, [steps])).status() == 200
+    expect ann.get(first).int_at("repairs_revision") == 1
+  })
+}
+
+test "a repair that races another change's row is refused or ended, and never used" {
+  with_fields(["byline"], (admin, ann, _) => {
+    entry = new_entry(ann, `{"byline":"Cher"}`)
+    first = draft_change(admin, [split_byline, require_family])
+    row = retype("byline", "text", `"values":[{"from":"Cher","to":"Madonna"}]`)
+    other = draft_change(admin, [row])
+    trial = admin.get("{other}/trial")
+    repair = `{"revision":1,"step":1,"item_revision":1,"value":"Sarkisian","item":"` + entry + `"}`
+    replies = simulate(only: [], () => tasks.map_index(2, n => {
+      if n == 0 { return publish_accepting(admin, other, trial) }
+      ann.post("{first}/repairs", repair)
+    }))
+
+    expect replies[0].status() == 200
+    expect replies[1].status() == 200 or refusal(replies[1]) == "409 outdated_change"
+    expect resend_steps(admin, first, [split_byline, require_family]).status() == 200
+    expect ann.get("{first}/preview?item={entry}").json_at("fields") == `{"given":"Madonna"}`
+  })
+}
