@@ -38,6 +38,10 @@ pub fn write_back(change: ChangeType, from: Kind, value: Value) -> Value? {
 
 // Reads the value only if nothing is lost, so that it's written back as it was.
 pub fn read_exactly(change: ChangeType, from: Kind, value: Value) -> Value? {
+  claim if result is some(exact) {
+    read_value(change, value) == some(exact) and write_back(change, from, exact) == some(value)
+  }
+
   converted = try read_value(change, value)
   if write_back(change, from, converted) == some(value) { converted } else { none }
 }

@@ -57,11 +57,7 @@ fn publish_change(edit state: State, tx: Tx, id: Str, approval: Approval) -> Pub
   }
 
   claim if succeeds and (old state).is_valid() { state.is_valid() }
-  claim every key: (Text, Text) {
-    every repair in state.repairs.row(key)?.list else [] {
-      ((old state).repairs.row(key)?.list else []).has(repair)
-    }
-  }
+  claim repairs.adds_no_repair(old state.repairs, state.repairs)
 
   spec before = state
   change = state.current_change(id)

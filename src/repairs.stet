@@ -9,7 +9,9 @@ import ./drafts
 import ./migration { Migration }
 import ./model { Fields, Value }
 import ./origin { Origin }
-import ./state { Change, Repairs, State, admin_role, database, ends_its_repairs, require_revision }
+import ./state {
+  Change, RepairTable, Repairs, State, admin_role, database, ends_its_repairs, require_revision,
+}
 import ./steps { Plan }
 import ./trial { Item, Tried }
 
@@ -208,6 +210,7 @@ pub fn require_still_used(state: State, id: Str, earlier: Change, edited: Change
   now = state.migration(edited)
   for item in trial.affected_items(state, now) {
     if not state.repairs.has((id, item.id)) { continue }
+    if not was.plans.has(item.content_type) { panic("both have steps for the same types") }
     still_used = trial.convert_item(state, id, now, item).repairs_used
     if not trial.convert_item(state, id, was, item).repairs_used.all(it => still_used.has(it)) {
       failure = error.conflict("These options would undo a repair.", code: "repair_in_use")
@@ -264,11 +267,26 @@ pub fn lapse(edit state: State, content_type: Str, item_id: Str, was: Fields, no
 // Call this when a change is published. Where it uses a repair or a row on an item's field, that
 // ends the other changes' repairs that come from the field, as an edit would.
 pub fn lapse_settled(edit state: State, published_id: Str, migration: Migration, tried: [Tried]) {
+  claim identical(state, State { ..old state, repairs: state.repairs })
+  claim adds_no_repair(old state.repairs, state.repairs)
+
   other_ids = state.changes.all().keys().filter(id => id != published_id)
   for one in tried {
+    invariant adds_no_repair(old state.repairs, state.repairs)
+
     settled = one.converted.settled_fields(migration.plans[one.item.content_type])
     if settled.is_empty() { continue }
-    for change_id in other_ids { end_repairs(edit state, change_id, one.item.id, settled) }
+    for change_id in other_ids {
+      invariant adds_no_repair(old state.repairs, state.repairs)
+
+      end_repairs(edit state, change_id, one.item.id, settled)
+    }
+  }
+}
+
+pub spec fn adds_no_repair(before: RepairTable, after: RepairTable) -> Bool {
+  every key: (Text, Text) {
+    every repair in after.row(key)?.list else [] { (before.row(key)?.list else []).has(repair) }
   }
 }
 

@@ -37,7 +37,7 @@ pub type Rows = List<Row> where not it.is_empty(), "can't be empty"
 pub data Row { from: Value, to: Value?? } where @to is not none, "needs a `to`"
 
 // Returns none if the row gives its value up.
-pub fn Row.becomes(self) -> Value? { @to else panic("a row has a `to`") }
+pub fn Row.becomes(self) -> Value? { try @to }
 
 pub fn ChangeType.row_for(self, value: Value) -> read Row? {
   (try @values).first_where(row => row.from == value)
@@ -136,15 +136,18 @@ fn ChangeType.misfit(self, from: Kind) -> Misfit? {
   if @date_formats is not none and not (from is :text and @to is :date) { return :bad_option }
   if @separator is not none and not (from is :text and @to is :text_list) { return :bad_option }
 
-  var seen = Set<Value>()
-  for row in try @values {
-    if not from.accepts(row.from) { return :bad_row }
-    if row.becomes() is some(value) and not @to.accepts(value) { return :bad_row }
-    if seen.has(row.from) { return :repeated_row }
-    seen.add(row.from)
-  }
+  if (try @values).all(row => row.fits(from, @to)) { none } else { :bad_row }
+}
 
-  none
+fn Row.fits(self, from: Kind, to: Kind) -> Bool {
+  from.accepts(@from) and if @becomes() is some(value) { to.accepts(value) } else { true }
+}
+
+// Claims need `misfit` to be sure to return, so it can't build a set.
+fn Step.repeats_a_row(self) -> Bool {
+  self is :change_type(change)
+    and change.values is some(rows)
+    and Set.of(rows.map(row => row.from)).size < rows.size
 }
 
 // Returns the shape after this step.
@@ -193,6 +196,7 @@ pub fn Plan.new(start: Shape, steps: [Step], earlier: [Step] = []) -> Plan {
   var shapes: List<Shape> = [start]
   for index, step in steps {
     if step.misfit(shapes[index]) is some(misfit) { fail BadStep { index, misfit } }
+    if step.repeats_a_row() { fail BadStep { index, misfit: :repeated_row } }
     shapes.push(step.reshape(shapes[index]))
   }
 
