@@ -4,6 +4,7 @@ import ./accounting {
   Stages, accounts_for_all, accounts_for_step, has_trouble, is_carried, is_real, is_recoverable,
 }
 import ./casts { read_exactly, read_value }
+import ./dates
 import ./model { Field, Fields, Shape, Value, is_complete, is_well_typed }
 import ./origin { Origin }
 import ./steps { ChangeType, Plan, Split, Step }
@@ -262,6 +263,15 @@ fn split_field(split: Split, edit fields: Fields) {
 }
 
 fn change_type(change: ChangeType, from: Field, status: Status, edit fields: Fields) -> Trouble? {
+  // Unless it has a row, a date that's read in two ways is left for an editor.
+  claim if (old fields).get(change.field) is some(held)
+      and held is :text(text)
+      and change.date_formats is some(formats)
+      and dates.is_read_two_ways(text, formats)
+      and change.row_for(held) is none {
+    result == :needs_repair and not fields.has(change.field)
+  }
+
   field = change.field
   value = try fields.swap_remove(field)
   if change.row_for(value) is some(row) {

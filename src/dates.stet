@@ -15,15 +15,45 @@ pub DateFormat is Json {
 
 // Returns the one real date that the formats give between them. YYYY-MM-DD is always among them.
 pub fn read(text: Str, formats: [DateFormat]) -> Date? {
+  claim if is_read_two_ways(text, formats) { result is none }
+  claim if result is some(date) {
+    any format: DateFormat { date_by(text, formats, format) == date }
+  }
+
+  claim if result is none and not is_read_two_ways(text, formats) {
+    every format: DateFormat { date_by(text, formats, format) is none }
+  }
+
   trimmed = unicode.trim(text)
   var found = DateFormat.iso.read(trimmed)
-  for format in formats {
+  for done, format in formats {
+    invariant every earlier: DateFormat {
+      date_by(text, formats[..done], earlier) is none
+        or date_by(text, formats[..done], earlier) == found
+    }
+
+    invariant found is none
+      or any earlier: DateFormat { date_by(text, formats[..done], earlier) == found }
+
     date = format.read(trimmed) else continue
     if found is some(other) and other != date { return none }
     found = date
   }
 
   found
+}
+
+pub spec fn is_read_two_ways(text: Str, formats: [DateFormat]) -> Bool {
+  any one: DateFormat, other: DateFormat {
+    date_by(text, formats, one) is some(this)
+      and date_by(text, formats, other) is some(that)
+      and this != that
+  }
+}
+
+// What one format makes of the text, if it's among those that are read.
+spec fn date_by(text: Str, formats: [DateFormat], format: DateFormat) -> Date? {
+  if format is :iso or formats.has(format) { format.read(unicode.trim(text)) } else { none }
 }
 
 fn DateFormat.read(self, text: Str) -> Date? {
