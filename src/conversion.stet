@@ -81,8 +81,21 @@ pub data Conversion { fields: Fields, findings: List<Finding>, repairs_used: Lis
 
 // The fields on which this conversion by the plan used a repair or a row.
 pub fn Conversion.settled_fields(self, plan: Plan) -> List<Origin> {
+  claim every field: Origin { result.has(field) == @settles(plan, field) }
+
   by_rows = @findings.filter(finding => finding.has_row(plan)).map(it => plan.origin(it.step))
   @repairs_used.map(repair => repair.field_origin()) + by_rows
+}
+
+pub spec fn Conversion.settles(self, plan: Plan, field: Origin) -> Bool {
+  opaque
+  (any repair in @repairs_used { repair.field_origin() == field }) or any finding in @findings {
+    0 <= finding.step < plan.steps.size
+      and plan.steps[finding.step] is :change_type(change)
+      and change.values is some(rows)
+      and (any row in rows { finding.value == row.from })
+      and plan.origin(finding.step) == field
+  }
 }
 
 fn Finding.has_row(self, plan: Plan) -> Bool {

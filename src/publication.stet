@@ -40,6 +40,7 @@ fn publish_change(edit state: State, tx: Tx, id: Str, approval: Approval) -> Pub
   }
 
   // What's saved is what was tried, and the losses that were accepted are all of its losses.
+  // No open change is left with a repair that comes from a field which a repair or a row settled.
   claim if succeeds { is_publication(old state, state, id, approval.accept_losses) }
 
   // `State.rules` needs that, and these.
@@ -77,6 +78,7 @@ fn publish_change(edit state: State, tx: Tx, id: Str, approval: Approval) -> Pub
   state.close_change(id)
 
   prove done.leads_from(before, state, id)
+  prove done.ends_settled_repairs(state)
   proof stays_valid(done, before, state, id)
   Published { model_version: old_version + 1, losses_accepted: summary.losses }
 }
@@ -89,7 +91,9 @@ pub spec fn is_publication(
 ) -> Bool {
   opaque
   any done: Publication {
-    done.leads_from(before, after, change_id) and done.is_accepted_by(accept_losses)
+    done.leads_from(before, after, change_id)
+      and done.is_accepted_by(accept_losses)
+      and done.ends_settled_repairs(after)
   }
 }
 
@@ -114,6 +118,14 @@ pub spec fn Publication.leads_from(self, before: State, after: State, change_id:
 spec fn Publication.is_accepted_by(self, accept_losses: Text?) -> Bool {
   losses = trial.losses_in(@tried)
   losses.is_empty() or (accept_losses is some(text) and fingerprint.is_fingerprint_of(text, losses))
+}
+
+spec fn Publication.ends_settled_repairs(self, after: State) -> Bool {
+  every id: Text {
+    if after.changes.row(id) is not none {
+      every one in @tried { repairs.has_lapsed(after.repairs, id, @migration, one) }
+    }
+  }
 }
 
 // Each of these items is saved as it was converted, and no other entry or draft is touched.

@@ -269,19 +269,44 @@ pub fn lapse(edit state: State, content_type: Str, item_id: Str, was: Fields, no
 pub fn lapse_settled(edit state: State, published_id: Str, migration: Migration, tried: [Tried]) {
   claim identical(state, State { ..old state, repairs: state.repairs })
   claim adds_no_repair(old state.repairs, state.repairs)
+  claim every id: Text {
+    if id != published_id and state.changes.row(id) is not none {
+      every one in tried { has_lapsed(state.repairs, id, migration, one) }
+    }
+  }
 
   other_ids = state.changes.all().keys().filter(id => id != published_id)
-  for one in tried {
+  for done, one in tried {
     invariant adds_no_repair(old state.repairs, state.repairs)
+    invariant every id in other_ids {
+      every earlier in tried[..done] { has_lapsed(state.repairs, id, migration, earlier) }
+    }
 
     settled = one.converted.settled_fields(migration.plans[one.item.content_type])
     if settled.is_empty() { continue }
-    for change_id in other_ids {
-      invariant adds_no_repair(old state.repairs, state.repairs)
+    spec so_far = state.repairs
+    for at, change_id in other_ids {
+      invariant adds_no_repair(so_far, state.repairs)
+      invariant every id in other_ids[..at] { has_lapsed(state.repairs, id, migration, one) }
 
       end_repairs(edit state, change_id, one.item.id, settled)
     }
   }
+}
+
+// The change has no repair of the item that comes from a field which its conversion settled.
+pub spec fn has_lapsed(
+  repairs: RepairTable,
+  change_id: Str,
+  migration: Migration,
+  tried: Tried,
+) -> Bool {
+  migration.plans.get(tried.item.content_type) is some(plan)
+    and every repair in repairs.row((change_id, tried.item.id))?.list else [] {
+      every field: Origin {
+        if tried.converted.settles(plan, field) { not repair.field_origin().comes_from(field) }
+      }
+    }
 }
 
 pub spec fn adds_no_repair(before: RepairTable, after: RepairTable) -> Bool {
