@@ -1,7 +1,10 @@
 // Runs generated repairs, edits and new steps on the server, and checks where each repair lands.
 import json
 import server/scenarios { TestClient }
-import ./scenes { draft_change, new_draft, new_entry, publish_steps, rewrite, with_articles }
+import ./scenes {
+  draft_change, new_draft, new_entry, outcomes, publish_latest, publish_steps, retype, rewrite,
+  with_articles,
+}
 
 // The two fields, by the names that they start with. Neither ever holds a number.
 type Original = minutes | byline
@@ -14,6 +17,8 @@ type Action =
   | retitle
   | swap_names  // in another change, which makes this one outdated
   | resend_steps
+  | toggle_rows
+  | look_up(Original)  // by a row in another change, which leaves the text as it was
 
 data PlainRepair { made_for: Original, value: Int }
 
@@ -23,7 +28,8 @@ data Desk {
   revision: Int = 1,
   steps: List<Text>,
   aimed_at: Original = :minutes,
-  is_split: Bool,  // whether the steps split the field, or rename it
+  is_split: Bool,          // whether the steps split the field, or rename it
+  has_rows: Bool = false,  // whether the last step turns either text into 100
   is_swapped: Bool = false,
   is_outdated: Bool = false,
   texts: [Text; 2] = ["a few", "a few"],
@@ -46,8 +52,7 @@ fn steps_for(name: Str, is_split: Bool, takes_detour: Bool) -> List<Text> {
   }
 
   split = `{"op":"split","separator":"|","first":"count","second":"rest","field":"` + name + `"}`
-  to_integer = `{"op":"change_type","field":"count","to":"integer"}`
-  [if is_split { split } else { rename(name, "count") }, to_integer]
+  [if is_split { split } else { rename(name, "count") }, retype("count", "integer")]
 }
 
 fn Desk.write(self, author: TestClient, title: Str) {
@@ -57,13 +62,15 @@ fn Desk.write(self, author: TestClient, title: Str) {
 }
 
 fn Desk.send_steps(edit self, admin: TestClient) {
+  rows = `"values":[{"from":"a few","to":100},{"from":"a lot","to":100}]`
+  @steps[@steps.size - 1] = retype("count", "integer", if @has_rows { rows } else { "" })
   body = `{"revision":` + "{@revision}" + `,"steps":{"article":[` + @steps.join(",") + "]}}"
   expect admin.put(@change, body).status() == 200
   @revision += 1
   @is_outdated = false
 }
 
-// What `count` should come to, or none if it needs repair.
+// What a repair should give `count`, or none if it should have a finding.
 fn Desk.count(self) -> Int? {
   repair = try @repair
   if repair.made_for == @aimed_at { repair.value } else { none }
@@ -101,6 +108,17 @@ fn Desk.act(edit self, action: Action, number: Int, admin: TestClient, ann: Test
       @is_outdated = true
     }
     :resend_steps => @send_steps(admin)
+    :toggle_rows => {
+      @has_rows = not @has_rows
+      @send_steps(admin)
+    }
+    :look_up(field) => {
+      text = json.quote(@texts[Int(field)])
+      step = retype(@name_of(field), "text", `"values":[{"from":` + text + `,"to":` + text + "}]")
+      expect publish_latest(admin, draft_change(admin, [step])).status() == 200
+      if @repair?.made_for == field { @repair = none }
+      @is_outdated = true
+    }
   }
 }
 
@@ -126,6 +144,8 @@ test "a repair is used for the value that it was made for, and for no other" (
         expect preview.int_at("findings.size") == 0 and preview.int_at("fields.count") == count
       } else {
         expect preview.int_at("findings.size") == 1
+        expect outcomes(ann, desk.change, [item], "count")
+          == [if desk.has_rows { "loss 100" } else { "needs_repair" }]
       }
     }
   })
