@@ -60,10 +60,28 @@ an `op` and a `field`.
 | `add` | `kind` | Nothing. The field is optional, and an unknown type is created | It's left out |
 | `rename` | `to` | Moves it | It's moved back |
 | `split` | `separator`, `first`, `second` | Cuts it at the first separator. Unless that leaves text on both sides, `first` gets it all | The parts are joined |
-| `change_type` | `to` | Converts it. That's a loss if it doesn't convert back ("07" to 7), and needs repair if it can't be done | It's converted back, if that's exact |
+| `change_type` | `to`, and any options below | Converts it. That's a loss if it doesn't convert back ("07" to 7), and needs repair if it can't be done | It's converted back, if that's exact |
 | `make_required` | `default`, if you like | A live entry with no value gets the default, or needs repair. Drafts are left alone | No change |
 | `make_optional` | | Nothing | An entry with no value is unavailable |
 | `remove` | | Loses it | 410, if the app's version had the field |
+
+A `change_type` can say how its values are read, as in
+`{"op":"change_type","field":"on","to":"date","date_formats":["D MMMM YYYY"],"values":[{"from":"TBC","to":null}]}`.
+
+| Option | For | What it does to a value | For an older app |
+|-|-|-|-|
+| `date_formats`: one or more of "YYYY-MM-DD", "D MMMM YYYY", "MMMM D, YYYY", "DD/MM/YYYY" and "MM/DD/YYYY" | `text` to `date` | Reads it by each format, and always by "YYYY-MM-DD". A day or a month's number has one or two digits, a year has four, and MMMM is a full English name in any case. Surrounding whitespace is ignored. It needs repair unless the formats give exactly one real date | It's written in the first format, as "1 May 2026" or "01/05/2026" |
+| `separator`: 1 to 64 bytes | `text` to `text_list` | Cuts it at each separator, which is trimmed unless it's all whitespace, so ", " also cuts "a,b". Items are trimmed, and empty ones dropped. It needs repair if none is left | It's joined by the whole separator. A list that wouldn't be cut into the same items is unavailable |
+| `values`: rows of `{from, to}` | Any kinds, even the same one | One that equals a `from` becomes its `to`, and isn't converted further. That's always a loss. A null `to` gives it up, but needs repair in a live entry whose field is required | The rows are ignored |
+
+With formats or a separator, a value that isn't written back as the very same text is a loss. An
+option on the wrong kinds, a repeated `from` or a row's value of the wrong kind gets 422. An unknown
+format, an empty option or a row that lacks `from` or `to` gets 400.
+
+A step's repairs stay in use when its options are edited, and beat every option. Options that would
+take a later step's repair out of use get 409 `repair_in_use`, with that item in `field`. When a
+publication uses a repair or a row on an item's field, other changes' repairs that come from that
+field end, as after an edit.
 
 ## Routes
 Bodies are JSON, and `?` marks what may be left out. An error has a code in `error`, a `message`,
@@ -88,6 +106,7 @@ and often a `field`. A list takes `?limit=` and `?from=`, which is the last page
 | `DELETE /entries/:type/:id?revision=` | Withdraws an entry |
 | `GET /changes`, `/changes/:id` | The open changes, and the model that one leads to. A change's `repairs_revision` starts at 0, and rises whenever one of its items' does |
 | `GET /changes/:id/trial?only=` | Counts, and a list of items, each with its `item_revision` and its findings. `only` is `needs_repair` or `loss`. A later page has no `losses_fingerprint` if the losses have changed since the first, so start again |
+| `GET /changes/:id/values?type=&step=&only=` | The change's `revision`, and the trial's findings at that step in `groups`, each with a `value`, `trouble`, `becomes` and `count`. The largest come first, and ties are in the trial's order |
 | `GET /changes/:id/preview?item=` | One item as it would be, with its `item_revision` and `repairs_revision`. `item` is its path, as in the trial |
 | `POST /changes/:id/repairs` `{revision, item, item_revision, step, saw?, value, repairs_revision?}` | Answers the finding with that `step`, whose value is `saw`. `revision` is the change's, and `item_revision` is the entry's or draft's own. A null `value` gives it up, which is a loss. To take the place of an earlier repair, send `repairs_revision` |
 | `DELETE /changes/:id/repairs?item=&repairs_revision=` | Withdraws an item's repairs. A draft's are only for its author |
@@ -109,10 +128,14 @@ Only requests have a limit on their size. A repair is sent in up to 2 MiB, so re
 can take an entry past 1 MiB. It can still be read and converted, and a draft of it can be started and
 published as it is. But a save sends all of the fields, so it gets 413 until they're shortened to fit.
 
-Content is kept in memory as well as on disk. Other writes wait while a change is published or
-abandoned, which has a minute of CPU time. With 100,000 items of 2 KB, a publication took 4 s (15 s
+Content is kept in memory as well as on disk. Other writes wait while a change is edited, published
+or abandoned, which has a minute of CPU time. With 100,000 items of 2 KB, a publication took 4 s (15 s
 with 500 steps), and the server peaked at 0.9 GB. `slow/full_size.py tmp/main` measures that, and
 `slow/abandon.py tmp/main` abandons a change that has a repair for every item.
+
+Rows count toward a change's 64 KiB, which holds about 2,000 short ones. With that many, and 100,000
+entries, a page of groups or a trial took under a second. A publication that also ended a repair of
+each entry took 4 s. `slow/known_values.py tmp/main` measures those.
 
 A publication needs far more memory than its trial. Without enough, it gets 503 or 507 and changes
 nothing. For those 200 MB of content, `STET_MEMORY=1400M` was enough, and 1000M wasn't.
@@ -128,28 +151,37 @@ tables do, and covers the calls that return. None of them is about HTTP, sign-in
 - **A conversion accounts for every value (2, 3).** At each step, the value is carried over so that
   it can be worked out again, or a finding quotes it, or a repair that was made for that step and
   an equal value replaces it. No other field's value changes, a draft gets no default, and a value
-  that converts exactly is never listed. What a value converts to, and whether a finding is a loss or
-  needs repair, are only tested. So is that a repair stays with its own field.
+  that converts exactly is never listed, unless it has a row or a repair gives it up. What a value
+  converts to, and whether a finding is a loss or needs repair, are only tested. So is that a repair
+  stays with its own field.
+- **A date is never guessed (10).** If a step's formats give two dates for a text that has no row,
+  the change of type gives it no value and asks for a repair. What each format reads and writes is
+  only tested, and so is that the trial shows that answer as it was given.
+- **A step's repairs beat its options (12).** If a change of type meets a value that has a repair
+  which fits the field, a repair decides what it becomes, whatever the options are. Later steps'
+  repairs are only checked at run time.
 - **A repair ends when its field is edited (2, 6).** Outside a conversion, any route that changes a
-  field of an entry or a draft leaves no open change with a repair that comes from that field. Working
+  field of an entry or a draft leaves no open change with a repair that comes from that field. Nor
+  does any route that publishes a change, where that used a repair or a row on the field. Working
   out which field a repair comes from is only tested, and so is that the other repairs stay.
 - **A trial misses nothing (2).** It converts each entry and draft whose type has steps, once, from
   its own fields and repairs. Its counts are right, and its fingerprint is of exactly its losses,
   so two lists of losses could share one only by a collision in SHA-256. That the report's pages
   show every finding, and that the last page's fingerprint covers only what they showed, are only
-  tested.
+  tested. So are the groups of values.
 - **A publication saves what was tried (2, 3, 4).** Any route that adds a version of the model
   saves, in the same write, each item's own conversion by an open change's steps. None of them
   needs repair, and no other entry or draft is added, changed or removed. A draft keeps its author,
   and has each value from its findings set aside. If there are losses, the route was given the
   fingerprint of exactly those. That it took this from the request is only tested, by sending a lossy
   change to every route. That a publication goes ahead when it should is only tested.
-- **An older app gets its own shape (5).** An entry that's asked for by id satisfies the version
+- **An older app gets its own shape (5, 11).** An entry that's asked for by id satisfies the version
   that was named. Restoring an entry undoes each of the steps that it's given, and keeps every value
   that they lead to, optional or not. It refuses only if a value can't be converted back exactly or
-  a required one is missing. An entry that went through steps with no finding, repair or default
-  comes back through them exactly. Picking the steps out of the later versions, and making a page
-  of entries, are only tested.
+  a required one is missing. With `date_formats`, a date only has to be written back, even if that
+  text could be read in two ways. An entry that went through steps with no finding, repair or default
+  comes back through them exactly, whatever their options. Picking the steps out of the later
+  versions, and making a page of entries, are only tested.
 - **No edit is replaced unseen (6).** In any route, editing an entry, a draft, a change or an item's
   repairs raises its revision by one, and a draft stays tied to the entry and revision that it began
   from. Saving or publishing a draft, replacing or withdrawing an entry, replacing a change's steps
@@ -172,6 +204,7 @@ tables do, and covers the calls that return. None of them is about HTTP, sign-in
   and only its author gives a draft values in a repair. Rules 1, 8 and 9 are checked there too, and so
   is that an edit ends its field's repairs, and that a conversion adds and removes no entry or draft.
 - On every repair: the item's other repairs are still in use, unless the sender has seen them.
+- On every edit of a change: its new options leave in use each repair that its earlier ones would.
 - On every read: an entry in an older shape satisfies that shape.
 
 **Only tested,** besides what's named above: that a publication is all or nothing through crashes
