@@ -95,3 +95,26 @@ test "dealing with one page's groups doesn't make the next page skip any" {
     expect groups_in(ann.get("{path}&from={next}")) == [`"b" needs_repair null 1`]
   })
 }
+
+// slow/known_values.py has a hundred entries for each value.
+test "a thousand groups come in pages, and one change has room for a row for each" {
+  set_time_limit(120s)
+  with_fields(["minutes"], (admin, ann, _) => {
+    texts = List.filled_by(1000, at => "{at + 1} min")
+    for text in texts { _ = new_draft(ann, `{"minutes":"` + text + `"}`) }
+    change = draft_change(admin, [retype("minutes", "integer")])
+    path = "{change}/values?type=article&step=0&limit=200"
+    var page = ann.get(path), groups = groups_in(page)
+    while page.json_at("next") != "null" {
+      page = ann.get("{path}&from={page.text_at("next")}")
+      groups.extend(groups_in(page))
+    }
+
+    expect groups == texts.map(text => `"` + text + `" needs_repair null 1`)
+
+    rows = List.filled_by(1000, at => `{"from":"` + texts[at] + `","to":` + "{at + 1}}")
+    step = retype("minutes", "integer", `"values":[` + rows.join(",") + "]")
+    expect resend_steps(admin, change, [step]).status() == 200
+    expect publish_latest(admin, change).int_at("losses_accepted") == 1000
+  })
+}
