@@ -1,10 +1,15 @@
 # Notes
 
 ## Open questions about the spec
-- **What if new options would take a later step's repair out of use?** Say that a row gives up "TBC",
-  and an editor fills the gap where a later step makes the field required. If the row now gives 0,
-  that step meets a value that the editor never saw. Using the repair would break rule 2, and dropping
-  it would break rule 12. So here those options get 409, until the repair is withdrawn.
+- **What if an older app's version requires a field that was optional when it was removed?** Say that
+  version 1 requires `fax`, version 2 makes it optional, and version 3 removes it. The ticket has every
+  earlier version read on without it, but that would break rule 5 for version 1. So here version 1 is
+  refused each entry, as for any that lacks a required value: 409 by id, and `unavailable` in a list.
+  Version 2 reads on. Would 410 be better, where no entry can ever fit?
+- **What if the part that's left of a split doesn't fit an older app's kind?** Say that a date became
+  a text, was split at "-", and lost its second part. "2027" alone isn't a date, so showing it would
+  break rule 5. Here that entry gets 409 or is `unavailable`, as for any value that can't be converted
+  back. Should an optional field be left out instead, so that the app still reads the others?
 
 ## Rules that must always hold
 1. Every published entry satisfies the published model.
@@ -22,6 +27,9 @@
 11. If an entry was converted with no finding, repair or default, an older app reads back exactly
     what it held.
 12. Editing a step's options never undoes an editor's repair.
+13. No app is shown a value once its removal has been published.
+14. An older app reads an entry's other fields just as it did before an optional field was removed,
+    unless rule 5 refuses it what's left of the entry.
 
 ## Other rules
 - A field that's sent as null, "" or [] has no value, so it doesn't satisfy a required field.
@@ -64,7 +72,9 @@
 - A change of spelling is a loss, so "007" becomes 7 only if that's accepted.
 - Anyone may read published entries, without signing in. Everyone on the team may read every draft
   and change.
-- Removing a field isn't reversible, even an optional one. An older app that had it is refused.
+- Whether a removal gives 410 goes by whether the field is required at that step, even if the same
+  change has just made it optional or required.
+- A field that takes a removed one's name never stands in for it in an older app.
 - A default isn't an edit. If its field is made optional again, a draft from before can be published
   over the entry, and the default goes with no warning.
 - Steps that cancel out are still undone one by one. After text to integer and back, an app from
