@@ -63,7 +63,7 @@ an `op` and a `field`.
 | `change_type` | `to`, and any options below | Converts it. That's a loss if it doesn't convert back ("07" to 7), and needs repair if it can't be done | It's converted back, if that's exact |
 | `make_required` | `default`, if you like | A live entry with no value gets the default, or needs repair. Drafts are left alone | No change |
 | `make_optional` | | Nothing | An entry with no value is unavailable |
-| `remove` | | Loses it | 410, if the app's version had the field |
+| `remove` | | Loses it | An optional field is left out, and a split's other part is shown alone. A field that's required at this step gives 410, if the app's version had it |
 
 A `change_type` can say how its values are read, as in
 `{"op":"change_type","field":"on","to":"date","date_formats":["D MMMM YYYY"],"values":[{"from":"TBC","to":null}]}`.

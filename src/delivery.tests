@@ -40,10 +40,10 @@ test "an entry that doesn't fit the old shape is refused, and named in a list" {
   })
 }
 
-test "an app that knows a removed field is refused" {
+test "an app that knows a required field is refused once that's removed" {
   with_articles((admin, ann) => {
     entry = new_entry(ann, `{"title":"Tea","byline":"Ann"}`)
-    change = draft_change(admin, [`{"op":"remove","field":"byline"}`])
+    change = draft_change(admin, [`{"op":"remove","field":"title"}`])
     expect publish_accepting(admin, change, admin.get("{change}/trial")).status() == 200
     for path in [entry, "/entries/article"] {
       expect refusal(anonymous().get("{path}?model_version=1")) == "410 not_reversible"

@@ -8,8 +8,8 @@ import ./model { Fields, Shape, Value }
 import ./steps { Plan, Split, Step }
 
 // Returns the plan that leads from `old_shape` through those steps that affect its fields, or none
-// if one of them can't be undone. A field that was added later is nothing to an older app, so
-// whatever has happened to it doesn't count.
+// if one of them removes a field that's required at that step. A field that was added later is
+// nothing to an older app, so whatever has happened to it doesn't count.
 pub fn plan_since(old_shape: Shape, later_steps: [Step]) -> Plan? {
   claim if result is some(plan) { identical(plan.shapes[0], old_shape) }
   claim result is not none or later_steps.any(step => step is :remove(_))
@@ -29,8 +29,8 @@ pub fn plan_since(old_shape: Shape, later_steps: [Step]) -> Plan? {
       }
     }
 
-    if not shape.has(step.field()) { continue }
-    if step is :remove(_) { return none }
+    field = shape.get(step.field()) else continue
+    if step is :remove(_) and field.required { return none }
     shape = step.reshape(shape)
     relevant.push(step)
   }

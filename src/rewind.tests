@@ -27,7 +27,40 @@ expect seen_by_old_app([`{"op":"make_optional","field":"name"}`], `{}`) == "does
 
 test "a new field of the same name doesn't stand in for one that was removed" {
   steps = [remove_age, `{"op":"add","field":"age","kind":"integer"}`]
-  expect seen_by_old_app(steps, `{"name":"Ann","age":40}`) == "irreversible"
+  expect seen_by_old_app(steps, `{"name":"Ann","age":40}`) == `{"name":"Ann"}`
+}
+
+test "nor does a field that's renamed to the name of one that was removed" {
+  steps = [remove_age, `{"op":"rename","field":"name","to":"age"}`]
+  expect seen_by_old_app(steps, `{"age":"Ann"}`) == `{"name":"Ann"}`
+}
+
+test "a removal goes by whether the field is required at that step" {
+  require_age = `{"op":"make_required","field":"age"}`
+  expect seen_by_old_app([require_age, remove_age], `{"name":"Ann"}`) == "irreversible"
+
+  steps = [require_age, `{"op":"make_optional","field":"age"}`, remove_age]
+  expect seen_by_old_app(steps, `{"name":"Ann"}`) == `{"name":"Ann"}`
+}
+
+test "the second part of a split is shown alone, once the first is optional and removed" {
+  remove_given = `{"op":"remove","field":"given"}`
+  expect seen_by_old_app([split_name, remove_given], `{"family":"Lee"}`) == "irreversible"
+
+  steps = [split_name, `{"op":"make_optional","field":"given"}`, remove_given]
+  expect seen_by_old_app(steps, `{"family":"Lee"}`) == `{"name":"Lee"}`
+  expect seen_by_old_app(steps, `{}`) == "doesn't fit"
+}
+
+test "the part that's left of a split has to convert back" {
+  steps = [
+    age_to_text,
+    `{"op":"split","field":"age","separator":"1","first":"before","second":"after"}`,
+    `{"op":"remove","field":"after"}`,
+  ]
+
+  expect seen_by_old_app(steps, `{"name":"Ann","before":"40"}`) == `{"name":"Ann","age":40}`
+  expect seen_by_old_app(steps, `{"name":"Ann","before":"-"}`) == "doesn't fit"
 }
 
 test "what happens to a field that the app never knew doesn't matter to it" {
@@ -124,14 +157,22 @@ test "whatever converts without trouble comes back exactly" (
     converted = conversion.convert(plan, status, original)
     if not converted.findings.is_empty() { return }
 
-    // A plan may remove a part of a split that this value didn't have.
+    // A draft may lack a required field, and so lose nothing when that's removed.
     back = plan_since(shape, plan.steps) else {
-      expect plan.steps.any(step => step is :remove(_))
+      expect status is :draft and removes_a_required_field(plan)
       return
     }
 
     expect restore(back, converted.fields) == original
   }
+}
+
+fn removes_a_required_field(plan: Plan) -> Bool {
+  for at, step in plan.steps {
+    if step is :remove(remove) and plan.shapes[at][remove.field].required { return true }
+  }
+
+  false
 }
 
 test "the round trip's proof applies to a real plan" {
