@@ -2,7 +2,10 @@
 import json
 import server/scenarios { TestClient, anonymous, kill, start }
 import ./model { Fields }
-import ./scenes { new_editor, new_entry, publish_steps, refusal, revise_entry, with_articles }
+import ./scenes {
+  draft_change, new_editor, new_entry, publish_latest, publish_steps, refusal, revise_entry,
+  with_articles,
+}
 
 type Editor = ann | bo
 
@@ -14,10 +17,17 @@ type Action =
   | swap_names
   | retype
   | add_field
+  | replace_minutes
   | crash
 
 // Where one version of the model keeps the title and the byline, and whether minutes is a number.
-data Layout { title: Text = "title", byline: Text = "byline", has_number: Bool = false }
+// `minutes_since` is the edition at which its minutes took the place of an earlier field.
+data Layout {
+  title: Text = "title",
+  byline: Text = "byline",
+  has_number: Bool = false,
+  minutes_since: Int = 0,
+}
 
 // Each save writes a new number, in every field.
 fn Layout.fields(self, edition: Int) -> Fields {
@@ -36,7 +46,13 @@ fn Layout.fields(self, edition: Int) -> Fields {
   )
 }
 
-data PlainDraft { path: Text, edition: Int, revision: Int = 1, base_revision: Int }
+data PlainDraft {
+  path: Text,
+  edition: Int,
+  revision: Int = 1,
+  base_revision: Int,
+  has_set_aside: Bool = false,
+}
 
 // One entry, and at most one draft of it for each editor.
 data Newsroom {
@@ -49,12 +65,20 @@ data Newsroom {
 
 fn Newsroom.layout(self) -> Layout { @layouts[@layouts.size - 1] }
 
+// Minutes are lost when their field is removed, and a version never sees a later field's.
+fn Newsroom.shown(self, layout: Layout, edition: Int) -> Fields {
+  since = @layout().minutes_since
+  has_minutes = layout.minutes_since == since and edition >= since
+  layout.fields(edition).filter((name, _) => name != "minutes" or has_minutes)
+}
+
 fn rename(from: Str, to: Str) -> Text { `{"op":"rename","field":"` + from + `","to":"` + to + `"}` }
 
 fn Newsroom.change_model(edit self, admin: TestClient, steps: [Str], take layout: Layout) {
   publish_steps(admin, steps)
-  if layout != @layout() {
-    for _, edit draft in @drafts { draft.revision += 1 }
+  for who in @drafts.keys() {
+    edition = @drafts[who].edition
+    if @shown(layout, edition) != @shown(@layout(), edition) { @drafts[who].revision += 1 }
   }
 
   @layouts.push(layout)
@@ -72,12 +96,14 @@ fn Newsroom.act(edit self, action: Action, edition: Int, admin: TestClient, edit
         .put("revision", draft.revision - if is_behind { 1 } else { 0 })
         .put("model_version", @layouts.size)
         .put("fields", layout.fields(edition))
+        .put("clear_set_aside", true)
       reply = editors[Int(who)].put(draft.path, body.finish())
       if is_behind {
         expect refusal(reply) == "409 stale_revision"
       } else {
         expect reply.status() == 200
         draft.edition = edition
+        draft.has_set_aside = false
         draft.revision += 1
       }
     }
@@ -85,7 +111,9 @@ fn Newsroom.act(edit self, action: Action, edition: Int, admin: TestClient, edit
       var body = json.object().put("revision", draft.revision)
       if has_seen_entry { body = body.put("replaces_revision", @revision) }
       reply = editors[Int(who)].post("{draft.path}/publish", body.finish())
-      if has_seen_entry or draft.base_revision == @revision {
+      if draft.has_set_aside {
+        expect refusal(reply) == "409 values_set_aside"
+      } else if has_seen_entry or draft.base_revision == @revision {
         expect reply.status() == 200
         @edition = draft.edition
         @revision += 1
@@ -109,6 +137,20 @@ fn Newsroom.act(edit self, action: Action, edition: Int, admin: TestClient, edit
     }
     :add_field => {
       @change_model(admin, [`{"op":"add","kind":"date","field":"f` + "{edition}" + `"}`], layout)
+    }
+    :replace_minutes => {
+      change = draft_change(admin, [
+        `{"op":"remove","field":"minutes"}`,
+        `{"op":"add","field":"minutes","kind":"text"}`,
+      ])
+      expect publish_latest(admin, change).status() == 200
+      for _, edit draft in @drafts {
+        if draft.edition < layout.minutes_since { continue }
+        draft.revision += 1
+        draft.has_set_aside = true
+      }
+
+      @layouts.push(Layout { ..layout, has_number: false, minutes_since: edition })
     }
     :crash => {
       kill()
@@ -136,11 +178,11 @@ test "every version of the entry, and each draft, holds what was last accepted" 
       room.act(action, at + 1, admin, editors)
       for earlier, layout in room.layouts {
         path = "{room.entry}?model_version={earlier + 1}"
-        expect_item(anonymous(), path, room.revision, layout.fields(room.edition))
+        expect_item(anonymous(), path, room.revision, room.shown(layout, room.edition))
       }
 
       for _, draft in room.drafts {
-        expect_item(admin, draft.path, draft.revision, room.layout().fields(draft.edition))
+        expect_item(admin, draft.path, draft.revision, room.shown(room.layout(), draft.edition))
       }
     }
   })

@@ -2,6 +2,7 @@ import json
 import ./conversion { Status }
 import ./dates { DateFormat }
 import ./model { Field, Kind }
+import ./origin { Origin }
 import ./steps { Add, ChangeType, MakeRequired, OneField, Rename, Row }
 
 // Returns what an app that knows only a required name and an optional age would be given.
@@ -158,12 +159,9 @@ test "whatever converts without trouble comes back exactly" (
     if not converted.findings.is_empty() { return }
 
     // A draft may lack a required field, and so lose nothing when that's removed.
-    back = plan_since(shape, plan.steps) else {
-      expect status is :draft and removes_a_required_field(plan)
-      return
-    }
-
-    expect restore(back, converted.fields) == original
+    back = plan_since(shape, plan.steps)
+    expect back is not none or (status is :draft and removes_a_required_field(plan))
+    expect restore(back else return, converted.fields) == original
   }
 }
 
@@ -173,6 +171,58 @@ fn removes_a_required_field(plan: Plan) -> Bool {
   }
 
   false
+}
+
+// Compares what each earlier version reads before and after a field of the last is removed. The
+// plan starts from no fields, so that origins can say which of that version's it comes from.
+fn check_removal(plan: Plan, current: Fields, removed: Str) {
+  steps = plan.steps + [Step.remove(OneField { field: removed })]
+  origin = Origin.of(removed, plan.steps)
+  left = current.filter((name, _) => name != removed)
+  for version, shape in plan.shapes {
+    origins = Map.of(shape.keys(), name => (name, Origin.of(name, steps[..version])))
+    source = copy shape.keys().first_where(name => origin.comes_from(origins[name]))
+    earlier = plan_since(shape, plan.steps[version..])
+    later = plan_since(shape, steps[version..])
+    expect (later is none)
+      == (earlier is none or (source is not none and plan.final_shape()[removed].required))
+    (some(before_plan), some(after_plan)) = (earlier, later) else continue
+
+    // It's as if an editor had emptied the field, even if its name has come to hold a value again.
+    after = restore(after_plan, left)
+    expect after == restore(before_plan, left) and after == restore(after_plan, current)
+
+    before = restore(before_plan, current) else continue
+    if source is some(name) and origins[name] == origin {
+      others = before.filter((other, _) => other != name)
+      expect after == if shape[name].required { none } else { some(others) }
+    } else if after is some(shown) {
+      expect shape.all((name, _) => source == name or shown.get(name) == before.get(name))
+    } else {
+      expect source is not none
+    }
+  }
+}
+
+type FewMoves = List<Move> where it.size <= 30
+
+test "a removal takes only its own value from any earlier version" (
+  samples: [Sample; 4],
+  moves: FewMoves,
+) {
+  opening: List<Move> = [:add(:a, :text), :add(:b, :text), :add(:c, :integer)]
+  plan = plan_of(Shape(), opening + moves)
+
+  // Each field gets the first sample that suits it, from its own onward.
+  values = Sample.all.map(sample => json.decode<Value>(sample.value))
+  var current = Fields()
+  for slot in Slot.all {
+    field = plan.final_shape().get(slot.name) else continue
+    value = values[Int(samples[Int(slot)])..].first_where(it => field.kind.accepts(it))
+    if value is some(found) { current[slot.name] = found }
+  }
+
+  for removed, _ in plan.final_shape() { check_removal(plan, current, removed) }
 }
 
 test "the round trip's proof applies to a real plan" {
