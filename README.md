@@ -137,6 +137,9 @@ Rows count toward a change's 64 KiB, which holds about 2,000 short ones. With th
 entries, a page of groups or a trial took under a second. A publication that also ended a repair of
 each entry took 4 s. `slow/known_values.py tmp/main` measures those.
 
+After an optional field was removed from 100,000 short entries, an older app read all of their pages
+in under a second, as it did before. `slow/removed_field.py tmp/main` checks and times that.
+
 A publication needs far more memory than its trial. Without enough, it gets 503 or 507 and changes
 nothing. For those 200 MB of content, `STET_MEMORY=1400M` was enough, and 1000M wasn't.
 
