@@ -6,7 +6,8 @@ and published along with its conversions.
 An administrator drafts a **change**, which is a list of steps such as rename and split. Its
 **trial** converts every live entry and draft without saving, and lists what needs repair and what
 would be lost. **Publishing** it switches the model and the content in one transaction. Older apps
-go on reading the shape that they know, wherever the steps can be undone.
+go on reading the shape that they know, wherever the steps can be undone, and without any optional
+field that's been removed.
 
 ## Running it
 
@@ -49,6 +50,7 @@ C=$(api /changes '{"steps":{"author":[{"op":"remove","field":"fax"}]}}' | get id
 api /changes/$C/publish '{"revision":1}'  # losses_not_accepted
 LOSSES=$(api /changes/$C/trial | get losses_fingerprint)
 api /changes/$C/publish '{"revision":1,"accept_losses":"'$LOSSES'"}'
+api "$E?model_version=1"  # born "1970", name "Ann Lee", and no fax
 ```
 
 ## Steps
@@ -64,6 +66,9 @@ an `op` and a `field`.
 | `make_required` | `default`, if you like | A live entry with no value gets the default, or needs repair. Drafts are left alone | No change |
 | `make_optional` | | Nothing | An entry with no value is unavailable |
 | `remove` | | Loses it | An optional field is left out, and a split's other part is shown alone. A field that's required at this step gives 410, if the app's version had it |
+
+A version in which a removed field was still required never gets an entry without it. If the field
+was made optional before its removal, every entry is unavailable to that version.
 
 A `change_type` can say how its values are read, as in
 `{"op":"change_type","field":"on","to":"date","date_formats":["D MMMM YYYY"],"values":[{"from":"TBC","to":null}]}`.
@@ -185,6 +190,11 @@ tables do, and covers the calls that return. None of them is about HTTP, sign-in
   text could be read in two ways. An entry that went through steps with no finding, repair or default
   comes back through them exactly, whatever their options. Picking the steps out of the later
   versions, and making a page of entries, are only tested.
+- **Removing an optional field shuts no version out (13, 14).** The steps since a version shut it out
+  only if one of them removes a field that's required at that step. If none of them adds a field, such
+  a removal always does. Undoing a removal gives that field no value, and changes no other. Gathering
+  those steps and replying 410 are only tested. So are that a later field of the same name never stands
+  in for a removed one, and that the other fields read as they did before the removal.
 - **No edit is replaced unseen (6).** In any route, editing an entry, a draft, a change or an item's
   repairs raises its revision by one, and a draft stays tied to the entry and revision that it began
   from. Saving or publishing a draft, replacing or withdrawing an entry, replacing a change's steps

@@ -14,10 +14,22 @@ pub fn plan_since(old_shape: Shape, later_steps: [Step]) -> Plan? {
   claim if result is some(plan) { identical(plan.shapes[0], old_shape) }
   claim result is not none or later_steps.any(step => step is :remove(_))
 
-  // Unless a field was added or removed, every step is kept.
+  // Removing an optional field never shuts an older app out.
+  claim every full: Plan {
+    if is_history(full, old_shape, later_steps) and result is none {
+      removes_required(full, later_steps.size)
+    }
+  }
+
+  // Unless a field was added, removing a required one always does, and otherwise every step is
+  // kept.
   claim every full: Plan {
     if is_whole_history(full, old_shape, later_steps) {
-      result is some(plan) and plan.steps == later_steps
+      if removes_required(full, later_steps.size) {
+        result is none
+      } else {
+        result is some(plan) and plan.steps == later_steps
+      }
     }
   }
 
@@ -25,8 +37,14 @@ pub fn plan_since(old_shape: Shape, later_steps: [Step]) -> Plan? {
   for at, step in later_steps {
     invariant every full: Plan {
       if is_whole_history(full, old_shape, later_steps) {
-        relevant == later_steps[..at] and identical(shape, full.shapes[at])
+        relevant == later_steps[..at]
+          and identical(shape, full.shapes[at])
+          and not removes_required(full, at)
       }
+    }
+
+    invariant every full: Plan {
+      if is_history(full, old_shape, later_steps) { is_part_of(shape, full.shapes[at]) }
     }
 
     field = shape.get(step.field()) else continue
@@ -40,10 +58,28 @@ pub fn plan_since(old_shape: Shape, later_steps: [Step]) -> Plan? {
   }
 }
 
+spec fn is_history(full: Plan, old_shape: Shape, steps: [Step]) -> Bool {
+  identical(full.shapes[0], old_shape) and full.steps == steps
+}
+
 spec fn is_whole_history(full: Plan, old_shape: Shape, steps: [Step]) -> Bool {
-  identical(full.shapes[0], old_shape)
-    and full.steps == steps
-    and every step in steps { step is not :add(_) and step is not :remove(_) }
+  is_history(full, old_shape, steps) and every step in steps { step is not :add(_) }
+}
+
+// One of the first `count` steps removes a field that's required at that step.
+spec fn removes_required(plan: Plan, count: Int) -> Bool {
+  any at, step in plan.steps {
+    at < count
+      and step is :remove(remove)
+      and plan.shapes[at].get(remove.field) is some(field)
+      and field.required
+  }
+}
+
+spec fn is_part_of(shape: Shape, whole: Shape) -> Bool {
+  every name: Text {
+    if shape.has(name) { whole.get(name) == shape.get(name) }
+  }
 }
 
 // Returns the fields in the plan's first shape, or none if they don't fit it. That can happen to
@@ -136,7 +172,7 @@ spec fn is_stuck(step: Step, shape: Shape, after: Fields) -> Bool {
 spec fn is_undone(step: Step, shape: Shape, after: Fields, before: Fields) -> Bool {
   value = before.get(step.field())
   has_value_back = match step {
-    :add(_) => value is none
+    :add(_) | :remove(_) => value is none
     :rename(rename) => value == after.get(rename.to)
     :split(split) => match (after.get(split.first), after.get(split.second)) {
       (some(:text(first)), some(:text(second))) =>
