@@ -152,26 +152,29 @@ nothing. For those 200 MB of content, `STET_MEMORY=1400M` was enough, and 1000M 
 The numbers are those of the rules in NOTES.md. Every proof takes the store's word for what its
 tables do, and covers the calls that return. None of them is about HTTP, sign-in or the disk.
 
+A finding is a loss or a needed repair that a trial lists, and a row is one of a step's `values`.
+The proofs say how a repair is used and when it must end. It's only tested that a repair stays with
+its own field, and that **it's kept until its change is published.** REVIEWS.md has cases in which one
+is dropped with no warning.
+
 **Proved,** for every input:
 - **Content fits the model (1).** In a new store and after every write, by any route, each entry
   satisfies the published model, and each draft has only its type's fields and kinds. Which values
   a kind accepts, and what shape a step leads to, are only tested.
-- **A conversion accounts for every value (2, 3).** At each step, the value is carried over so that
-  it can be worked out again, or a finding quotes it, or a repair that was made for that step and
-  an equal value replaces it. No other field's value changes, a draft gets no default, and a value
-  that converts exactly is never listed, unless it has a row or a repair gives it up. What a value
-  converts to, and whether a finding is a loss or needs repair, are only tested. So is that a repair
-  stays with its own field.
-- **A date is never guessed (10).** If a step's formats give two dates for a text that has no row,
-  the change of type gives it no value and asks for a repair. What each format reads and writes is
-  only tested, and so is that the trial shows that answer as it was given.
-- **A step's repairs beat its options (12).** If a change of type meets a value that has a repair
-  which fits the field, a repair decides what it becomes, whatever the options are. Later steps'
-  repairs are only checked at run time.
-- **A repair ends when its field is edited (2, 6).** Outside a conversion, any route that changes a
-  field of an entry or a draft leaves no open change with a repair that comes from that field. Nor
-  does any route that publishes a change, where that used a repair or a row on the field. Working
-  out which field a repair comes from is only tested, and so is that the other repairs stay.
+- **A conversion accounts for every value (2, 3).** At each step, a value is carried over with nothing
+  lost, or is quoted in a finding, or is replaced by a repair that was made for that step and value.
+  No other field changes, and a draft gets no default. A value that converts exactly is listed only if
+  it has a row or a repair gives it up. What a value converts to, and whether a finding is a loss or
+  needs repair, are only tested.
+- **A date is never guessed (10).** If a step's formats give two dates for a text that has no row or
+  repair, the step gives it no value and asks for a repair. What each format reads and writes is only
+  tested, and so is that the trial passes that answer on.
+- **A change of type's repairs beat its options (12).** If it meets a value that has a repair which
+  fits the field, the repair decides what the value becomes. That doesn't cover later steps' repairs,
+  or the `default` of `make_required`.
+- **A repair ends when its field is edited (2, 6).** Editing a field of an entry or a draft, by any
+  route, ends the repairs that come from that field in every open change. So does publishing a change
+  that used a repair or a row on the field.
 - **A trial misses nothing (2).** It converts each entry and draft whose type has steps, once, from
   its own fields and repairs. Its counts are right, and its fingerprint is of exactly its losses,
   so two lists of losses could share one only by a collision in SHA-256. That the report's pages
@@ -184,22 +187,21 @@ tables do, and covers the calls that return. None of them is about HTTP, sign-in
   fingerprint of exactly those. That it took this from the request is only tested, by sending a lossy
   change to every route. That a publication goes ahead when it should is only tested.
 - **An older app gets its own shape (5, 11).** An entry that's asked for by id satisfies the version
-  that was named. Restoring an entry undoes each of the steps that it's given, and keeps every value
-  that they lead to, optional or not. It refuses only if a value can't be converted back exactly or
-  a required one is missing. With `date_formats`, a date only has to be written back, even if that
-  text could be read in two ways. An entry that went through steps with no finding, repair or default
-  comes back through them exactly, whatever their options. Picking the steps out of the later
-  versions, and making a page of entries, are only tested.
-- **Removing an optional field shuts no version out (13, 14).** The steps since a version shut it out
-  only if one of them removes a field that's required at that step. If none of them adds a field, such
-  a removal always does. Undoing a removal gives that field no value, and changes no other. Gathering
-  those steps and replying 410 are only tested. So are that a later field of the same name never stands
-  in for a removed one, and that the other fields read as they did before the removal.
-- **No edit is replaced unseen (6).** In any route, editing an entry, a draft, a change or an item's
-  repairs raises its revision by one, and a draft stays tied to the entry and revision that it began
-  from. Saving or publishing a draft, replacing or withdrawing an entry, replacing a change's steps
-  and withdrawing repairs each succeed only if the revision that was named is the latest. A new route
-  has to make that comparison itself. That a good edit is accepted and saved as it was sent is only
+  that was named. Each step is undone, and the app's fields lose no value on the way back. The entry is
+  refused only if a required value is missing, or a value can't be converted back exactly. A date with
+  `date_formats` is written back even if that text could be read in two ways. An entry that was
+  converted with no finding or repair comes back exactly as it was, provided that no step has a default.
+  Gathering the steps since a version, and making a page of entries, are only tested.
+- **Only removing a required field gives 410 (13, 14).** It goes by whether the field is required at
+  that step. Such a removal always gives 410 to the apps that had the field, though that's proved only
+  where no field has been added since. Without a 410, an app may still be refused every entry (see Steps).
+  Undoing a removal gives that field no value, and changes no other. It's only tested that a later field
+  of the same name never stands in for a removed one, and that the other fields read as they did before.
+- **No edit is replaced unseen (6).** Outside a model's publication, editing an entry, a draft, a
+  change or an item's repairs raises its revision by one, by any route. A draft stays tied to the entry
+  and revision that it began from. You have to name the latest revision to save or publish a draft,
+  replace or withdraw an entry, replace a change's steps or withdraw repairs. That's proved of today's
+  routes, and not of any that's added. That a good edit is accepted and saved as it was sent is only
   tested. Editing a field ends its repairs even if its editor hasn't seen them, and publishing a change
   uses its latest repairs without naming them.
 - **Nothing is repaired, discarded or abandoned unseen (8, 9).** Any route that adds a repair or
@@ -216,8 +218,10 @@ tables do, and covers the calls that return. None of them is about HTTP, sign-in
 - Before any write is saved: only an administrator changes the model, only the team changes content,
   and only its author gives a draft values in a repair. Rules 1, 8 and 9 are checked there too, and so
   is that an edit ends its field's repairs, and that a conversion adds and removes no entry or draft.
-- On every repair: the item's other repairs are still in use, unless the sender has seen them.
-- On every edit of a change: its new options leave in use each repair that its earlier ones would.
+- On every repair: the item's repairs that were in use still are, unless the sender has seen them.
+  That leaves out any whose step is gone for now, or meets another value.
+- When a change of type's options are edited: they leave in use each repair that the earlier ones
+  would. The whole check is skipped if any step's earlier options no longer fit its field.
 - On every read: an entry in an older shape satisfies that shape.
 
 **Only tested,** besides what's named above: that a publication is all or nothing through crashes
