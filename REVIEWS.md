@@ -70,3 +70,81 @@ Each was seen, and could hurt a user, but may be what's wanted.
   a journal cut short, which is refused.
 - 210 entries of 1 MiB, a list of 500,000 items, README.md's tour, and slow/full_size.py,
   slow/known_values.py and slow/removed_field.py.
+
+## 2027-01-07, a second review, of 9aa4fac
+Five more bugs. The code is as it was for the review above, whose findings aren't repeated here. Each
+case was run on the built server, with the same people, and fields start as optional text.
+
+### Bugs, worst first
+**1. A repair passes to another change's new field of the same name.**
+- Input: an entry is {title: "Emma"}. A change adds `code`, meant for an ISBN, and makes it required.
+  Ann repairs the entry to "ISBN 978". Another change adds its own `code`, a shelf mark, and is
+  published. The first change's steps now get 422 `name_taken`, so root sends: add `isbn`, make `isbn`
+  required, make `code` required.
+- Right: `code` needs repair, since nobody has given the entry a shelf mark. NOTES.md says that a repair
+  is for one field, and never passes to another that takes that field's name.
+- Seen: only `isbn` needs repair. Once it has one, the entry is published as {title: "Emma", isbn:
+  "ISBN 978", code: "ISBN 978"}, with no finding for `code`.
+
+**2. A value that an editor gave up is published after all, once its field is required.**
+- Input: an entry is {on: "01/01/1900"}, a placeholder. A change makes `on` a date, and Ann repairs it to
+  null. Root gives the step `date_formats` ["DD/MM/YYYY"], and her repair rightly holds, as a loss.
+  Another change makes `on` required, and is published. Root sends the same step again, and publishes.
+- Right: the value needs repair, as it does for a row with a null `to`. The step is still there and
+  meets the same value, and NOTES.md and README.md say that its repairs beat every option.
+- Seen: a trial with no findings, and "1900-01-01" is published. Putting `make_required` before the
+  step, in the same change, also gives a preview with that date and no finding.
+
+**3. Reading a large trial takes minutes.**
+- Input: 99,000 entries of about 2 KB have an `on` such as "1 May 1900". A change makes it a date with
+  ["DD/MM/YYYY", "D MMMM YYYY"], so each is a loss. Root reads every page with `limit=200`, the largest,
+  as README.md says to do before accepting losses.
+- Right: a few seconds. One trial of all the content takes about 0.4 s, and all the pages of the entries
+  themselves took 4 s.
+- Seen: 211 s for the 495 pages, since each takes as long as a whole trial. By README.md, an edit that
+  changes a loss in that time means starting again. Its Limits give the time for one page only.
+
+**4. An upgrade drops pending repairs of fields that were renamed or split.**
+- Input: the program at e85e01e has an entry {m: "TBC", mins: "soon", name: "Cher", k: "?"}, and then
+  publishes a rename of `mins` to `minutes`. An open change makes `m` and `minutes` integers, splits
+  `name` and requires `family`, and renames `k` to `kk` and makes that an integer. Ann makes all four
+  repairs, and the trial needs none. Today's program then opens that data.
+- Right: all four are still in use. The tickets in fe4228b and 957c165 both say "Stored data must still
+  open, with its pending repairs".
+- Seen: only the repair of `m` is left, and the trial needs three again. The same repairs all survive
+  if they were made by the program at 093f669, so this only matters if such early data still exists.
+
+**5. Two lists ignore `limit` and `from`.**
+- Input: `GET /members?limit=1` with 131 members, and `GET /changes?limit=1` with two open changes.
+- Right: one item and a `next`. README.md says "A list takes `?limit=` and `?from=`", with no exception.
+- Seen: 200 with all of them, and no `next`. Nothing is lost, so it may be README.md that should change.
+
+### For the owner to decide
+Each was seen, and could hurt a user, but may be what's wanted.
+- **Should a default end other changes' repairs?** NOTES.md says that it doesn't. An entry has no `by`,
+  and Ann repairs the `family` of its split to "Sarkisian". Another change gives `by` the default
+  "Staff". Once both are published, an older app reads "Staff Sarkisian", and there was no finding.
+- **Should `repair_in_use` cover a split's separator?** "Lee,Ann" is split at " ", and Ann repairs the
+  required `family` to "Lee". Root changes the separator to ",". Her repair goes unused, and {given:
+  "Lee", family: "Ann"} is published with no finding.
+- **Should a full store still take corrections?** With 100,000 entries, starting a draft from one gets
+  409 `too_much_content`, so no entry can be edited until another is withdrawn.
+- **Should a value that's set aside name the field that its author knew?** A draft is {title: "old",
+  headline: "new"}. One change renames `title` out of the way, renames `headline` to `title`, and removes
+  that. "new" is set aside as version 1's `title`, which it never was.
+- **Should there be a way back for an editor?** No route resets a password or enables an account, and a
+  disabled editor's name gets 409 `taken`. Nobody else can publish their drafts.
+
+### Tried, and found right
+- Accounts: an administrator disabling themselves, `ADMIN_NAME` set to an editor's name, names that
+  differ only in case, and a disabled editor's token.
+- Pages: a trial and lists over eight types with names such as `a`, `a0` and `a_`, and pages of 900 KB
+  entries and drafts that end early, by author and with unavailable entries. None skipped an item.
+- A change's steps, with a null row, read and sent back unchanged, and read after a restart. An
+  idempotency key used by two editors, and again after a restart. Odd values of `model_version`.
+- 2,000 versions of a type with 200 fields, where version 1 is read in 0.3 s, and 200 types of 200 fields.
+- A publication of 1,584,000 losses with 98 other changes open, which took 5 s. No public read waited
+  over 0.2 s during it or its trial, and it was there after a restart.
+- A publication that the disk has no room for, by a limit on file size. It gets 507, changes nothing,
+  and goes through after a restart with room. A data folder that's reached through a link.
+- Data from e85e01e and 093f669, apart from bug 4: drafts, values set aside, sessions and older reads.
