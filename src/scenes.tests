@@ -125,6 +125,12 @@ pub fn retype(field: Str, to: Str, options: Str = "") -> Text {
   if options.is_empty() { "{opening}}" } else { "{opening},{options}}" }
 }
 
+// A step that makes the field required.
+pub fn tighten(field: Str, default_json: Str = "") -> Text {
+  opening = `{"op":"make_required","field":` + json.quote(field)
+  if default_json.is_empty() { "{opening}}" } else { opening + `,"default":` + "{default_json}}" }
+}
+
 // Publishes an article for each of the texts, and returns their paths.
 pub fn entries_with(author: TestClient, field: Str, texts: [Str]) -> List<Text> {
   texts.map(text => new_entry(author, json.object().put(field, text).finish()))
@@ -147,14 +153,33 @@ fn findings_in(preview: Reply) -> List<Finding> {
 
 // Answers the item's first finding, as an editor who has just read its preview would.
 pub fn repair(editor: TestClient, change: Str, item: Str, value_json: Str) {
-  preview = editor.get("{change}/preview?item={item}")
-  findings = findings_in(preview)
+  findings = findings_in(editor.get("{change}/preview?item={item}"))
+  saw = json.encode(findings[0].value)
+  expect send_repair(editor, change, item, findings[0].step, saw, value_json).status() == 200
+}
+
+// Names the latest revisions of the change and the item. `seen` is the `repairs_revision`.
+pub fn send_repair(
+  editor: TestClient,
+  change: Str,
+  item: Str,
+  step: Int,
+  saw_json: Str,
+  value_json: Str,
+  seen: Int? = none,
+) -> Reply {
   var body = json.object()
     .put("revision", editor.get(change).int_at("revision"))
     .put("item", item)
-    .put("item_revision", preview.int_at("item_revision"))
-    .put("step", findings[0].step)
+    .put("item_revision", editor.get(item).int_at("revision"))
+    .put("step", step)
+    .put("saw", json.decode<json.RawJson>(saw_json))
     .put("value", json.decode<json.RawJson>(value_json))
-  if findings[0].value is some(saw) { body = body.put("saw", saw) }
-  expect editor.post("{change}/repairs", body.finish()).status() == 200
+  if seen is some(revision) { body = body.put("repairs_revision", revision) }
+  editor.post("{change}/repairs", body.finish())
+}
+
+// Whether a preview, an entry or a draft has just these fields, in any order.
+pub fn has_fields(reply: Reply, fields_json: Str) -> Bool {
+  json.decode<Fields>(reply.json_at("fields")) == json.decode<Fields>(fields_json)
 }

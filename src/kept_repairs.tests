@@ -1,0 +1,50 @@
+// What becomes of a repair while its change is edited and other repairs are saved.
+import server/scenarios { TestClient }
+import ./scenes {
+  draft_change, entries_with, has_fields, new_entry, outcomes, publish_latest, refusal, repair,
+  resend_steps, tighten,
+}
+
+with scenarios
+
+fn with_team(scene: fn(TestClient, TestClient, TestClient)) {
+  scenes.with_fields(["title", "by", "on", "n"], scene)
+}
+
+test "a repair beats its step's default, whether that's added, dropped or changed" {
+  with_team((admin, ann, _) => {
+    entries = entries_with(ann, "title", ["A", "B"])
+    change = draft_change(admin, [tighten("by")])
+    repair(ann, change, entries[0], `"Ann Lee"`)
+    for default in [`"Desk"`, "", `"Staff"`] {
+      expect resend_steps(admin, change, [tighten("by", default)]).status() == 200
+      expect outcomes(ann, change, entries, "by")
+        == [`"Ann Lee"`, if default.is_empty() { "needs_repair" } else { default }]
+    }
+
+    expect publish_latest(admin, change).status() == 200
+    expect entries.map(entry => ann.get(entry).text_at("fields.by")) == ["Ann Lee", "Staff"]
+    expect entries.map(entry => ann.get(entry).int_at("revision")) == [2, 1]
+  })
+}
+
+const split_by = `{"op":"split","field":"by","separator":" ","first":"given","second":"family"}`
+
+test "a default that would undo a later step's repair is refused" {
+  with_team((admin, ann, _) => {
+    entry = new_entry(ann, `{"title":"A"}`)
+    later = split_by + "," + tighten("family")
+    change = draft_change(admin, [tighten("by"), later])
+    expect scenes.send_repair(ann, change, entry, 2, "null", `"Lee"`).status() == 200
+
+    before = ann.get(change)
+    refused = resend_steps(admin, change, [tighten("by", `"Staff Writer"`), later])
+    expect refusal(refused) == "409 repair_in_use" and refused.text_at("field") == entry
+    expect ann.get(change).body == before.body
+
+    expect resend_steps(admin, change, [tighten("by", `"Staff"`), later]).status() == 200
+    preview = ann.get("{change}/preview?item={entry}")
+    expect has_fields(preview, `{"title":"A","given":"Staff","family":"Lee"}`)
+    expect preview.int_at("findings.size") == 0
+  })
+}
