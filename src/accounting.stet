@@ -32,8 +32,8 @@ pub spec fn accounts_for_all(
 }
 
 // The step's field is carried over, or else that very value is listed in a finding or replaced by
-// a repair that was made for it. A repair of a change of type always has the last word. No other
-// field changes.
+// a repair that was made for it. A repair has the last word over any options. No other field
+// changes.
 pub spec fn accounts_for_step(
   plan: Plan,
   at: Int,
@@ -75,7 +75,7 @@ pub spec fn is_made_for(repair: Repair, plan: Plan, at: Int, value: Value?) -> B
     and repair.field_origin() == plan.origin(at)
 }
 
-// The step is a change of type, and an editor has said what it's to make of this value.
+// The step is one that can be repaired, and an editor has said what it's to make of this value.
 pub spec fn is_overruled(
   plan: Plan,
   at: Int,
@@ -83,9 +83,11 @@ pub spec fn is_overruled(
   repairs: [Repair],
   value: Value?,
 ) -> Bool {
-  0 <= at < plan.steps.size and plan.steps[at] is :change_type(_) and any repair in repairs {
-    is_made_for(repair, plan, at, value) and repair.fits(plan.shapes[at + 1], status)
-  }
+  0 <= at < plan.steps.size
+    and plan.steps[at] is :change_type(_) | :make_required(_)
+    and any repair in repairs {
+      is_made_for(repair, plan, at, value) and repair.fits(plan.shapes[at + 1], status)
+    }
 }
 
 // The finding quotes what its step met. The step does have trouble with that, or a repair gave it

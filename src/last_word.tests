@@ -1,0 +1,153 @@
+// Runs generated repairs and edits of steps on the server, and compares each preview with a plain
+// record of what the editors last said.
+import json
+import server/scenarios { TestClient }
+import ./conversion { Finding }
+import ./model { Fields }
+import ./scenes { draft_change, new_draft, new_entry, resend_steps, retype, send_repair, tighten }
+
+// Each field has one step. `saw` is what that meets, as JSON.
+table Slot | saw: Str {
+  on       | `"01/05/2026"`
+  n        | `"x"`
+  byline   | "null"
+}
+
+type Options = plain | first | second
+
+type Action = set_options(Slot, Options) | repair(Slot, gives_up: Bool) | withdraw
+
+// `said` is the last repair's value, as JSON.
+data Line { options: Options = :plain, said: Text? = none }
+
+data Record {
+  item: Text,
+  is_live: Bool,
+  change: Text,
+  lines: [Line; 3] = [Line {}, Line {}, Line {}],
+  repairs_revision: Int = 0,
+}
+
+fn row(slot: Slot, to: Str) -> Text { `"values":[{"from":` + slot.saw + `,"to":` + to + "}]" }
+
+fn Line.step(self, slot: Slot) -> Text {
+  match (slot, @options) {
+    (:on, :plain) => retype("on", "date")
+    (:on, :first) => retype("on", "date", `"date_formats":["DD/MM/YYYY"]`)
+    (:on, :second) => retype("on", "date", row(slot, `"2026-12-31"`))
+    (:n, :plain) => retype("n", "integer")
+    (:n, :first) => retype("n", "integer", row(slot, "0"))
+    (:n, :second) => retype("n", "integer", row(slot, "null"))
+    (:byline, :plain) => tighten("byline")
+    (:byline, :first) => tighten("byline", @value(slot, 100))
+    (:byline, :second) => tighten("byline", @value(slot, 200))
+  }
+}
+
+// A value that fits the field after its step.
+fn Line.value(self, slot: Slot, number: Int) -> Text {
+  match slot {
+    :on => `"` + "{1000 + number}" + `-01-05"`
+    :n => "{number}"
+    :byline => json.quote("{number}")
+  }
+}
+
+fn Record.allows_null(self, slot: Slot) -> Bool { not @is_live or slot is not :byline }
+
+// Any trouble that the field should have, and then its value.
+fn Record.expected(self, slot: Slot) -> Text {
+  line = @lines[Int(slot)]
+  if line.said is some(value) {
+    return if value == "null" { "loss" } else { value }
+  }
+
+  if slot is :byline and not @is_live { return "" }
+
+  match (slot, line.options) {
+    (_, :plain) => "needs_repair"
+    (:on, :first) => `"2026-05-01"`
+    (:on, :second) => `loss "2026-12-31"`
+    (:n, :first) => "loss 0"
+    (:n, :second) => "loss"
+    (:byline, :first) => line.value(slot, 100)
+    (:byline, :second) => line.value(slot, 200)
+  }
+}
+
+fn Record.has_finding(self, slot: Slot) -> Bool {
+  expected = @expected(slot)
+  expected.starts_with("loss") or expected == "needs_repair"
+}
+
+fn Record.steps(self) -> List<Text> { Slot.all.map(slot => @lines[Int(slot)].step(slot)) }
+
+fn Record.send_steps(self, admin: TestClient) {
+  expect resend_steps(admin, @change, [@steps().join(",")]).status() == 200
+}
+
+fn Record.repair(edit self, ann: TestClient, slot: Slot, value: Str) {
+  if @lines[Int(slot)].said is not none { return }
+  reply = send_repair(ann, @change, @item, Int(slot), slot.saw, value)
+  if not @has_finding(slot) {
+    expect scenes.refusal(reply) == "409 no_such_finding"
+  } else if value == "null" and not @allows_null(slot) {
+    expect scenes.refusal(reply) == "422 bad_repair"
+  } else {
+    expect reply.status() == 200
+    @lines[Int(slot)].said = value
+    @repairs_revision += 1
+  }
+}
+
+fn Record.act(edit self, action: Action, number: Int, admin: TestClient, ann: TestClient) {
+  match action {
+    :set_options(slot, options) => {
+      @lines[Int(slot)].options = options
+      @send_steps(admin)
+    }
+    :repair(slot, gives_up) => {
+      value = if gives_up { "null" } else { @lines[Int(slot)].value(slot, number) }
+      @repair(ann, slot, value)
+    }
+    :withdraw => {
+      query = "item={@item}&repairs_revision={@repairs_revision}"
+      expect ann.delete("{@change}/repairs?{query}").status() == 204
+      for edit line in @lines { line.said = none }
+      @repairs_revision += 1
+    }
+  }
+}
+
+fn Record.check(self, reader: TestClient) {
+  preview = reader.get("{@change}/preview?item={@item}")
+  expect preview.int_at("repairs_revision") == @repairs_revision
+  findings = json.decode<List<Finding>>(preview.json_at("findings"))
+  fields = json.decode<Fields>(preview.json_at("fields"))
+  for slot in Slot.all {
+    var words = findings.filter(it => it.field == slot.name).map(it => "{it.trouble.name}")
+    if fields.get(slot.name) is some(value) { words.push(json.encode(value)) }
+    expect words.join(" ") == @expected(slot)
+  }
+}
+
+type Actions = List<Action> where it.size <= 16
+
+test "each field becomes what an editor last said, and its options only decide the rest" (
+  actions: Actions,
+  is_live: Bool,
+) with scenarios {
+  set_time_limit(120s)
+  scenes.with_fields(["on", "n", "byline"], (admin, ann, _) => {
+    fields = `{"on":"01/05/2026","n":"x"}`
+    item = if is_live { new_entry(ann, fields) } else { new_draft(ann, fields) }
+    var record = Record { item, is_live, change: draft_change(admin, [tighten("byline")]) }
+    record.send_steps(admin)
+
+    opening: List<Action> = [:repair(:on, true), :repair(:byline, false)]
+    for number, action in opening + actions {
+      record.act(action, number, admin, ann)
+      record.check(ann)
+    }
+  })
+}
