@@ -26,7 +26,8 @@
 10. A date that a step's formats read in two ways is never guessed. Only a row or a repair settles it.
 11. If an entry was converted with no finding, repair or default, an older app reads back exactly
     what it held.
-12. Editing a step's options never undoes an editor's repair.
+12. While a repair's step is there and meets its value, no option or default takes its place.
+    Editing them never undoes a repair.
 13. No app is shown a value once its removal has been published.
 14. An older app reads an entry's other fields just as it did before an optional field was removed,
     unless rule 5 refuses it what's left of the entry.
@@ -48,8 +49,8 @@
   it isn't used while its step is gone or meets another value.
 - A publication that uses a repair or a row on an item's field ends other changes' repairs that come
   from that field, even if the value stays the same. A format, a separator or a default doesn't.
-- Steps that differ only in their options are the same step. Its repairs beat every option, even
-  where the value would now convert exactly.
+- Steps that differ only in their options, such as a `default`, are the same step. Its repairs beat
+  every option, even where the value would now convert exactly.
 - A repair is for one field, and never passes to another that takes that field's name. If a change
   has equal steps, a repair answers only one of them: the first, say, or the second.
 - A repair that would replace another, or leave it unused, gets 409 unless it names the latest

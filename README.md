@@ -83,10 +83,13 @@ With formats or a separator, a value that isn't written back as the very same te
 option on the wrong kinds, a repeated `from` or a row's value of the wrong kind gets 422. An unknown
 format, an empty option or a row that lacks `from` or `to` gets 400.
 
-A step's repairs stay in use when its options are edited, and beat every option. Options that would
-take a later step's repair out of use get 409 `repair_in_use`, with that item in `field`. When a
-publication uses a repair or a row on an item's field, other changes' repairs that come from that
-field end, as after an edit.
+## Repairs
+A `default` counts as one of its step's options. A step's repairs stay in use when its options are
+added, changed or dropped, and beat every option. Options that would take a later step's repair out of
+use get 409 `repair_in_use`, with that item in `field`.
+
+When a publication uses a repair or a row on an item's field, other changes' repairs that come from
+that field end, as after an edit.
 
 ## Routes
 Bodies are JSON, and `?` marks what may be left out. An error has a code in `error`, a `message`,

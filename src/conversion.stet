@@ -179,7 +179,7 @@ pub fn convert(plan: Plan, status: Status, original: Fields, repairs: [Repair] =
 }
 
 // Takes the step at that position, and answers any trouble with a repair or else lists it. A
-// repair of a change of type is used even if the step's options now leave it no trouble.
+// repair is used even if the step's options now leave it no trouble.
 fn take_step(plan: Plan, at: Int, status: Status, repairs: [Repair], edit done: Conversion) {
   require 0 <= at < plan.steps.size
 
@@ -187,7 +187,7 @@ fn take_step(plan: Plan, at: Int, status: Status, repairs: [Repair], edit done: 
   field = step.field()
   value = copy done.fields.get(field)
   var trouble = apply(step, plan.shapes[at], status, edit done.fields)
-  if trouble is none and step is not :change_type(_) { return }
+  if trouble is none and step is not :change_type(_) | :make_required(_) { return }
 
   found =
     repairs.first_where(it => it.answers(plan, at, value) and it.fits(plan.shapes[at + 1], status))

@@ -43,7 +43,7 @@ pub fn ChangeType.row_for(self, value: Value) -> read Row? {
   (try @values).first_where(row => row.from == value)
 }
 
-// Live entries that have no value get the default.
+// Live entries that have no value get the default, which is the step's one option.
 pub data MakeRequired { field: Name, default: Value? = none }
 
 pub type Separator = Text where 1 <= it.size <= 64
@@ -67,16 +67,19 @@ pub fn Step.field(self) -> Str {
 pub fn Step.is_same_as(self, other: Step) -> Bool {
   claim result == (@without_options() == other.without_options())
 
-  if self is :change_type(this) and other is :change_type(that) {
-    this.field == that.field and this.to == that.to
-  } else {
-    self == other
+  match (self, other) {
+    (:change_type(this), :change_type(that)) => this.field == that.field and this.to == that.to
+    (:make_required(this), :make_required(that)) => this.field == that.field
+    else => self == other
   }
 }
 
 pub fn Step.without_options(self) -> Step {
-  :change_type(change) = self else return self
-  :change_type(ChangeType { field: change.field, to: change.to })
+  match self {
+    :change_type(change) => :change_type(ChangeType { field: change.field, to: change.to })
+    :make_required(required) => :make_required(MakeRequired { field: required.field })
+    else => self
+  }
 }
 
 // Returns the steps, with each that's among the earlier ones given the options that it had there.
