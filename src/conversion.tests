@@ -93,3 +93,17 @@ test "a repair with no origin isn't used for a field that has taken its name" {
   converted = convert(plan, :live, fields_of(`{"name":"few"}`), [minutes_repair(:integer(3))])
   expect converted.repairs_used.is_empty() and converted.findings[0].trouble is :needs_repair
 }
+
+test "a stored repair is used whether or not an earlier step for another field was counted" {
+  earlier = `{"op":"make_required","field":"name","default":"Staff"}`
+  repair = Repair {
+    step: json.decode<Step>(require_name),
+    occurrence: each(0, 1),
+    saw: none,
+    value: :text("Lee"),
+    origin: Origin { added_as: "name", parts: [:second] },
+  }
+
+  converted = convert(plan_of([earlier, split_name, require_name]), :live, Fields(), [repair])
+  expect converted.fields == fields_of(`{"given":"Staff","name":"Lee"}`)
+}

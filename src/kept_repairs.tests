@@ -48,3 +48,17 @@ test "a default that would undo a later step's repair is refused" {
     expect preview.int_at("findings.size") == 0
   })
 }
+
+test "a repair stays with its step when an equal step for another field comes or goes" {
+  with_team((admin, ann, _) => {
+    entry = new_entry(ann, `{"title":"A"}`)
+    split = `{"op":"split","field":"by","separator":" ","first":"given","second":"by"}`
+    whole = tighten("by", `"Staff"`) + "," + split
+    (first, step, then) = each((split, 1, whole), (whole, 2, split))
+    change = draft_change(admin, [first, tighten("by")])
+    expect scenes.send_repair(ann, change, entry, step, "null", `"Lee"`).status() == 200
+
+    expect resend_steps(admin, change, [then, tighten("by", `"Doe"`)]).status() == 200
+    expect outcomes(ann, change, [entry], "by") == [`"Lee"`]
+  })
+}
