@@ -15,10 +15,14 @@ table Slot | saw: Str {
 
 type Options = plain | first | second
 
-type Action = set_options(Slot, Options) | repair(Slot, gives_up: Bool) | withdraw
+type Action =
+  | set_options(Slot, Options)
+  | toggle_namesake(Slot)  // another field that has its name for a while, and an equal step
+  | repair(Slot, gives_up: Bool)
+  | withdraw
 
 // `said` is the last repair's value, as JSON.
-data Line { options: Options = :plain, said: Text? = none }
+data Line { options: Options = :plain, has_namesake: Bool = false, said: Text? = none }
 
 data Record {
   item: Text,
@@ -42,6 +46,24 @@ fn Line.step(self, slot: Slot) -> Text {
     (:byline, :first) => tighten("byline", @value(slot, 100))
     (:byline, :second) => tighten("byline", @value(slot, 200))
   }
+}
+
+fn rename(from: Str, to: Str) -> Text { `{"op":"rename","field":"` + from + `","to":"` + to + `"}` }
+
+// The field's own step comes last.
+fn Line.steps(self, slot: Slot) -> List<Text> {
+  var steps = List<Text>()
+  if @has_namesake {
+    steps += [
+      rename(slot.name, "spare"),
+      `{"op":"add","kind":"text","field":"` + slot.name + `"}`,
+      Line { options: :first }.step(slot),
+      rename(slot.name, "other_{slot.name}"),
+      rename("spare", slot.name),
+    ]
+  }
+
+  steps + [@step(slot)]
 }
 
 // A value that fits the field after its step.
@@ -80,15 +102,17 @@ fn Record.has_finding(self, slot: Slot) -> Bool {
   expected.starts_with("loss") or expected == "needs_repair"
 }
 
-fn Record.steps(self) -> List<Text> { Slot.all.map(slot => @lines[Int(slot)].step(slot)) }
+fn Record.steps_through(self, last: Slot) -> List<Text> {
+  Slot.all[..Int(last) + 1].flat_map(slot => @lines[Int(slot)].steps(slot))
+}
 
 fn Record.send_steps(self, admin: TestClient) {
-  expect resend_steps(admin, @change, [@steps().join(",")]).status() == 200
+  expect resend_steps(admin, @change, [@steps_through(:byline).join(",")]).status() == 200
 }
 
 fn Record.repair(edit self, ann: TestClient, slot: Slot, value: Str) {
   if @lines[Int(slot)].said is not none { return }
-  reply = send_repair(ann, @change, @item, Int(slot), slot.saw, value)
+  reply = send_repair(ann, @change, @item, @steps_through(slot).size - 1, slot.saw, value)
   if not @has_finding(slot) {
     expect scenes.refusal(reply) == "409 no_such_finding"
   } else if value == "null" and not @allows_null(slot) {
@@ -104,6 +128,10 @@ fn Record.act(edit self, action: Action, number: Int, admin: TestClient, ann: Te
   match action {
     :set_options(slot, options) => {
       @lines[Int(slot)].options = options
+      @send_steps(admin)
+    }
+    :toggle_namesake(slot) => {
+      @lines[Int(slot)].has_namesake = not @lines[Int(slot)].has_namesake
       @send_steps(admin)
     }
     :repair(slot, gives_up) => {
