@@ -52,7 +52,7 @@
 - Steps that differ only in their options, such as a `default`, are the same step. Its repairs beat
   every option, even where the value would now convert exactly.
 - A repair is for one field, and never passes to another that takes that field's name. If a change
-  has equal steps, a repair answers only one of them: the first, say, or the second.
+  has equal steps for that field, a repair answers only one of them: the first, say, or the second.
 - A repair that would replace another, or leave it unused, gets 409 unless it names the latest
   `repairs_revision`. Repairs of different values don't get in each other's way.
 - A repair can answer a loss from a change of type, but not one from removing a field.

@@ -71,7 +71,7 @@ pub spec fn is_made_for(repair: Repair, plan: Plan, at: Int, value: Value?) -> B
   0 <= at < plan.steps.size
     and repair.step.is_same_as(plan.steps[at])
     and repair.saw == value
-    and repair.occurrence == plan.occurrence(at)
+    and plan.least_occurrence(at) <= repair.occurrence <= plan.occurrence(at)
     and repair.field_origin() == plan.origin(at)
 }
 

@@ -29,8 +29,9 @@ pub data Finding is Json {
 // An editor's answer to a finding: where `step` meets the value `saw`, the field is to get `value`.
 // With no `value` it's left empty, which is a loss. A repair names the step and the value, and not
 // their positions or revisions, so it outlasts edits to anything else. A step may come to meet
-// another field of the same name, so `origin` says which field it's for, and `occurrence` says
-// which of several equal steps. `repairs.lapse` removes it when that field is edited.
+// another field of the same name, so `origin` says which field it's for. Of several equal steps,
+// `occurrence` are passed over, and it's for the next that works on that field. `repairs.lapse`
+// removes it when that field is edited.
 pub data Repair is Json {
   step: Step,  // without its options
   occurrence: Int = 0,
@@ -48,7 +49,7 @@ pub fn Repair.answers(self, plan: Plan, at: Int, value: Value?) -> Bool {
 
   @step.is_same_as(plan.steps[at])
     and @saw == value
-    and @occurrence == plan.occurrence(at)
+    and plan.least_occurrence(at) <= @occurrence <= plan.occurrence(at)
     and @field_origin() == plan.origin(at)
 }
 

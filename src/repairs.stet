@@ -151,7 +151,7 @@ fn save_repair(
     fail error.conflict("That step has no trouble with that value now.", code: "no_such_finding")
   }
 
-  (occurrence, origin) = (subject.plan.occurrence(new.step), subject.plan.origin(new.step))
+  (occurrence, origin) = (subject.plan.least_occurrence(new.step), subject.plan.origin(new.step))
   step = subject.plan.steps[new.step].without_options()
   repair = Repair { step, occurrence, saw: new.saw, value, origin }
   if not repair.fits(subject.plan.shapes[new.step + 1], subject.item.status) {

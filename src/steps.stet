@@ -215,6 +215,20 @@ pub fn Plan.occurrence(self, at: Int) -> Int {
   @steps[..at].count(step => step.is_same_as(@steps[at]))
 }
 
+// Like `occurrence`, but it counts only as far as the last of them that works on the same field, so
+// it's 0 if they all work on others that had the field's name.
+pub fn Plan.least_occurrence(self, at: Int) -> Int {
+  require 0 <= at < @steps.size
+
+  for earlier in reverse 0..at {
+    if @steps[earlier].is_same_as(@steps[at]) and @origin(earlier) == @origin(at) {
+      return @occurrence(earlier) + 1
+    }
+  }
+
+  0
+}
+
 // Where the field that the step at this position works on came from.
 pub fn Plan.origin(self, at: Int) -> Origin {
   require 0 <= at < @steps.size
