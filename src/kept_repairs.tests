@@ -2,7 +2,7 @@
 import server/scenarios { TestClient }
 import ./scenes {
   draft_change, entries_with, has_fields, new_entry, outcomes, publish_latest, refusal, repair,
-  resend_steps, tighten,
+  resend_steps, retype, send_repair, tighten,
 }
 
 with scenarios
@@ -35,7 +35,7 @@ test "a default that would undo a later step's repair is refused" {
     entry = new_entry(ann, `{"title":"A"}`)
     later = split_by + "," + tighten("family")
     change = draft_change(admin, [tighten("by"), later])
-    expect scenes.send_repair(ann, change, entry, 2, "null", `"Lee"`).status() == 200
+    expect send_repair(ann, change, entry, 2, "null", `"Lee"`).status() == 200
 
     before = ann.get(change)
     refused = resend_steps(admin, change, [tighten("by", `"Staff Writer"`), later])
@@ -56,9 +56,23 @@ test "a repair stays with its step when an equal step for another field comes or
     whole = tighten("by", `"Staff"`) + "," + split
     (first, step, then) = each((split, 1, whole), (whole, 2, split))
     change = draft_change(admin, [first, tighten("by")])
-    expect scenes.send_repair(ann, change, entry, step, "null", `"Lee"`).status() == 200
+    expect send_repair(ann, change, entry, step, "null", `"Lee"`).status() == 200
 
     expect resend_steps(admin, change, [then, tighten("by", `"Doe"`)]).status() == 200
     expect outcomes(ann, change, [entry], "by") == [`"Lee"`]
+  })
+}
+
+test "options are checked even if another step's earlier ones no longer fit" {
+  with_team((admin, ann, _) => {
+    entry = new_entry(ann, `{"n":"TBC"}`)
+    dated = retype("on", "date", `"date_formats":["DD/MM/YYYY"]`)
+    change = draft_change(admin, [retype("n", "integer"), tighten("n"), dated])
+    expect send_repair(ann, change, entry, 1, "null", "5").status() == 200
+    scenes.publish_steps(admin, [retype("on", "date")])
+
+    zero = retype("n", "integer", `"values":[{"from":"TBC","to":0}]`)
+    refused = resend_steps(admin, change, [zero, tighten("n"), retype("on", "date")])
+    expect refusal(refused) == "409 repair_in_use"
   })
 }
