@@ -76,3 +76,51 @@ test "options are checked even if another step's earlier ones no longer fit" {
     expect refusal(refused) == "409 repair_in_use"
   })
 }
+
+test "new options are refused just if they'd undo a repair, whichever option has been outgrown" {
+  with_team((admin, ann, _) => {
+    (for_text, for_boolean) = each(
+      (tighten("by", `"Staff"`), tighten("by", "true")),
+      (retype("by", "date", `"date_formats":["DD/MM/YYYY"]`), retype("by", "date")),
+      (retype("by", "text_list", `"separator":","`), retype("by", "text_list")),
+      (retype("by", "text", `"values":[{"from":"a","to":"b"}]`), retype("by", "text")),
+    )
+    entry = new_entry(ann, `{"n":"TBC"}`)
+    change = draft_change(admin, [retype("n", "integer"), tighten("n"), for_text])
+    expect send_repair(ann, change, entry, 1, "null", "5").status() == 200
+
+    // `by` becomes a boolean, in this change or in one that's published first.
+    var others = copy for_boolean
+    if each(true, false) {
+      scenes.publish_steps(admin, [retype("by", "boolean")])
+    } else {
+      others = retype("by", "boolean") + "," + others
+    }
+
+    to = each("0", "null")
+    row = retype("n", "integer", `"values":[{"from":"TBC","to":` + to + "}]")
+    reply = resend_steps(admin, change, [row, tighten("n", "7"), others])
+    if to == "0" {
+      expect refusal(reply) == "409 repair_in_use"
+    } else {
+      expect outcomes(ann, change, [entry], "n") == ["loss 5"]
+    }
+  })
+}
+
+test "a row that a repair depends on can't be dropped along with options that no longer fit" {
+  with_team((admin, ann, _) => {
+    entry = new_entry(ann, `{"on":"1900-01-01"}`)
+    row = `{"from":"1900-01-01","to":null}`
+    options = `"date_formats":["DD/MM/YYYY"],"values":[{"from":"TBC","to":null},` + row + "]"
+    change = draft_change(admin, [retype("on", "date", options), tighten("on")])
+    expect send_repair(ann, change, entry, 1, "null", `"1987-06-05"`).status() == 200
+    scenes.publish_steps(admin, [retype("on", "date")])
+
+    expect refusal(resend_steps(admin, change, [retype("on", "date"), tighten("on")]))
+      == "409 repair_in_use"
+    with_row = retype("on", "date", `"values":[` + row + "]")
+    expect resend_steps(admin, change, [with_row, tighten("on")]).status() == 200
+    expect outcomes(ann, change, [entry], "on") == [`loss "1987-06-05"`]
+  })
+}
