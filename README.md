@@ -223,8 +223,8 @@ is dropped with no warning.
   is that an edit ends its field's repairs, and that a conversion adds and removes no entry or draft.
 - On every repair: the item's repairs that were in use still are, unless the sender has seen them.
   That leaves out any whose step is gone for now, or meets another value.
-- When a change of type's options are edited: they leave in use each repair that the earlier ones
-  would. The whole check is skipped if any step's earlier options no longer fit its field.
+- When a step's options are edited: they leave in use each repair that the earlier ones would, as far
+  as those still fit their fields.
 - On every read: an entry in an older shape satisfies that shape.
 
 **Only tested,** besides what's named above: that a publication is all or nothing through crashes

@@ -196,18 +196,19 @@ fn clear_repairs(edit state: State, change_id: Str, item_id: Str, seen: Int) {
 // options can also alter the value that a later step meets, which a repair may have been made for.
 // Fails with 409 if they would take such a repair out of use.
 pub fn require_still_used(state: State, id: Str, earlier: Change, edited: Change) {
+  if state.change_repairs_revision(id) == 0 { return }
+
+  now = state.migration(edited)
   var unedited = copy edited
-  for content_type, type_steps in edited.steps {
-    if earlier.steps.get(content_type) is some(earlier_steps) {
-      unedited.steps[content_type] = steps.with_earlier_options(type_steps, earlier_steps)
+  for content_type, earlier_steps in earlier.steps {
+    if now.plans.get(content_type) is some(plan) {
+      unedited.steps[content_type] = plan.with_earlier_options(earlier_steps)
     }
   }
 
-  if unedited == edited or state.change_repairs_revision(id) == 0 { return }
+  if unedited == edited { return }
 
-  // If the earlier options no longer fit, it's the steps that have changed their field's kind.
-  was = state.migration(unedited) catch error.Error { status: 422, .. } { return }
-  now = state.migration(edited)
+  was = state.migration(unedited)
   for item in trial.affected_items(state, now) {
     if not state.repairs.has((id, item.id)) { continue }
     if not was.plans.has(item.content_type) { panic("both have steps for the same types") }

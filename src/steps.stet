@@ -82,16 +82,14 @@ pub fn Step.without_options(self) -> Step {
   }
 }
 
-// Returns the steps, with each that's among the earlier ones given the options that it had there.
-pub fn with_earlier_options(steps: [Step], earlier: [Step]) -> List<Step> {
-  var unmatched = copy earlier
-  steps.map(step => {
-    if unmatched.find_where(it => it.is_same_as(step)) is some(at) {
-      unmatched.remove(at)
-    } else {
-      step
-    }
-  })
+// Drops the options that were written for a field of another kind. Formats and a separator are only
+// for a text, but some rows may still fit.
+fn Step.without_outgrown_options(self, shape: Shape) -> Step {
+  if @misfit(shape) is none { return self }
+  :change_type(change) = self else return @without_options()
+  rows = change.values else return @without_options()
+  fitting = rows.filter(row => row.fits(shape[change.field].kind, change.to))
+  :change_type(ChangeType { field: change.field, to: change.to, values: Rows.of(fitting) })
 }
 
 // Why a step can't be taken from some shape.
@@ -207,6 +205,18 @@ pub fn Plan.new(start: Shape, steps: [Step], earlier: [Step] = []) -> Plan {
 }
 
 pub fn Plan.final_shape(self) -> read Shape { @shapes[@steps.size] }
+
+// Returns the steps, with each that's among the earlier ones given the options that it had there,
+// as far as those fit its field now.
+pub fn Plan.with_earlier_options(self, earlier: [Step]) -> List<Step> {
+  var steps = copy @steps, unmatched = copy earlier
+  for at, step in @steps {
+    found = unmatched.find_where(it => it.is_same_as(step)) else continue
+    steps[at] = unmatched.remove(found).without_outgrown_options(@shapes[at])
+  }
+
+  steps
+}
 
 // How many steps before the one at this position are equal to it, options aside.
 pub fn Plan.occurrence(self, at: Int) -> Int {
