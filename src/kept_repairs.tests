@@ -124,3 +124,27 @@ test "a row that a repair depends on can't be dropped along with options that no
     expect outcomes(ann, change, [entry], "on") == [`loss "1987-06-05"`]
   })
 }
+
+test "a repair whose step is out of the change outlasts the repair of another field" {
+  with_team((admin, ann, bob) => {
+    (fields, is_live) = (`{"on":"01/05/2026","n":"x"}`, each(true, false))
+    item = if is_live { new_entry(ann, fields) } else { scenes.new_draft(ann, fields) }
+    change = draft_change(admin, [retype("on", "date"), retype("n", "integer")])
+    repair(ann, change, item, `"2026-01-05"`)
+    expect resend_steps(admin, change, [retype("n", "integer")]).status() == 200
+    if is_live { repair(bob, change, item, "1") } else { repair(admin, change, item, "null") }
+    scenarios.kill()
+    scenarios.start([])
+
+    dated = retype("on", "date", `"date_formats":["DD/MM/YYYY"]`)
+    expect resend_steps(admin, change, [dated, retype("n", "integer")]).status() == 200
+    expected = if is_live { `{"on":"2026-01-05","n":1}` } else { `{"on":"2026-01-05"}` }
+    preview = ann.get("{change}/preview?item={item}")
+    expect has_fields(preview, expected)
+    expect preview.json_at("findings")
+      == if is_live { "[]" } else { `[{"trouble":"loss","step":1,"field":"n","value":"x"}]` }
+
+    expect publish_latest(admin, change).status() == 200
+    expect has_fields(ann.get(item), expected)
+  })
+}
