@@ -53,6 +53,14 @@ pub fn Repair.answers(self, plan: Plan, at: Int, value: Value?) -> Bool {
     and @field_origin() == plan.origin(at)
 }
 
+// Whether the two differ at most in what they give the field.
+pub fn Repair.is_for_same_value(self, other: Repair) -> Bool {
+  @step == other.step
+    and @occurrence == other.occurrence
+    and @origin == other.origin
+    and @saw == other.saw
+}
+
 // A repair can't reach past the step that it was made for.
 pub proof fn a_repair_answers_one_step(
   repair: Repair,

@@ -17,12 +17,18 @@ type Options = plain | first | second
 
 type Action =
   | set_options(Slot, Options)
+  | toggle_step(Slot)
   | toggle_namesake(Slot)  // another field that has its name for a while, and an equal step
   | repair(Slot, gives_up: Bool)
   | withdraw
 
 // `said` is the last repair's value, as JSON.
-data Line { options: Options = :plain, has_namesake: Bool = false, said: Text? = none }
+data Line {
+  options: Options = :plain,
+  is_out: Bool = false,
+  has_namesake: Bool = false,
+  said: Text? = none,
+}
 
 data Record {
   item: Text,
@@ -53,6 +59,7 @@ fn rename(from: Str, to: Str) -> Text { `{"op":"rename","field":"` + from + `","
 // The field's own step comes last.
 fn Line.steps(self, slot: Slot) -> List<Text> {
   var steps = List<Text>()
+  if @is_out { return steps }
   if @has_namesake {
     steps += [
       rename(slot.name, "spare"),
@@ -80,6 +87,10 @@ fn Record.allows_null(self, slot: Slot) -> Bool { not @is_live or slot is not :b
 // Any trouble that the field should have, and then its value.
 fn Record.expected(self, slot: Slot) -> Text {
   line = @lines[Int(slot)]
+  if line.is_out {
+    return if slot is :byline { "" } else { slot.saw }
+  }
+
   if line.said is some(value) {
     return if value == "null" { "loss" } else { value }
   }
@@ -103,7 +114,8 @@ fn Record.has_finding(self, slot: Slot) -> Bool {
 }
 
 fn Record.steps_through(self, last: Slot) -> List<Text> {
-  Slot.all[..Int(last) + 1].flat_map(slot => @lines[Int(slot)].steps(slot))
+  opening: List<Text> = [`{"op":"make_optional","field":"on"}`]  // A change needs a step.
+  opening + Slot.all[..Int(last) + 1].flat_map(slot => @lines[Int(slot)].steps(slot))
 }
 
 fn Record.send_steps(self, admin: TestClient) {
@@ -111,7 +123,7 @@ fn Record.send_steps(self, admin: TestClient) {
 }
 
 fn Record.repair(edit self, ann: TestClient, slot: Slot, value: Str) {
-  if @lines[Int(slot)].said is not none { return }
+  if @lines[Int(slot)].said is not none or @lines[Int(slot)].is_out { return }
   reply = send_repair(ann, @change, @item, @steps_through(slot).size - 1, slot.saw, value)
   if not @has_finding(slot) {
     expect scenes.refusal(reply) == "409 no_such_finding"
@@ -128,6 +140,10 @@ fn Record.act(edit self, action: Action, number: Int, admin: TestClient, ann: Te
   match action {
     :set_options(slot, options) => {
       @lines[Int(slot)].options = options
+      @send_steps(admin)
+    }
+    :toggle_step(slot) => {
+      @lines[Int(slot)].is_out = not @lines[Int(slot)].is_out
       @send_steps(admin)
     }
     :toggle_namesake(slot) => {
@@ -159,10 +175,9 @@ fn Record.check(self, reader: TestClient) {
   }
 }
 
-type Actions = List<Action> where it.size <= 16
-
+// There's time for only a few runs, so each is a long one.
 test "each field becomes what an editor last said, and its options only decide the rest" (
-  actions: Actions,
+  actions: [Action; 48],
   is_live: Bool,
 ) with scenarios {
   set_time_limit(120s)
@@ -177,5 +192,10 @@ test "each field becomes what an editor last said, and its options only decide t
       record.act(action, number, admin, ann)
       record.check(ann)
     }
+
+    // Any repair that isn't in use has to come back.
+    for edit line in record.lines { line.is_out = false }
+    record.send_steps(admin)
+    record.check(ann)
   })
 }

@@ -246,6 +246,13 @@ pub State is saved_state.Stored {
 
     proved require kept_repairs
 
+    kept_others = tx.keeps_rule(
+      "saving a repair removes no other, except the one that it replaces",
+      saves_keep_other_repairs(before, after),
+    )
+
+    proved require kept_others
+
     kept_removals = tx.keeps_rule(
       "a draft is removed only by someone who named its latest revision",
       is_conversion or draft_removals_are_informed(before, after, named),
@@ -320,6 +327,14 @@ inline fn repairs_are_informed(before: State, after: State, named: Seen?) -> Boo
       or (named is some(:item(item, revision))
         and item.id == item_id
         and after.item_revision(item) == revision)
+  })
+}
+
+inline fn saves_keep_other_repairs(before: State, after: State) -> Bool {
+  after.repairs.all_changes(before.repairs, (_, was, now) => {
+    (earlier, later) = (was?.list else [], now?.list else [])
+    later.all(repair => earlier.has(repair))
+      or earlier.all(repair => later.any(kept => kept.is_for_same_value(repair)))
   })
 }
 

@@ -193,6 +193,24 @@ test "a repair is saved only for the revision of the item that its editor named"
   expect broken_having_seen("ann", none, state => repair_entry(edit state)) == rule
 }
 
+test "saving a repair removes no other, except the one that it replaces" {
+  rule = "saving a repair removes no other, except the one that it replaces"
+  named = Seen.item(Item { status: :live, content_type: "article", id: "e" }, 1)
+  expect broken_having_seen("ann", named, state => repair_entry(edit state)) == ""
+
+  earlier = sample().repairs_for("open", "e")[0]
+  other = each(
+    Repair { ..earlier, saw: :text("Milk") },
+    Repair { ..earlier, step: :change_type(ChangeType { field: "title", to: :date }) },
+    Repair { ..earlier, occurrence: 1 },
+    Repair { ..earlier, origin: Origin { added_as: "name" } },
+  )
+  both = Repairs { list: [earlier, other], revision: 2 }
+  expect broken_having_seen("ann", named, state => state.repairs.put(("open", "e"), both)) == ""
+  alone = Repairs { list: [other], revision: 2 }
+  expect broken_having_seen("ann", named, state => state.repairs.put(("open", "e"), alone)) == rule
+}
+
 test "a draft is removed only by someone who named its latest revision" {
   rule = "a draft is removed only by someone who named its latest revision"
   wrong: List<Seen?> = [none, seen_draft("d", 0), seen_draft("d", 2), seen_draft("other", 1)]
