@@ -31,6 +31,7 @@
 13. No app is shown a value once its removal has been published.
 14. An older app reads an entry's other fields just as it did before an optional field was removed,
     unless rule 5 refuses it what's left of the entry.
+15. Saving a repair removes no other, except the one that it replaces.
 
 ## Other rules
 - A field that's sent as null, "" or [] has no value, so it doesn't satisfy a required field.

@@ -198,8 +198,9 @@ fn take_step(plan: Plan, at: Int, status: Status, repairs: [Repair], edit done: 
   var trouble = apply(step, plan.shapes[at], status, edit done.fields)
   if trouble is none and step is not :change_type(_) | :make_required(_) { return }
 
+  // Once equal steps have been dropped, two repairs may answer this one. The newer is used.
   found =
-    repairs.first_where(it => it.answers(plan, at, value) and it.fits(plan.shapes[at + 1], status))
+    repairs.last_where(it => it.answers(plan, at, value) and it.fits(plan.shapes[at + 1], status))
   if found is some(repair) {
     done.repairs_used.push(repair)
     if repair.value is some(replacement) {

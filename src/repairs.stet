@@ -146,7 +146,16 @@ fn save_repair(
     state.repairs.differs_only_at(old state.repairs, (id, subject.item.id))
   }
 
-  so_far = subject.convert(state.repairs_for(id, subject.item.id))
+  // Those that aren't in use stay too, since their steps may come back.
+  claim every earlier in (old state).repairs_for(id, subject.item.id) {
+    any saved in state.repairs_for(id, subject.item.id) {
+      saved == earlier
+        or (saved.is_for_same_value(earlier) and earlier.answers(subject.plan, new.step, new.saw))
+    }
+  }
+
+  var list = state.repairs_for(id, subject.item.id)
+  so_far = subject.convert(list)
   if not so_far.findings.any(finding => finding.step == new.step and finding.value == new.saw) {
     fail error.conflict("That step has no trouble with that value now.", code: "no_such_finding")
   }
@@ -158,9 +167,8 @@ fn save_repair(
     fail error.new(422, "The field can't have that value after the step.", code: "bad_repair")
   }
 
-  var list =
-    so_far.repairs_used.filter(earlier => not earlier.answers(subject.plan, new.step, new.saw))
-  list.push(repair)
+  replaced = list.find_last_where(earlier => earlier.answers(subject.plan, new.step, new.saw))
+  if replaced is some(at) { list[at].value = value } else { list.push(repair) }
   revision = state.repairs_revision(id, subject.item.id)
   reply = subject.preview(list, revision + 1)
 
