@@ -148,3 +148,43 @@ test "a repair whose step is out of the change outlasts the repair of another fi
     expect has_fields(ann.get(item), expected)
   })
 }
+
+test "a value that was given up needs repair while its field is required" {
+  with_team((admin, ann, _) => {
+    entries = entries_with(ann, "on", ["01/01/1900"])
+    change = draft_change(admin, [retype("on", "date")])
+    repair(ann, change, entries[0], "null")
+    dated = retype("on", "date", `"date_formats":["DD/MM/YYYY"]`)
+    expect resend_steps(admin, change, [dated]).status() == 200
+    expect outcomes(ann, change, entries, "on") == ["loss"]
+
+    expect resend_steps(admin, change, [tighten("on"), dated]).status() == 200
+    expect ann.get("{change}/preview?item={entries[0]}").json_at("findings")
+      == `[{"trouble":"needs_repair","step":1,"field":"on","value":"01/01/1900"}]`
+    expect refusal(publish_latest(admin, change)) == "409 repairs_needed"
+    expect resend_steps(admin, change, [dated]).status() == 200
+    expect outcomes(ann, change, entries, "on") == ["loss"]
+
+    scenes.publish_steps(admin, [tighten("on")])
+    expect resend_steps(admin, change, [dated]).status() == 200
+    expect outcomes(ann, change, entries, "on") == ["needs_repair"]
+    (saw, day) = (`"01/01/1900"`, `"1987-06-05"`)
+    expect refusal(send_repair(ann, change, entries[0], 0, saw, day)) == "409 stale_revision"
+    expect send_repair(ann, change, entries[0], 0, saw, day, seen: 1).status() == 200
+    expect publish_latest(admin, change).status() == 200
+    expect ann.get(entries[0]).json_at("fields.on") == day
+  })
+}
+
+test "a default doesn't stand in for a repair that's of the wrong kind now" {
+  with_team((admin, ann, _) => {
+    entry = new_entry(ann, `{"title":"A"}`)
+    change = draft_change(admin, [tighten("n")])
+    repair(ann, change, entry, `"ten"`)
+    expect resend_steps(admin, change, [retype("n", "integer"), tighten("n", "0")]).status() == 200
+
+    preview = ann.get("{change}/preview?item={entry}")
+    expect preview.json_at("findings") == `[{"trouble":"needs_repair","step":1,"field":"n"}]`
+    expect has_fields(preview, `{"title":"A"}`)
+  })
+}
