@@ -32,8 +32,8 @@ pub spec fn accounts_for_all(
 }
 
 // The step's field is carried over, or else that very value is listed in a finding or replaced by
-// a repair that was made for it. A repair has the last word over any options. No other field
-// changes.
+// a repair that was made for it. A repair has the last word over any options, so if it no longer
+// fits, the value needs repair. No other field changes.
 pub spec fn accounts_for_step(
   plan: Plan,
   at: Int,
@@ -45,7 +45,7 @@ pub spec fn accounts_for_step(
   if not (0 <= at < plan.steps.size and at + 1 < stages.size) { return false }
   (step, before, after) = (plan.steps[at], stages[at], stages[at + 1])
   (value, becomes) = (before.get(step.field()), after.get(step.field()))
-  is_repair_due = is_overruled(plan, at, status, repairs, value)
+  is_repair_due = is_overruled(plan, at, repairs, value)
   if not is_repair_due and not has_trouble(step, plan.shapes[at], status, value) {
     return is_carried(step, plan.shapes[at], status, before, after)
   }
@@ -61,8 +61,14 @@ pub spec fn accounts_for_step(
     is_made_for(repair, plan, at, value) and becomes == repair.value
   }
 
+  is_held_up = becomes is none
+    and (any finding in done.findings { finding.step == at and finding.trouble is :needs_repair })
+    and any repair in repairs {
+      is_made_for(repair, plan, at, value) and not repair.fits(plan.shapes[at + 1], status)
+    }
+
   (is_listed or (is_repaired and becomes is not none))
-    and (is_repaired or not is_repair_due)
+    and (is_repaired or is_held_up or not is_repair_due)
     and every name: Text { name == step.field() or after.get(name) == before.get(name) }
 }
 
@@ -76,22 +82,14 @@ pub spec fn is_made_for(repair: Repair, plan: Plan, at: Int, value: Value?) -> B
 }
 
 // The step is one that can be repaired, and an editor has said what it's to make of this value.
-pub spec fn is_overruled(
-  plan: Plan,
-  at: Int,
-  status: Status,
-  repairs: [Repair],
-  value: Value?,
-) -> Bool {
+pub spec fn is_overruled(plan: Plan, at: Int, repairs: [Repair], value: Value?) -> Bool {
   0 <= at < plan.steps.size
     and plan.steps[at] is :change_type(_) | :make_required(_)
-    and any repair in repairs {
-      is_made_for(repair, plan, at, value) and repair.fits(plan.shapes[at + 1], status)
-    }
+    and any repair in repairs { is_made_for(repair, plan, at, value) }
 }
 
 // The finding quotes what its step met. The step does have trouble with that, or a repair gave it
-// up.
+// up or no longer fits.
 pub spec fn is_real(
   finding: Finding,
   plan: Plan,
@@ -104,7 +102,7 @@ pub spec fn is_real(
     and finding.value == before.get(finding.field)
     and (has_trouble(plan.steps[finding.step], plan.shapes[finding.step], status, finding.value)
       or (finding.becomes is none
-        and is_overruled(plan, finding.step, status, repairs, finding.value)))
+        and is_overruled(plan, finding.step, repairs, finding.value)))
 }
 
 // Whether the step can't carry this value over, or can't do without one.

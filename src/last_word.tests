@@ -18,6 +18,7 @@ type Options = plain | first | second
 type Action =
   | set_options(Slot, Options)
   | toggle_step(Slot)
+  | toggle_strict(Slot)    // an earlier step, which makes the byline an integer or another required
   | toggle_namesake(Slot)  // another field that has its name for a while, and an equal step
   | repair(Slot, gives_up: Bool)
   | withdraw
@@ -26,6 +27,7 @@ type Action =
 data Line {
   options: Options = :plain,
   is_out: Bool = false,
+  is_strict: Bool = false,
   has_namesake: Bool = false,
   said: Text? = none,
 }
@@ -70,6 +72,10 @@ fn Line.steps(self, slot: Slot) -> List<Text> {
     ]
   }
 
+  if @is_strict {
+    steps.push(if slot is :byline { retype("byline", "integer") } else { tighten(slot.name) })
+  }
+
   steps + [@step(slot)]
 }
 
@@ -78,11 +84,18 @@ fn Line.value(self, slot: Slot, number: Int) -> Text {
   match slot {
     :on => `"` + "{1000 + number}" + `-01-05"`
     :n => "{number}"
-    :byline => json.quote("{number}")
+    :byline => if @is_strict { "{number}" } else { json.quote("{number}") }
   }
 }
 
-fn Record.allows_null(self, slot: Slot) -> Bool { not @is_live or slot is not :byline }
+fn Record.allows(self, slot: Slot, value: Str) -> Bool {
+  is_strict = @lines[Int(slot)].is_strict
+  if value == "null" {
+    return not @is_live or (slot is not :byline and not is_strict)
+  }
+
+  slot is not :byline or value.starts_with(`"`) != is_strict
+}
 
 // Any trouble that the field should have, and then its value.
 fn Record.expected(self, slot: Slot) -> Text {
@@ -92,6 +105,7 @@ fn Record.expected(self, slot: Slot) -> Text {
   }
 
   if line.said is some(value) {
+    if not @allows(slot, value) { return "needs_repair" }
     return if value == "null" { "loss" } else { value }
   }
 
@@ -102,7 +116,7 @@ fn Record.expected(self, slot: Slot) -> Text {
     (:on, :first) => `"2026-05-01"`
     (:on, :second) => `loss "2026-12-31"`
     (:n, :first) => "loss 0"
-    (:n, :second) => "loss"
+    (:n, :second) => if @allows(slot, "null") { "loss" } else { "needs_repair" }
     (:byline, :first) => line.value(slot, 100)
     (:byline, :second) => line.value(slot, 200)
   }
@@ -127,7 +141,7 @@ fn Record.repair(edit self, ann: TestClient, slot: Slot, value: Str) {
   reply = send_repair(ann, @change, @item, @steps_through(slot).size - 1, slot.saw, value)
   if not @has_finding(slot) {
     expect scenes.refusal(reply) == "409 no_such_finding"
-  } else if value == "null" and not @allows_null(slot) {
+  } else if not @allows(slot, value) {
     expect scenes.refusal(reply) == "422 bad_repair"
   } else {
     expect reply.status() == 200
@@ -144,6 +158,10 @@ fn Record.act(edit self, action: Action, number: Int, admin: TestClient, ann: Te
     }
     :toggle_step(slot) => {
       @lines[Int(slot)].is_out = not @lines[Int(slot)].is_out
+      @send_steps(admin)
+    }
+    :toggle_strict(slot) => {
+      @lines[Int(slot)].is_strict = not @lines[Int(slot)].is_strict
       @send_steps(admin)
     }
     :toggle_namesake(slot) => {
@@ -194,7 +212,7 @@ test "each field becomes what an editor last said, and its options only decide t
     }
 
     // Any repair that isn't in use has to come back.
-    for edit line in record.lines { line.is_out = false }
+    for edit line in record.lines { line = Line { ..line, is_out: false, is_strict: false } }
     record.send_steps(admin)
     record.check(ann)
   })
