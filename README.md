@@ -88,7 +88,11 @@ A `default` counts as one of its step's options. A step's repairs stay in use wh
 added, changed or dropped, and beat every option. Options that would take a later step's repair out of
 use get 409 `repair_in_use`, with that item in `field`.
 
-Saving a repair keeps all of the item's others. That includes any that aren't in use, because their
+If a step meets the value that a repair was made for, and the repair no longer fits the field, that
+value needs repair, whatever the options would give. That happens to a null once the field is required,
+or to a value once the field's kind has changed. The repair is kept, and is used if it fits again.
+
+Saving a repair keeps all of the item's others. That includes any that aren't in use, as when their
 step is out of the change or meets another value. The preview lists only those that are in use.
 
 When a publication uses a repair or a row on an item's field, other changes' repairs that come from

@@ -101,8 +101,7 @@ pub spec fn is_real(
     and finding.field == plan.steps[finding.step].field()
     and finding.value == before.get(finding.field)
     and (has_trouble(plan.steps[finding.step], plan.shapes[finding.step], status, finding.value)
-      or (finding.becomes is none
-        and is_overruled(plan, finding.step, repairs, finding.value)))
+      or (finding.becomes is none and is_overruled(plan, finding.step, repairs, finding.value)))
 }
 
 // Whether the step can't carry this value over, or can't do without one.

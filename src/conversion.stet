@@ -188,7 +188,7 @@ pub fn convert(plan: Plan, status: Status, original: Fields, repairs: [Repair] =
 }
 
 // Takes the step at that position, and answers any trouble with a repair or else lists it. A
-// repair is used even if the step's options now leave it no trouble.
+// repair overrules the step's options even if they now leave it no trouble, or it no longer fits.
 fn take_step(plan: Plan, at: Int, status: Status, repairs: [Repair], edit done: Conversion) {
   require 0 <= at < plan.steps.size
 
@@ -199,17 +199,20 @@ fn take_step(plan: Plan, at: Int, status: Status, repairs: [Repair], edit done: 
   if trouble is none and step is not :change_type(_) | :make_required(_) { return }
 
   // Once equal steps have been dropped, two repairs may answer this one. The newer is used.
-  found =
-    repairs.last_where(it => it.answers(plan, at, value) and it.fits(plan.shapes[at + 1], status))
-  if found is some(repair) {
-    done.repairs_used.push(repair)
-    if repair.value is some(replacement) {
-      done.fields[field] = replacement
-      return
+  if repairs.last_where(it => it.answers(plan, at, value)) is some(repair) {
+    if repair.fits(plan.shapes[at + 1], status) {
+      done.repairs_used.push(repair)
+      if repair.value is some(replacement) {
+        done.fields[field] = replacement
+        return
+      }
+
+      trouble = :loss
+    } else {
+      trouble = :needs_repair
     }
 
     done.fields.swap_remove(field)
-    trouble = :loss
   }
 
   if trouble is some(listed) {

@@ -173,7 +173,7 @@ fn save_repair(
   reply = subject.preview(list, revision + 1)
 
   // It may replace a repair of the same value, or leave one of a later step with nothing to do.
-  if not so_far.repairs_used.all(earlier => reply.repairs.has(earlier)) {
+  if replaced is not none or not so_far.repairs_used.all(earlier => reply.repairs.has(earlier)) {
     require_revision(revision, new.repairs_revision else 0)
   }
 
