@@ -69,6 +69,33 @@ test "a text is cut into a list, which an older app gets joined if it would be c
   })
 }
 
+test "a separator with whitespace at both ends is matched whole" {
+  with_fields(["by"], (admin, ann, _) => {
+    texts = ["Sandra Holland and Bob Ray", "Alexander", "Ann  and Bob"]
+    entries = entries_with(ann, "by", texts)
+    change = draft_change(admin, [retype("by", "text_list", `"separator":" and "`)])
+    expect outcomes(ann, change, entries, "by")
+      == [`["Sandra Holland","Bob Ray"]`, `["Alexander"]`, `loss ["Ann","Bob"]`]
+
+    expect publish_latest(admin, change).int_at("losses_accepted") == 1
+    expect read_by_older_app(entries, "by") == [texts[0], texts[1], "Ann and Bob"]
+  })
+}
+
+test "only whitespace at both ends keeps a separator from being trimmed" {
+  with_fields(["by"], (admin, ann, _) => {
+    (separator, text, expected) = each(
+      (" & ", "AT&T & Bell", `["AT&T","Bell"]`),
+      (", ", "a,b", `loss ["a","b"]`),
+      (" ,", "a,b", `loss ["a","b"]`),
+      ("and", "Sandra", `["S","ra"]`),
+    )
+    entries = entries_with(ann, "by", [text])
+    step = retype("by", "text_list", `"separator":` + json.quote(separator))
+    expect outcomes(ann, draft_change(admin, [step]), entries, "by") == [expected]
+  })
+}
+
 test "a separator may be all whitespace" {
   with_fields(["tags"], (admin, ann, _) => {
     entries = entries_with(ann, "tags", ["a b"])
