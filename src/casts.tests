@@ -45,3 +45,55 @@ fn joined(separator: Str, items: List<Text>) -> Value? {
 expect joined(" | ", ["a", "b c"]) == :text("a | b c")
 expect joined(" | ", [each("a|b", " a", " "), "c"]) is none
 expect joined("--", ["a-", "b"]) is none
+
+table Gap  | text: Str {
+  space    | " "
+  tab      | "\t"
+  no_break | "\u{a0}"
+  wide     | "\u{3000}"
+}
+
+table Joint | text: Str {
+  word      | "and"
+  sign      | "&"
+  phrase    | "and &"
+}
+
+table Piece | text: Str {
+  word      | "and"
+  sign      | "&"
+  letter    | "s"
+  accent    | "é"
+}
+
+fn words_of(text: Str) -> List<Text> {
+  unicode.split_where(text, c => c.is_space()).map(it => copy it).filter(it => not it.is_empty())
+}
+
+test "a separator with whitespace at both ends never cuts inside a word" (
+  pieces: List<(Piece, Gap?)>,
+  opening: Gap,
+  joint: Joint,
+  closing: Gap,
+) {
+  text = pieces.map(((piece, gap)) => piece.text + (gap?.text else "")).join("")
+  words = words_of(text)
+  kept = cut_items(text, opening.text + joint.text + closing.text).flat_map(item => words_of(item))
+  expect kept.all(word => words.has(word))
+
+  // Nothing goes but the separator's own words.
+  own = words_of(joint.text)
+  expect kept.filter(word => not own.has(word)) == words.filter(word => not own.has(word))
+}
+
+test "names that only contain a separator's word are joined for an older app, and cut again" (
+  names: List<(Piece, Piece)>,
+  gap: Gap,
+  joint: Joint,
+) {
+  items = names.map(((first, second)) => first.text + second.text)
+  if items.is_empty() { return }
+  separator = gap.text + joint.text + gap.text
+  expect joined(separator, items) == :text(items.join(separator))
+  expect cut_items(items.join(separator), separator) == items
+}
