@@ -32,6 +32,7 @@
 14. An older app reads an entry's other fields just as it did before an optional field was removed,
     unless rule 5 refuses it what's left of the entry.
 15. Saving a repair removes no other, except the one that it replaces.
+16. A separator with whitespace at both ends never cuts inside a word.
 
 ## Other rules
 - A field that's sent as null, "" or [] has no value, so it doesn't satisfy a required field.
@@ -64,6 +65,8 @@
   loss of spelling.
 - With `date_formats` or `separator`, whitespace is any of Unicode's, such as a no-break space. Inside
   a date, the spaces and the comma have to be just as in the format.
+- Older apps are served by today's rule for separators, even where a change was published before
+  " and " was matched whole. The lists that such a change made aren't converted again.
 - An option that's sent as null is left out, and a format may be listed twice. A row's "" or [] is of
   the wrong kind, so only null gives a value up.
 - A row with a null `to` goes by whether the field is required at its own step.

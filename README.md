@@ -76,7 +76,7 @@ A `change_type` can say how its values are read, as in
 | Option | For | What it does to a value | For an older app |
 |-|-|-|-|
 | `date_formats`: one or more of "YYYY-MM-DD", "D MMMM YYYY", "MMMM D, YYYY", "DD/MM/YYYY" and "MM/DD/YYYY" | `text` to `date` | Reads it by each format, and always by "YYYY-MM-DD". A day or a month's number has one or two digits, a year has four, and MMMM is a full English name in any case. Surrounding whitespace is ignored. It needs repair unless the formats give exactly one real date | It's written in the first format, as "1 May 2026" or "01/05/2026" |
-| `separator`: 1 to 64 bytes | `text` to `text_list` | Cuts it at each separator, which is trimmed unless it's all whitespace, so ", " also cuts "a,b". Items are trimmed, and empty ones dropped. It needs repair if none is left | It's joined by the whole separator. A list that wouldn't be cut into the same items is unavailable |
+| `separator`: 1 to 64 bytes | `text` to `text_list` | Cuts it at each separator. One with whitespace at both ends, such as " and ", is matched whole. Any other is trimmed, so ", " also cuts "a,b", and **"and" without both of its spaces cuts inside words.** Items are trimmed, and empty ones dropped. It needs repair if none is left | It's joined by the whole separator. A list that wouldn't be cut into the same items is unavailable |
 | `values`: rows of `{from, to}` | Any kinds, even the same one | One that equals a `from` becomes its `to`, and isn't converted further. That's always a loss. A null `to` gives it up, but needs repair in a live entry whose field is required | The rows are ignored |
 
 With formats or a separator, a value that isn't written back as the very same text is a loss. An

@@ -57,11 +57,14 @@ pub fn for_older_app(change: ChangeType, from: Kind, value: Value) -> Value? {
   }
 }
 
-// The separator is trimmed too, unless it's all whitespace, so ", " also cuts "a,b".
+// A separator with whitespace at both ends is matched whole, so " and " doesn't cut "Sandra". Any
+// other is trimmed, so ", " also cuts "a,b".
 fn cut_items(text: Str, separator: Str) -> List<Text> {
-  trimmed = unicode.trim(separator)
+  (opening, _) = unicode.split_prefix_where(separator, c => c.is_space())
+  (_, closing) = unicode.split_suffix_where(separator, c => c.is_space())
+  is_whole = not opening.is_empty() and not closing.is_empty()
   var items = List<Text>()
-  for part in text.split_text(if trimmed.is_empty() { separator } else { trimmed }) {
+  for part in text.split_text(if is_whole { separator } else { unicode.trim(separator) }) {
     item = unicode.trim(part)
     if not item.is_empty() { items.push(item) }
   }

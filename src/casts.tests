@@ -36,14 +36,17 @@ test "every integer survives as text" (number: Int) {
 expect cut_items(each("a, b", "a,b", " a ,\u{a0}, b,"), ", ") == ["a", "b"]
 expect cut_items("a  b\tc", " ") == ["a", "b\tc"]
 expect cut_items("a b\n\nc", "\n") == ["a b", "c"]
-expect cut_items("sand and sea", " and ") == ["s", "sea"]
+expect cut_items("sand and sea", " and ") == ["sand", "sea"]
+expect cut_items("sand and sea", each("and", " and", "and ")) == ["s", "sea"]
 
 fn joined(separator: Str, items: List<Text>) -> Value? {
   for_older_app(ChangeType { field: "f", to: :text_list, separator }, :text, :list(items))
 }
 
 expect joined(" | ", ["a", "b c"]) == :text("a | b c")
-expect joined(" | ", [each("a|b", " a", " "), "c"]) is none
+expect joined(" | ", ["a|b", "c"]) == :text("a|b | c")
+expect joined("| ", ["a|b", "c"]) is none
+expect joined(" | ", [each("a | b", "a |", " a", " "), "c"]) is none
 expect joined("--", ["a-", "b"]) is none
 
 table Gap  | text: Str {
