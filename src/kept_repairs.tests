@@ -188,3 +188,58 @@ test "a default doesn't stand in for a repair that's of the wrong kind now" {
     expect has_fields(preview, `{"title":"A"}`)
   })
 }
+
+test "a mistyped repair is replaced by sending it again with the latest repairs_revision" {
+  with_team((admin, ann, bob) => {
+    entry = new_entry(ann, `{"on":"soon","n":"about 1970"}`)
+    change = draft_change(admin, [retype("on", "date"), retype("n", "integer")])
+    repair(bob, change, entry, `"2026-03-01"`)
+    repair(ann, change, entry, "1790")
+
+    saw = `"about 1970"`
+    stale: List<Int?> = [none, 1]
+    for seen in stale {
+      expect refusal(send_repair(ann, change, entry, 1, saw, "1970", seen)) == "409 stale_revision"
+    }
+
+    expect refusal(send_repair(ann, change, entry, 1, saw, `"x"`, seen: 2)) == "422 bad_repair"
+    expect send_repair(ann, change, entry, 1, saw, "1970", seen: 2).status() == 200
+    preview = ann.get("{change}/preview?item={entry}")
+    expect has_fields(preview, `{"on":"2026-03-01","n":1970}`)
+    expect preview.int_at("repairs.size") == 2 and preview.int_at("repairs_revision") == 3
+
+    for (step, other) in [(1, `"about 1971"`), (0, saw), (-1, saw), (2, saw)] {
+      expect refusal(send_repair(ann, change, entry, step, other, "1970", seen: 3))
+        == "409 no_such_finding"
+    }
+  })
+}
+
+test "only its author replaces a repair that gave a draft a value" {
+  with_team((admin, ann, bob) => {
+    (draft, saw) = (scenes.new_draft(ann, `{"n":"about 1970"}`), `"about 1970"`)
+    change = draft_change(admin, [retype("on", "date"), retype("n", "integer")])
+    repair(ann, change, draft, "1790")
+
+    // The 403 comes before any revision is looked at.
+    late = `{"revision":1,"item_revision":0,"step":1,"value":null,"saw":` + saw + `,"item":"`
+    for other in [admin, bob] {
+      expect refusal(send_repair(other, change, draft, 1, saw, "null", seen: 1)) == "403 not_author"
+      expect refusal(other.post("{change}/repairs", late + draft + `"}`)) == "403 not_author"
+    }
+
+    expect send_repair(ann, change, draft, 1, saw, "1970", seen: 1).int_at("fields.n") == 1970
+  })
+}
+
+test "a repair can't be replaced while its step meets another value" {
+  with_team((admin, ann, _) => {
+    entry = new_entry(ann, `{"n":"TBC"}`)
+    change = draft_change(admin, [retype("n", "integer")])
+    repair(ann, change, entry, "5")
+    seven = retype("n", "text", `"values":[{"from":"TBC","to":"7"}]`)
+    expect resend_steps(admin, change, [seven, retype("n", "integer")]).status() == 200
+    expect refusal(send_repair(ann, change, entry, 1, `"TBC"`, "6", seen: 1))
+      == "409 no_such_finding"
+  })
+}
