@@ -14,13 +14,15 @@ table Slot | saw: Str {
 }
 
 type Options = plain | first | second
+type Sender = author | admin
+type Reading = latest | earlier | unread  // which `repairs_revision` a repair names
 
 type Action =
   | set_options(Slot, Options)
   | toggle_step(Slot)
   | toggle_strict(Slot)    // an earlier step, which makes the byline an integer or another required
   | toggle_namesake(Slot)  // another field that has its name for a while, and an equal step
-  | repair(Slot, gives_up: Bool)
+  | repair(Sender, Slot, gives_up: Bool, Reading)
   | withdraw
 
 // `said` is the last repair's value, as JSON.
@@ -136,18 +138,38 @@ fn Record.send_steps(self, admin: TestClient) {
   expect resend_steps(admin, @change, [@steps_through(:byline).join(",")]).status() == 200
 }
 
-fn Record.repair(edit self, ann: TestClient, slot: Slot, value: Str) {
-  if @lines[Int(slot)].said is not none or @lines[Int(slot)].is_out { return }
-  reply = send_repair(ann, @change, @item, @steps_through(slot).size - 1, slot.saw, value)
-  if not @has_finding(slot) {
-    expect scenes.refusal(reply) == "409 no_such_finding"
-  } else if not @allows(slot, value) {
-    expect scenes.refusal(reply) == "422 bad_repair"
-  } else {
-    expect reply.status() == 200
-    @lines[Int(slot)].said = value
-    @repairs_revision += 1
+// The refusal that a repair should get, if any.
+fn Record.refusal(self, sender: Sender, slot: Slot, value: Str, seen: Int?) -> Str? {
+  said = @lines[Int(slot)].said
+  if not @is_live and sender is :admin and (value != "null" or (said else "null") != "null") {
+    return "403 not_author"
   }
+
+  if said is none and not @has_finding(slot) { return "409 no_such_finding" }
+  if not @allows(slot, value) { return "422 bad_repair" }
+  if said is not none and seen != @repairs_revision { return "409 stale_revision" }
+  none
+}
+
+fn Record.repair(
+  edit self,
+  client: TestClient,
+  sender: Sender,
+  slot: Slot,
+  value: Str,
+  seen: Int?,
+) {
+  if @lines[Int(slot)].is_out { return }
+  step = @steps_through(slot).size - 1
+  reply = send_repair(client, @change, @item, step, slot.saw, value, seen)
+  if @refusal(sender, slot, value, seen) is some(expected) {
+    expect scenes.refusal(reply) == expected
+    return
+  }
+
+  expect reply.status() == 200
+  @lines[Int(slot)].said = value
+  @repairs_revision += 1
 }
 
 fn Record.act(edit self, action: Action, number: Int, admin: TestClient, ann: TestClient) {
@@ -168,9 +190,15 @@ fn Record.act(edit self, action: Action, number: Int, admin: TestClient, ann: Te
       @lines[Int(slot)].has_namesake = not @lines[Int(slot)].has_namesake
       @send_steps(admin)
     }
-    :repair(slot, gives_up) => {
+    :repair(sender, slot, gives_up, reading) => {
       value = if gives_up { "null" } else { @lines[Int(slot)].value(slot, number) }
-      @repair(ann, slot, value)
+      seen: Int? = match reading {
+        :latest => @repairs_revision
+        :earlier => @repairs_revision - 1
+        :unread => none
+      }
+
+      @repair(if sender is :admin { admin } else { ann }, sender, slot, value, seen)
     }
     :withdraw => {
       query = "item={@item}&repairs_revision={@repairs_revision}"
@@ -205,7 +233,7 @@ test "each field becomes what an editor last said, and its options only decide t
     var record = Record { item, is_live, change: draft_change(admin, [tighten("byline")]) }
     record.send_steps(admin)
 
-    opening: List<Action> = [:repair(:on, true), :repair(:byline, false)]
+    opening = Slot.all.map(slot => Action.repair(:author, slot, slot is :on, :unread))
     for number, action in opening + actions {
       record.act(action, number, admin, ann)
       record.check(ann)
