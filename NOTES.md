@@ -56,7 +56,7 @@
 - A repair is for one field, and never passes to another that takes that field's name. If a change
   has equal steps for that field, a repair answers only one of them: the first, say, or the second.
 - A repair that would replace another, or leave it unused, gets 409 unless it names the latest
-  `repairs_revision`. Repairs of different values don't get in each other's way.
+  `repairs_revision`, even if it's the same repair again. Repairs of different values don't get in each other's way.
 - A repair can answer a loss from a change of type, but not one from removing a field.
 - Publishing a change makes the other open ones outdated, until their steps are sent again.
 - The first part of a split is required if the field was, and the second is optional.

@@ -92,6 +92,11 @@ If a step meets the value that a repair was made for, and the repair no longer f
 value needs repair, whatever the options would give. That happens to a null once the field is required,
 or to a value once the field's kind has changed. The repair is kept, and is used if it fits again.
 
+Sending the same `step` and `saw` again replaces a repair, even with no finding, so long as the step
+meets that value. The new value may be null where the field allows it. Replacing any repair, in use or
+not, needs the latest `repairs_revision`. If the repair gave a draft a value, anyone but the draft's
+author gets 403, even an administrator.
+
 Saving a repair keeps all of the item's others. That includes any that aren't in use, as when their
 step is out of the change or meets another value. The preview lists only those that are in use.
 
@@ -123,7 +128,7 @@ and often a `field`. A list takes `?limit=` and `?from=`, which is the last page
 | `GET /changes/:id/trial?only=` | Counts, and a list of items, each with its `item_revision` and its findings. `only` is `needs_repair` or `loss`. A later page has no `losses_fingerprint` if the losses have changed since the first, so start again |
 | `GET /changes/:id/values?type=&step=&only=` | The change's `revision`, and the trial's findings at that step in `groups`, each with a `value`, `trouble`, `becomes` and `count`. The largest come first, and ties are in the trial's order |
 | `GET /changes/:id/preview?item=` | One item as it would be, with its `item_revision` and `repairs_revision`. `item` is its path, as in the trial |
-| `POST /changes/:id/repairs` `{revision, item, item_revision, step, saw?, value, repairs_revision?}` | Answers the finding with that `step`, whose value is `saw`. `revision` is the change's, and `item_revision` is the entry's or draft's own. A null `value` gives it up, which is a loss. To take the place of an earlier repair, send `repairs_revision` |
+| `POST /changes/:id/repairs` `{revision, item, item_revision, step, saw?, value, repairs_revision?}` | Answers the finding with that `step`, whose value is `saw`. `revision` is the change's, and `item_revision` is the entry's or draft's own. A null `value` gives it up, which is a loss. To replace an earlier repair, or leave one unused, send `repairs_revision` |
 | `DELETE /changes/:id/repairs?item=&repairs_revision=` | Withdraws an item's repairs. A draft's are only for its author |
 | `GET /members`, `POST /logout`, `POST /password` `{old_password, password}` | |
 

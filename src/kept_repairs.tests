@@ -1,4 +1,5 @@
 // What becomes of a repair while its change is edited and other repairs are saved.
+import tasks
 import server/scenarios { TestClient }
 import ./scenes {
   draft_change, entries_with, has_fields, new_entry, outcomes, publish_latest, refusal, repair,
@@ -212,6 +213,22 @@ test "a mistyped repair is replaced by sending it again with the latest repairs_
       expect refusal(send_repair(ann, change, entry, step, other, "1970", seen: 3))
         == "409 no_such_finding"
     }
+  })
+}
+
+test "of two editors who replace a repair at once, one is refused" {
+  with_team((admin, ann, bob) => {
+    entry = new_entry(ann, `{"n":"TBC"}`)
+    change = draft_change(admin, [retype("n", "integer")])
+    repair(admin, change, entry, "9")
+    editors = [ann, bob]
+    replies = simulate(only: [], () => tasks.map_index(2, n => {
+      send_repair(editors[n], change, entry, 0, `"TBC"`, "{n}", seen: 1)
+    }))
+
+    first = if replies[0].status() == 200 { 0 } else { 1 }
+    expect refusal(replies[1 - first]) == "409 stale_revision"
+    expect outcomes(ann, change, [entry], "n") == ["{first}"]
   })
 }
 

@@ -87,9 +87,9 @@ fn preview(_: SignedIn<Text>, request: Request, id: Str, wanted: Wanted) -> Prev
   })
 }
 
-// `step` and `saw` are a finding's `step` and `value`. `revision` is the change's, and
-// `item_revision` is the entry's or the draft's. `value` has to be sent, even if it's null, so that
-// nobody gives a value up by leaving it out.
+// `step` and `saw` are a finding's `step` and `value`, or those that an earlier repair was sent
+// with. `revision` is the change's, and `item_revision` is the entry's or the draft's. `value` has
+// to be sent, even if it's null, so that nobody gives a value up by leaving it out.
 // `repairs_revision` is the preview's, and is needed to take the place of an earlier repair.
 data NewRepair is Json {
   revision: Int,
@@ -101,6 +101,12 @@ data NewRepair is Json {
   repairs_revision: Int?,
 }
 
+// The position of the item's repair for the same step and value, whether or not that's in use.
+fn NewRepair.replaces(self, list: [Repair], plan: Plan) -> Int? {
+  if not (0 <= @step < plan.steps.size) { return none }
+  list.find_last_where(earlier => earlier.answers(plan, @step, @saw))
+}
+
 fn add(caller: SignedIn<Text>, request: Request, id: Str, new: NewRepair) -> Response {
   value = error.check_field("value", copy new.value, "is needed")
   database.write(request, caller, (state, tx) => {
@@ -108,9 +114,12 @@ fn add(caller: SignedIn<Text>, request: Request, id: Str, new: NewRepair) -> Res
     subject = find_subject(state, id, new.item)
 
     // An administrator may give up a value in anyone's draft, so that an absent author can't hold
-    // up the change. The value is then set aside, and not overwritten.
-    if subject.is_anothers_draft(tx.user_id) and (value is not none or tx.role < admin_role) {
-      fail drafts.not_author()
+    // up the change. The value is then set aside, and not overwritten. One that its author has
+    // repaired holds nothing up.
+    if subject.is_anothers_draft(tx.user_id) {
+      list = state.repairs_for(id, subject.item.id)
+      is_repaired = new.replaces(list, subject.plan) is some(at) and list[at].value is not none
+      if value is not none or tx.role < admin_role or is_repaired { fail drafts.not_author() }
     }
 
     require_revision(subject.revision, new.item_revision)
@@ -134,7 +143,15 @@ fn save_repair(
     }
   }
 
-  // Unless that editor has seen the latest repairs, each one that was in use still is.
+  // Unless that editor has seen the latest repairs, none is replaced, and each one that was in use
+  // still is.
+  claim if succeeds
+      and (new.repairs_revision else 0) != (old state).repairs_revision(id, subject.item.id) {
+    every earlier in (old state).repairs_for(id, subject.item.id) {
+      state.repairs_for(id, subject.item.id).has(earlier)
+    }
+  }
+
   claim if succeeds
       and (new.repairs_revision else 0) != (old state).repairs_revision(id, subject.item.id) {
     every earlier in subject.convert((old state).repairs_for(id, subject.item.id)).repairs_used {
@@ -156,7 +173,12 @@ fn save_repair(
 
   var list = state.repairs_for(id, subject.item.id)
   so_far = subject.convert(list)
-  if not so_far.findings.any(finding => finding.step == new.step and finding.value == new.saw) {
+  replaced = new.replaces(list, subject.plan)
+
+  // A repair whose step meets its value is either in use, or leaves a finding.
+  is_met = so_far.findings.any(finding => finding.step == new.step and finding.value == new.saw)
+    or (replaced is some(at) and so_far.repairs_used.has(list[at]))
+  if not is_met {
     fail error.conflict("That step has no trouble with that value now.", code: "no_such_finding")
   }
 
@@ -167,7 +189,6 @@ fn save_repair(
     fail error.new(422, "The field can't have that value after the step.", code: "bad_repair")
   }
 
-  replaced = list.find_last_where(earlier => earlier.answers(subject.plan, new.step, new.saw))
   if replaced is some(at) { list[at].value = value } else { list.push(repair) }
   revision = state.repairs_revision(id, subject.item.id)
   reply = subject.preview(list, revision + 1)

@@ -85,7 +85,7 @@ test "others can't repair a draft, but an administrator can have its value set a
   })
 }
 
-test "of two repairs of one value, the second is refused until the first is withdrawn" {
+test "of two repairs of one value, the second is refused, and the first can be withdrawn" {
   with_articles((admin, ann) => {
     entry = new_entry(ann, vague)
     change = draft_change(admin, [minutes_to_integer])
@@ -96,7 +96,7 @@ test "of two repairs of one value, the second is refused until the first is with
     )
 
     first = if replies[0].status() == 200 { 0 } else { 1 }
-    expect refusal(replies[1 - first]) == "409 no_such_finding"
+    expect refusal(replies[1 - first]) == "409 stale_revision"
     expect ann.get("{change}/preview?item={entry}").int_at("fields.minutes") == first
     expect withdraw_repairs(ann, change, entry, 1).status() == 204
     expect repair_minutes(ann, change, entry, "9").int_at("fields.minutes") == 9

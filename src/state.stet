@@ -221,6 +221,16 @@ pub State is saved_state.Stored {
 
     tx.guard_rule("only its author gives a draft new values in a repair", repaired_by_author)
 
+    replaced_by_author = repairs.all_changes(before.repairs, ((_, item_id), was, now) => {
+      author = drafts.read(item_id, draft => copy draft.author) else return true
+      later = now?.list else []
+      author == tx.user_id or (was?.list else []).all(earlier => {
+        earlier.value is none or later.all(it => it == earlier or not it.is_for_same_value(earlier))
+      })
+    })
+
+    tx.guard_rule("only its author replaces a repair that gave a draft a value", replaced_by_author)
+
     by_author = drafts.all_changes(before.drafts, (_, was, now) => {
       (was is none or was?.author == tx.user_id or (now is none and tx.role >= admin_role))
         and (now is none or now?.author == tx.user_id)

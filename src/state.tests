@@ -131,6 +131,17 @@ fn repair_draft(edit state: State, take value: Value?) {
   state.repairs.put(("c", "d"), Repairs { list: [Repair { step, saw: :text("few"), value }] })
 }
 
+test "only its author replaces a repair that gave a draft a value" {
+  rule = "only its author replaces a repair that gave a draft a value"
+  var before = sample()
+  repair_draft(edit before, :integer(3))
+  given_up = Repair { ..before.repairs_for("c", "d")[0], value: none }
+  repairs = Repairs { list: [given_up], revision: 2 }
+  user_id = each("ann", "bo", "admin")
+  expect broken_from(before, user_id, state => state.repairs.put(("c", "d"), repairs))
+    == if user_id == "ann" { "" } else { rule }
+}
+
 test "only its author gives a draft new values in a repair" {
   rule = "only its author gives a draft new values in a repair"
   expect broken_rule("ann", state => repair_draft(edit state, :integer(3))) == ""
