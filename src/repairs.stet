@@ -143,6 +143,16 @@ fn save_repair(
     }
   }
 
+  // It removes no other, even one that isn't in use, but the one that it replaces.
+  claim if succeeds {
+    every earlier in (old state).repairs_for(id, subject.item.id) {
+      any saved in state.repairs_for(id, subject.item.id) {
+        saved == earlier
+          or (saved.is_for_same_value(earlier) and earlier.answers(subject.plan, new.step, new.saw))
+      }
+    }
+  }
+
   // Unless that editor has seen the latest repairs, none is replaced, and each one that was in use
   // still is.
   claim if succeeds
@@ -161,14 +171,6 @@ fn save_repair(
 
   claim if succeeds {
     state.repairs.differs_only_at(old state.repairs, (id, subject.item.id))
-  }
-
-  // Those that aren't in use stay too, since their steps may come back.
-  claim every earlier in (old state).repairs_for(id, subject.item.id) {
-    any saved in state.repairs_for(id, subject.item.id) {
-      saved == earlier
-        or (saved.is_for_same_value(earlier) and earlier.answers(subject.plan, new.step, new.saw))
-    }
   }
 
   var list = state.repairs_for(id, subject.item.id)
