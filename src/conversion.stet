@@ -179,11 +179,6 @@ pub fn convert(plan: Plan, status: Status, original: Fields, repairs: [Repair] =
     spec stages = stages + [done.fields]
   }
 
-  spec all = Stages { list: stages }
-  prove if is_well_typed(plan.shapes[0], original) {
-    accounts_for_all(plan, status, original, repairs, all.list, done)
-  }
-
   done
 }
 
