@@ -260,3 +260,17 @@ test "a repair can't be replaced while its step meets another value" {
       == "409 no_such_finding"
   })
 }
+
+test "a repair that another leaves unused is kept, and comes back when that one is replaced" {
+  with_team((admin, ann, _) => {
+    draft = scenes.new_draft(ann, `{"n":"07"}`)
+    change = draft_change(admin, [retype("n", "integer"), retype("n", "boolean")])
+    expect send_repair(ann, change, draft, 1, "7", "true").status() == 200
+    expect refusal(send_repair(admin, change, draft, 0, `"07"`, "null")) == "409 stale_revision"
+    expect send_repair(admin, change, draft, 0, `"07"`, "null", seen: 1).status() == 200
+    expect outcomes(ann, change, [draft], "n") == ["loss"]
+
+    expect send_repair(ann, change, draft, 0, `"07"`, "7", seen: 2).status() == 200
+    expect outcomes(ann, change, [draft], "n") == ["true"]
+  })
+}
