@@ -11,6 +11,7 @@ import sys
 import tempfile
 import time
 from concurrent.futures import ProcessPoolExecutor
+from contextlib import contextmanager
 
 PROGRAM = os.path.abspath(sys.argv[1])
 PORT = int(sys.argv[2]) if len(sys.argv) > 2 else 8097
@@ -96,21 +97,26 @@ def exercise():
     publish(admin, "a loss in every item", [{"op": "remove", "field": "body"}], losses=ITEMS)
 
 
+@contextmanager
+def serving(program, folder):
+    settings = {"PORT": str(PORT), "ADMIN_NAME": "root", "ADMIN_PASSWORD": "root passphrase"}
+    server = subprocess.Popen(
+        [program], cwd=folder, env=os.environ | settings, stdout=subprocess.PIPE, stderr=subprocess.DEVNULL
+    )
+    try:
+        server.stdout.readline()
+        yield server
+    finally:
+        server.terminate()
+        server.wait()
+
+
 def run(scene):
     """Calls `scene` while a new server runs, and prints the server's peak memory."""
-    with tempfile.TemporaryDirectory() as folder:
-        settings = {"PORT": str(PORT), "ADMIN_NAME": "root", "ADMIN_PASSWORD": "root passphrase"}
-        server = subprocess.Popen(
-            [PROGRAM], cwd=folder, env=os.environ | settings, stdout=subprocess.PIPE, stderr=subprocess.DEVNULL
-        )
-        try:
-            server.stdout.readline()
-            scene()
-            with open(f"/proc/{server.pid}/status") as status:
-                print(next(line for line in status if line.startswith("VmHWM")), end="")
-        finally:
-            server.terminate()
-            server.wait()
+    with tempfile.TemporaryDirectory() as folder, serving(PROGRAM, folder) as server:
+        scene()
+        with open(f"/proc/{server.pid}/status") as status:
+            print(next(line for line in status if line.startswith("VmHWM")), end="")
 
 
 if __name__ == "__main__":
