@@ -1,15 +1,10 @@
 # Notes
 
 ## Open questions about the spec
-- **What if an older app's version requires a field that was optional when it was removed?** Say that
-  version 1 requires `fax`, version 2 makes it optional, and version 3 removes it. The ticket has every
-  earlier version read on without it, but that would break rule 5 for version 1. So here version 1 is
-  refused each entry, as for any that lacks a required value: 409 by id, and `unavailable` in a list.
-  Version 2 reads on. Would 410 be better, where no entry can ever fit?
-- **What if the part that's left of a split doesn't fit an older app's kind?** Say that a date became
-  a text, was split at "-", and lost its second part. "2027" alone isn't a date, so showing it would
-  break rule 5. Here that entry gets 409 or is `unavailable`, as for any value that can't be converted
-  back. Should an optional field be left out instead, so that the app still reads the others?
+- **May an administrator leave an author's repair of her draft unused?** Say that "07" becomes an
+  integer and then a boolean, and its author repairs the second step. Only she may replace that repair,
+  but an administrator who names the latest `repairs_revision` may still give "07" up at the first step.
+  That's a loss to accept, and her repair is kept. Should it get 403 too?
 
 ## Rules that must always hold
 1. Every published entry satisfies the published model.
@@ -45,7 +40,7 @@
 - A draft whose entry has been withdrawn can't be published. Its fields can go in a new draft.
 - A draft's unconvertible value holds up the change until its author repairs or edits it. An
   administrator may give the value up instead, which is then a loss to accept. Only the author can
-  withdraw that.
+  withdraw that, or replace it with a value.
 - A repair takes effect only when its change is published. It survives other edits to the item and
   to the steps. It ends for good when its field is edited, or the field that it's split from, and
   it isn't used while its step is gone or meets another value.
@@ -57,6 +52,10 @@
   has equal steps for that field, a repair answers only one of them: the first, say, or the second.
 - A repair that would replace another, or leave it unused, gets 409 unless it names the latest
   `repairs_revision`, even if it's the same repair again. Repairs of different values don't get in each other's way.
+- A repair doesn't go with a draft that's published as an entry, and doesn't follow its field to a step
+  that calls it by another name.
+- A split's `separator` isn't an option. Changing it may leave a later step's repair unused, with no 409.
+- A repair that leaves an entry's fields as they were isn't an edit, so an older draft may replace it.
 - A repair can answer a loss from a change of type, but not one from removing a field.
 - Publishing a change makes the other open ones outdated, until their steps are sent again.
 - The first part of a split is required if the field was, and the second is optional.
@@ -74,14 +73,19 @@
 - A request that leaves out a revision that it needs gets 400, even if it's for someone else's draft.
   One that names a revision gets its 403 first, whichever revision of the draft that is.
 - An accepted loss may take a value out of a draft's fields. It stays on the draft, set aside.
+- A value that's set aside has the name that its field had at that step, which its author may not know.
 - A change of spelling is a loss, so "007" becomes 7 only if that's accepted.
 - Anyone may read published entries, without signing in. Everyone on the team may read every draft
   and change.
 - Whether a removal gives 410 goes by whether the field is required at that step, even if the same
   change has just made it optional or required.
+- If what's left of a split doesn't fit an older app's kind, as "2027" isn't a date, that entry gets 409
+  or is `unavailable`, even if the field is optional.
 - A field that takes a removed one's name never stands in for it in an older app.
 - A default isn't an edit. If its field is made optional again, a draft from before can be published
   over the entry, and the default goes with no warning.
 - Steps that cancel out are still undone one by one. After text to integer and back, an app from
   before is refused a new "abc", though that would fit its model.
+- With 100,000 entries and drafts, no draft can be started, even to correct an entry.
+- No route resets a password or enables a disabled editor, and that editor's name stays taken.
 - Only a request has a limit on its size, and an entry or a draft has none.

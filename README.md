@@ -105,9 +105,9 @@ that field end, as after an edit.
 
 ## Routes
 Bodies are JSON, and `?` marks what may be left out. An error has a code in `error`, a `message`,
-and often a `field`. A list takes `?limit=` and `?from=`, which is the last page's `next`. A
-`revision`, an `item_revision` or a `repairs_revision` is the one that you last read, and gets 409
-`stale_revision` unless it's the latest.
+and often a `field`. A list takes `?limit=` and `?from=`, which is the last page's `next`, but the
+members and the changes come all at once. A `revision`, an `item_revision` or a `repairs_revision` is the
+one that you last read, and gets 409 `stale_revision` unless it's the latest.
 
 | Anyone | |
 |-|-|
@@ -157,20 +157,36 @@ Rows count toward a change's 64 KiB, which holds about 2,000 short ones. With th
 entries, a page of groups or a trial took under a second. A publication that also ended a repair of
 each entry took 4 s. `slow/known_values.py tmp/main` measures those.
 
+With a repair for each of 100,000 entries, giving their step a default took under a second.
+`slow/many_repairs.py tmp/main` measures that.
+
 After an optional field was removed from 100,000 short entries, an older app read all of their pages
 in under a second, as it did before. `slow/removed_field.py tmp/main` checks and times that.
 
 A publication needs far more memory than its trial. Without enough, it gets 503 or 507 and changes
 nothing. For those 200 MB of content, `STET_MEMORY=1400M` was enough, and 1000M wasn't.
 
+These faults are known. REVIEWS.md has an example of each of the first four, in its second review.
+- **A repair can pass to another change's new field of the same name,** and be published there with no
+  finding. That takes two open changes that add the same name. If the other is published first, withdraw
+  the repairs of the field that yours was adding.
+- **Reading all of a large trial takes minutes,** since each page takes as long as a whole trial. The
+  495 pages of 99,000 losses took 211 s. `GET /changes/:id/values` is shorter where values repeat.
+- **The earliest data's pending repairs of renamed or split fields aren't used,** and have to be made
+  again. That's data from commit e85e01e. Data from 093f669 on is fine.
+- **`GET /members` and `GET /changes` ignore `limit` and `from`.**
+- **A repair from before a default was an option can move to an earlier step.** That takes a change that
+  makes the very same field required twice, the first time with a default. A repair of the second step now
+  answers the first, and the second may ask for another. `slow/upgrade.py tmp/main` checks that other
+  repairs from then still work.
+
 ## How sure it is
 The numbers are those of the rules in NOTES.md. Every proof takes the store's word for what its
 tables do, and covers the calls that return. None of them is about HTTP, sign-in or the disk.
 
 A finding is a loss or a needed repair that a trial lists, and a row is one of a step's `values`.
-The proofs say how a repair is used and when it must end. It's only tested that a repair stays with
-its own field, and that **it's kept until its change is published.** REVIEWS.md has cases in which one
-is dropped with no warning.
+The proofs say how a repair is used, when it must end, and that saving another doesn't remove it. It's
+only tested that a repair stays with its own field and step (see Limits), and that nothing else ends it.
 
 **Proved,** for every input:
 - **Content fits the model (1).** In a new store and after every write, by any route, each entry
@@ -179,14 +195,19 @@ is dropped with no warning.
 - **A conversion accounts for every value (2, 3).** At each step, a value is carried over with nothing
   lost, or is quoted in a finding, or is replaced by a repair that was made for that step and value.
   No other field changes, and a draft gets no default. A value that converts exactly is listed only if
-  it has a row or a repair gives it up. What a value converts to, and whether a finding is a loss or
+  it has a row, or a repair that gives it up or no longer fits. What a value converts to, and whether a finding is a loss or
   needs repair, are only tested.
 - **A date is never guessed (10).** If a step's formats give two dates for a text that has no row or
   repair, the step gives it no value and asks for a repair. What each format reads and writes is only
   tested, and so is that the trial passes that answer on.
-- **A change of type's repairs beat its options (12).** If it meets a value that has a repair which
-  fits the field, the repair decides what the value becomes. That doesn't cover later steps' repairs,
-  or the `default` of `make_required`.
+- **A step's repairs beat its options and its default (12).** If it meets a value, or the lack of one,
+  that has a repair, either the repair decides what the field gets, or it doesn't fit, and the field is
+  left empty and needs repair. That doesn't cover later steps' repairs. Which parts of a step are its
+  options, and what fits a field, are only tested.
+- **Saving a repair removes no other (15).** Any route that saves one leaves the item a repair for each
+  step and value that had one, in use or not. Today's route changes only the one for the step and value
+  that were sent, and only if it was given the latest `repairs_revision`. That a good replacement is
+  accepted is only tested.
 - **A repair ends when its field is edited (2, 6).** Editing a field of an entry or a draft, by any
   route, ends the repairs that come from that field in every open change. So does publishing a change
   that used a repair or a row on the field.
@@ -231,15 +252,16 @@ is dropped with no warning.
 
 **Checked at run time:**
 - Before any write is saved: only an administrator changes the model, only the team changes content,
-  and only its author gives a draft values in a repair. Rules 1, 8 and 9 are checked there too, and so
-  is that an edit ends its field's repairs, and that a conversion adds and removes no entry or draft.
+  and only its author gives a draft values in a repair, or replaces a repair that did. Rules 1, 8, 9 and
+  15 are checked there too, and so is that an edit ends its field's repairs, and that a conversion adds
+  and removes no entry or draft.
 - On every repair: the item's repairs that were in use still are, unless the sender has seen them.
-  That leaves out any whose step is gone for now, or meets another value.
 - When a step's options are edited: they leave in use each repair that the earlier ones would, as far
-  as those still fit their fields.
+  as those still fit their fields. Equal steps are paired with the earlier ones in order.
 - On every read: an entry in an older shape satisfies that shape.
 
 **Only tested,** besides what's named above: that a publication is all or nothing through crashes
-and power failures, that racing edits are refused and not lost, who may call each route, and that no
-route lets a stranger tell that there's a draft, a change or a repair. Generated runs of edits and
-model changes are compared with a plain model, in every version of an entry.
+and power failures, that racing edits are refused and not lost, who may call each route, that no
+route lets a stranger tell that there's a draft, a change or a repair, and that a separator with
+whitespace at both ends never cuts inside a word (16). Generated runs of edits and model changes are
+compared with a plain model, in every version of an entry, and so are runs of repairs and edited steps.
