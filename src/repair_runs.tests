@@ -20,8 +20,6 @@ type Action =
   | toggle_rows
   | look_up(Original)  // by a row in another change, which leaves the text as it was
 
-data PlainRepair { made_for: Original, value: Int }
-
 data Desk {
   item: Text,
   change: Text,
@@ -33,7 +31,7 @@ data Desk {
   is_swapped: Bool = false,
   is_outdated: Bool = false,
   texts: [Text; 2] = ["a few", "a few"],
-  repair: PlainRepair? = none,
+  repairs: Map<Original, Int> = Map(),
 }
 
 fn Original.other(self) -> Original {
@@ -71,10 +69,7 @@ fn Desk.send_steps(edit self, admin: TestClient) {
 }
 
 // What a repair should give `count`, or none if it should have a finding.
-fn Desk.count(self) -> Int? {
-  repair = try @repair
-  if repair.made_for == @aimed_at { repair.value } else { none }
-}
+fn Desk.count(self) -> Int? { @repairs.get(@aimed_at) }
 
 fn Desk.act(edit self, action: Action, number: Int, admin: TestClient, ann: TestClient) {
   match action {
@@ -87,7 +82,7 @@ fn Desk.act(edit self, action: Action, number: Int, admin: TestClient, ann: Test
         .put("saw", @texts[Int(@aimed_at)])
         .put("value", number)
       expect ann.post("{@change}/repairs", body.finish()).status() == 200
-      @repair = PlainRepair { made_for: @aimed_at, value: number }
+      @repairs[@aimed_at] = number
     }
     :aim_at(field, takes_detour) => {
       @steps = steps_for(@name_of(field), @is_split, takes_detour)
@@ -97,7 +92,7 @@ fn Desk.act(edit self, action: Action, number: Int, admin: TestClient, ann: Test
     :reword(field) => {
       @texts[Int(field)] = if @texts[Int(field)] == "a few" { "a lot" } else { "a few" }
       @write(ann, "Tea")
-      if @repair?.made_for == field { @repair = none }
+      @repairs.swap_remove(field)
     }
     :retitle => @write(ann, "Tea {number}")
     :swap_names => {
@@ -116,7 +111,7 @@ fn Desk.act(edit self, action: Action, number: Int, admin: TestClient, ann: Test
       text = json.quote(@texts[Int(field)])
       step = retype(@name_of(field), "text", `"values":[{"from":` + text + `,"to":` + text + "}]")
       expect publish_latest(admin, draft_change(admin, [step])).status() == 200
-      if @repair?.made_for == field { @repair = none }
+      @repairs.swap_remove(field)
       @is_outdated = true
     }
   }
@@ -124,12 +119,7 @@ fn Desk.act(edit self, action: Action, number: Int, admin: TestClient, ann: Test
 
 type Actions = List<Action> where it.size <= 12
 
-test "a repair is used for the value that it was made for, and for no other" (
-  actions: Actions,
-  is_live: Bool,
-  is_split: Bool,
-) with scenarios {
-  set_time_limit(120s)
+fn follow(actions: List<Action>, is_live: Bool, is_split: Bool) {
   with_articles((admin, ann) => {
     fields = `{"title":"Tea","minutes":"a few","byline":"a few"}`
     item = if is_live { new_entry(ann, fields) } else { new_draft(ann, fields) }
@@ -149,4 +139,17 @@ test "a repair is used for the value that it was made for, and for no other" (
       }
     }
   })
+}
+
+test "a repair is used for the value that it was made for, and for no other" (
+  actions: Actions,
+  is_live: Bool,
+  is_split: Bool,
+) with scenarios {
+  set_time_limit(120s)
+  follow(actions, is_live, is_split)
+}
+
+test "each of two fields keeps its repair when they swap names" with scenarios {
+  follow([:aim_at(:byline, false), :repair, :swap_names], each(true, false), each(true, false))
 }
