@@ -6,7 +6,7 @@ import ./scenes {
 with scenarios
 
 test "an older app reads entries through several versions" {
-  with_articles((admin, ann) => {
+  with_articles((admin, ann, _) => {
     before = new_entry(ann, `{"title":"Tea","byline":"Ann Lee"}`)
     publish_steps(admin, [
       `{"op":"split","field":"byline","separator":" ","first":"given","second":"family"}`,
@@ -28,7 +28,7 @@ test "an older app reads entries through several versions" {
 }
 
 test "an entry that doesn't fit the old shape is refused, and named in a list" {
-  with_articles((admin, ann) => {
+  with_articles((admin, ann, _) => {
     publish_steps(admin, [`{"op":"make_optional","field":"title"}`])
     _ = new_entry(ann, `{"title":"Tea"}`)
     untitled = new_entry(ann, `{}`)
@@ -41,7 +41,7 @@ test "an entry that doesn't fit the old shape is refused, and named in a list" {
 }
 
 test "an app that knows a required field is refused once that's removed" {
-  with_articles((admin, ann) => {
+  with_articles((admin, ann, _) => {
     entry = new_entry(ann, `{"title":"Tea","byline":"Ann"}`)
     change = draft_change(admin, [`{"op":"remove","field":"title"}`])
     expect publish_accepting(admin, change, admin.get("{change}/trial")).status() == 200

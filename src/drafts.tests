@@ -5,7 +5,7 @@ import ./scenes { new_draft, new_editor, publish_steps, refusal, rewrite, with_a
 with scenarios
 
 test "a draft may be unfinished, and says what it lacks" {
-  with_articles((_, ann) => {
+  with_articles((_, ann, _) => {
     draft = new_draft(ann, `{"title":"","byline":null,"minutes":"5"}`)
     expect ann.get(draft).json_at("fields") == `{"minutes":"5"}`
     expect ann.get(draft).json_at("missing") == `["title"]`
@@ -14,7 +14,7 @@ test "a draft may be unfinished, and says what it lacks" {
 }
 
 test "a draft holds only its type's fields, each of the right kind" {
-  with_articles((_, ann) => {
+  with_articles((_, ann, _) => {
     draft = new_draft(ann, `{}`)
     reply = ann.put(draft, `{"revision":1,"model_version":1,"fields":{"title":7}}`)
     expect refusal(reply) == "422 wrong_kind" and reply.text_at("field") == "fields.title"
@@ -26,19 +26,19 @@ test "a draft holds only its type's fields, each of the right kind" {
 }
 
 test "only its author edits a draft, though an administrator may discard it" {
-  with_articles((admin, ann) => {
-    (draft, bo) = (new_draft(ann, `{}`), new_editor(admin, "bo"))
+  with_articles((admin, ann, bob) => {
+    draft = new_draft(ann, `{}`)
     body = `{"revision":1,"model_version":1,"fields":{"title":"Mine"}}`
-    expect refusal(bo.put(draft, body)) == "403 not_author"
+    expect refusal(bob.put(draft, body)) == "403 not_author"
     expect refusal(admin.put(draft, body)) == "403 not_author"
-    expect refusal(bo.delete("{draft}?revision=1")) == "403 not_author"
+    expect refusal(bob.delete("{draft}?revision=1")) == "403 not_author"
     expect admin.delete("{draft}?revision=1").status() == 204
   })
 }
 
 test "a draft is discarded only by someone who has seen its latest revision" {
-  with_articles((admin, ann) => {
-    (draft, bob) = (new_draft(ann, `{}`), new_editor(admin, "bob"))
+  with_articles((admin, ann, bob) => {
+    draft = new_draft(ann, `{}`)
     rewrite(ann, draft, `{"title":"An afternoon's work"}`)
     saved = ann.get(draft)
     for sender in [admin, ann] {
@@ -60,7 +60,7 @@ test "a draft is discarded only by someone who has seen its latest revision" {
 }
 
 test "of a save and a discard from the same revision, one is refused" {
-  with_articles((admin, ann) => {
+  with_articles((admin, ann, _) => {
     draft = new_draft(ann, `{}`)
     replies = simulate(only: [], () => tasks.map_index(2, n => {
       if n == 0 { return admin.delete("{draft}?revision=1") }
@@ -73,7 +73,7 @@ test "of a save and a discard from the same revision, one is refused" {
 }
 
 test "of two saves from the same revision, one is refused" {
-  with_articles((_, ann) => {
+  with_articles((_, ann, _) => {
     draft = new_draft(ann, `{}`)
     replies = simulate(only: [], () => tasks.map_index(2, n => {
       ann.put(draft, `{"revision":1,"model_version":1,"fields":{"title":"` + "{n}" + `"}}`)
@@ -85,7 +85,7 @@ test "of two saves from the same revision, one is refused" {
 }
 
 test "fields that were written for an earlier shape are refused" {
-  with_articles((admin, ann) => {
+  with_articles((admin, ann, _) => {
     publish_steps(admin, [`{"op":"add","field":"summary","kind":"text"}`])
     other = admin.post("/changes", `{"steps":{"event":[{"op":"add","field":"day","kind":"date"}]}}`)
     expect admin.post("/changes/{other.text_at("id")}/publish", `{"revision":1}`).status() == 200
@@ -99,7 +99,7 @@ test "fields that were written for an earlier shape are refused" {
 }
 
 test "drafts are listed in pages, and by author" {
-  with_articles((admin, ann) => {
+  with_articles((admin, ann, _) => {
     for writer in [ann, admin, ann] { _ = new_draft(writer, `{}`) }
     first = ann.get("/drafts?limit=2")
     expect first.int_at("drafts.size") == 2

@@ -5,7 +5,7 @@ import ./scenes { new_draft, new_editor, new_entry, refusal, revise_entry, with_
 with scenarios
 
 test "a draft goes live only when it's finished, and its author publishes it" {
-  with_articles((admin, ann) => {
+  with_articles((admin, ann, _) => {
     draft = new_draft(ann, `{"byline":"Ann Lee"}`)
     expect refusal(ann.post("{draft}/publish", `{"revision":1}`)) == "422 missing_field"
     expect ann.put(draft, `{"revision":1,"model_version":1,"fields":{"title":"Tea"}}`).status()
@@ -23,9 +23,9 @@ test "a draft goes live only when it's finished, and its author publishes it" {
 }
 
 test "when two editors publish drafts of one entry, the second has to see the first's work" {
-  with_articles((admin, ann) => {
+  with_articles((_, ann, bob) => {
     entry = new_entry(ann, `{"title":"Tea"}`)
-    editors = [ann, new_editor(admin, "bo")]
+    editors = [ann, bob]
     paths = editors.map(editor => revise_entry(editor, entry))
     replies = simulate(only: [], () => tasks.map_index(2, n => {
       editors[n].post("{paths[n]}/publish", `{"revision":1}`)
@@ -40,7 +40,7 @@ test "when two editors publish drafts of one entry, the second has to see the fi
 }
 
 test "an old draft doesn't bring back a withdrawn entry" {
-  with_articles((_, ann) => {
+  with_articles((_, ann, _) => {
     entry = new_entry(ann, `{"title":"Tea"}`)
     draft = revise_entry(ann, entry)
     expect refusal(ann.delete("{entry}?revision=2")) == "409 stale_revision"
@@ -51,7 +51,7 @@ test "an old draft doesn't bring back a withdrawn entry" {
 }
 
 test "entries are listed in pages" {
-  with_articles((_, ann) => {
+  with_articles((_, ann, _) => {
     for _ in 0..3 { _ = new_entry(ann, `{"title":"Tea"}`) }
     first = anonymous().get("/entries/article?limit=2")
     expect first.int_at("entries.size") == 2

@@ -3,17 +3,13 @@ import tasks
 import server/scenarios { TestClient }
 import ./scenes {
   draft_change, entries_with, has_fields, new_entry, outcomes, publish_latest, refusal, repair,
-  resend_steps, retype, send_repair, tighten,
+  resend_steps, retype, send_repair, tighten, with_fields,
 }
 
 with scenarios
 
-fn with_team(scene: fn(TestClient, TestClient, TestClient)) {
-  scenes.with_fields(["title", "by", "on", "n"], scene)
-}
-
 test "a repair beats its step's default, whether that's added, dropped or changed" {
-  with_team((admin, ann, _) => {
+  with_fields(["title", "by", "on", "n"], (admin, ann, _) => {
     entries = entries_with(ann, "title", ["A", "B"])
     change = draft_change(admin, [tighten("by")])
     repair(ann, change, entries[0], `"Ann Lee"`)
@@ -32,7 +28,7 @@ test "a repair beats its step's default, whether that's added, dropped or change
 const split_by = `{"op":"split","field":"by","separator":" ","first":"given","second":"family"}`
 
 test "a default that would undo a later step's repair is refused" {
-  with_team((admin, ann, _) => {
+  with_fields(["title", "by", "on", "n"], (admin, ann, _) => {
     entry = new_entry(ann, `{"title":"A"}`)
     later = split_by + "," + tighten("family")
     change = draft_change(admin, [tighten("by"), later])
@@ -51,7 +47,7 @@ test "a default that would undo a later step's repair is refused" {
 }
 
 test "a repair stays with its step when an equal step for another field comes or goes" {
-  with_team((admin, ann, _) => {
+  with_fields(["title", "by", "on", "n"], (admin, ann, _) => {
     entry = new_entry(ann, `{"title":"A"}`)
     split = `{"op":"split","field":"by","separator":" ","first":"given","second":"by"}`
     whole = tighten("by", `"Staff"`) + "," + split
@@ -65,7 +61,7 @@ test "a repair stays with its step when an equal step for another field comes or
 }
 
 test "options are checked even if another step's earlier ones no longer fit" {
-  with_team((admin, ann, _) => {
+  with_fields(["title", "by", "on", "n"], (admin, ann, _) => {
     entry = new_entry(ann, `{"n":"TBC"}`)
     dated = retype("on", "date", `"date_formats":["DD/MM/YYYY"]`)
     change = draft_change(admin, [retype("n", "integer"), tighten("n"), dated])
@@ -79,7 +75,7 @@ test "options are checked even if another step's earlier ones no longer fit" {
 }
 
 test "new options are refused just if they'd undo a repair, whichever option has been outgrown" {
-  with_team((admin, ann, _) => {
+  with_fields(["title", "by", "on", "n"], (admin, ann, _) => {
     (for_text, for_boolean) = each(
       (tighten("by", `"Staff"`), tighten("by", "true")),
       (retype("by", "date", `"date_formats":["DD/MM/YYYY"]`), retype("by", "date")),
@@ -110,7 +106,7 @@ test "new options are refused just if they'd undo a repair, whichever option has
 }
 
 test "a row that a repair depends on can't be dropped along with options that no longer fit" {
-  with_team((admin, ann, _) => {
+  with_fields(["title", "by", "on", "n"], (admin, ann, _) => {
     entry = new_entry(ann, `{"on":"1900-01-01"}`)
     row = `{"from":"1900-01-01","to":null}`
     options = `"date_formats":["DD/MM/YYYY"],"values":[{"from":"TBC","to":null},` + row + "]"
@@ -127,7 +123,7 @@ test "a row that a repair depends on can't be dropped along with options that no
 }
 
 test "a repair whose step is out of the change outlasts the repair of another field" {
-  with_team((admin, ann, bob) => {
+  with_fields(["title", "by", "on", "n"], (admin, ann, bob) => {
     (fields, is_live) = (`{"on":"01/05/2026","n":"x"}`, each(true, false))
     item = if is_live { new_entry(ann, fields) } else { scenes.new_draft(ann, fields) }
     change = draft_change(admin, [retype("on", "date"), retype("n", "integer")])
@@ -151,7 +147,7 @@ test "a repair whose step is out of the change outlasts the repair of another fi
 }
 
 test "a value that was given up needs repair while its field is required" {
-  with_team((admin, ann, _) => {
+  with_fields(["title", "by", "on", "n"], (admin, ann, _) => {
     entries = entries_with(ann, "on", ["01/01/1900"])
     change = draft_change(admin, [retype("on", "date")])
     repair(ann, change, entries[0], "null")
@@ -178,7 +174,7 @@ test "a value that was given up needs repair while its field is required" {
 }
 
 test "a default doesn't stand in for a repair that's of the wrong kind now" {
-  with_team((admin, ann, _) => {
+  with_fields(["title", "by", "on", "n"], (admin, ann, _) => {
     entry = new_entry(ann, `{"title":"A"}`)
     change = draft_change(admin, [tighten("n")])
     repair(ann, change, entry, `"ten"`)
@@ -191,7 +187,7 @@ test "a default doesn't stand in for a repair that's of the wrong kind now" {
 }
 
 test "a mistyped repair is replaced by sending it again with the latest repairs_revision" {
-  with_team((admin, ann, bob) => {
+  with_fields(["title", "by", "on", "n"], (admin, ann, bob) => {
     entry = new_entry(ann, `{"on":"soon","n":"about 1970"}`)
     change = draft_change(admin, [retype("on", "date"), retype("n", "integer")])
     repair(bob, change, entry, `"2026-03-01"`)
@@ -217,7 +213,7 @@ test "a mistyped repair is replaced by sending it again with the latest repairs_
 }
 
 test "of two editors who replace a repair at once, one is refused" {
-  with_team((admin, ann, bob) => {
+  with_fields(["title", "by", "on", "n"], (admin, ann, bob) => {
     entry = new_entry(ann, `{"n":"TBC"}`)
     change = draft_change(admin, [retype("n", "integer")])
     repair(admin, change, entry, "9")
@@ -233,7 +229,7 @@ test "of two editors who replace a repair at once, one is refused" {
 }
 
 test "only its author replaces a repair that gave a draft a value" {
-  with_team((admin, ann, bob) => {
+  with_fields(["title", "by", "on", "n"], (admin, ann, bob) => {
     (draft, saw) = (scenes.new_draft(ann, `{"n":"about 1970"}`), `"about 1970"`)
     change = draft_change(admin, [retype("on", "date"), retype("n", "integer")])
     repair(ann, change, draft, "1790")
@@ -250,7 +246,7 @@ test "only its author replaces a repair that gave a draft a value" {
 }
 
 test "a repair can't be replaced while its step meets another value" {
-  with_team((admin, ann, _) => {
+  with_fields(["title", "by", "on", "n"], (admin, ann, _) => {
     entry = new_entry(ann, `{"n":"TBC"}`)
     change = draft_change(admin, [retype("n", "integer")])
     repair(ann, change, entry, "5")
@@ -262,7 +258,7 @@ test "a repair can't be replaced while its step meets another value" {
 }
 
 test "a repair that another leaves unused is kept, and comes back when that one is replaced" {
-  with_team((admin, ann, _) => {
+  with_fields(["title", "by", "on", "n"], (admin, ann, _) => {
     draft = scenes.new_draft(ann, `{"n":"07"}`)
     change = draft_change(admin, [retype("n", "integer"), retype("n", "boolean")])
     expect send_repair(ann, change, draft, 1, "7", "true").status() == 200

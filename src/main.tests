@@ -12,7 +12,7 @@ test "a new server has the empty model" with scenarios {
   })
 }
 
-fn with_articles(scene: fn()) { scenes.with_articles((_, _) => scene()) }
+fn start_server(scene: fn()) { scenes.with_articles((_, _, _) => scene()) }
 
 // An editor with some content, and two open changes: one that needs a repair, and one that doesn't.
 fn set_up_editor(name: Str) -> Customer {
@@ -56,7 +56,7 @@ fn set_up_editor(name: Str) -> Customer {
 // The team shares everything, so this looks at what a stranger sees and what an editor may do.
 test "each route keeps out strangers, and the administrator's keep out editors" with scenarios {
   set_time_limit(5m)
-  access_test.run(with_articles, set_up_editor, [
+  access_test.run(start_server, set_up_editor, [
     :shared("/*"),
     :shared_reply("GET /model"),  // What's published is public.
     :shared_reply("GET /entries/:content_type"),
@@ -68,13 +68,13 @@ test "each route keeps out strangers, and the administrator's keep out editors" 
 // a panic or gets a 500.
 test "no sequence of requests breaks a rule" (seed: request_search.Seed) with scenarios {
   set_time_limit(5m)
-  request_search.run(with_articles, seed, set_up_editor)
+  request_search.run(start_server, seed, set_up_editor)
 }
 
 test "a stranger can't tell that there's a draft, a change or a repair" with scenarios {
   set_time_limit(5m)
   secret = each("draft", "revision", "change", "repair")
-  two_worlds.run(with_articles, worlds => {
+  two_worlds.run(start_server, worlds => {
     (admin, ann) = (scenes.signed_in("root"), scenes.signed_in("ann"))
     entry = scenes.new_entry(ann, `{"title":"Tea","minutes":"a few"}`)
     change = scenes.draft_change(admin, [`{"op":"change_type","field":"minutes","to":"integer"}`])

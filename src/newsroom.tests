@@ -7,7 +7,7 @@ import ./scenes {
   with_articles,
 }
 
-type Editor = ann | bo
+type Editor = ann | bob
 
 // An editor who is `behind` sends the revision before their draft's latest.
 type Action =
@@ -170,10 +170,10 @@ type Actions = List<Action> where it.size <= 16
 test "every version of the entry, and each draft, holds what was last accepted" (actions: Actions)
     with scenarios {
   set_time_limit(120s)
-  with_articles((admin, ann) => {
-    editors = [ann, new_editor(admin, "bo")]
+  with_articles((admin, ann, bob) => {
+    editors = [ann, bob]
     var room = Newsroom { entry: new_entry(ann, json.encode(Layout {}.fields(0))) }
-    opening: List<Action> = [:revise(:ann), :revise(:bo)]
+    opening: List<Action> = [:revise(:ann), :revise(:bob)]
     for at, action in opening + actions {
       room.act(action, at + 1, admin, editors)
       for earlier, layout in room.layouts {

@@ -41,7 +41,7 @@ const remove_byline = `{"op":"remove","field":"byline"}`
 const minutes_to_integer = `{"op":"change_type","field":"minutes","to":"integer"}`
 
 test "a draft is converted along with its entry, and stays a draft" {
-  with_articles((admin, ann) => {
+  with_articles((admin, ann, _) => {
     entry = new_entry(ann, `{"title":"Tea"}`)
     draft = revise_entry(ann, entry)
     edits = `{"revision":1,"model_version":1,"fields":{"title":"Secret"}}`
@@ -56,7 +56,7 @@ test "a draft is converted along with its entry, and stays a draft" {
 }
 
 test "content that came after the trial still has to convert" {
-  with_articles((admin, ann) => {
+  with_articles((admin, ann, _) => {
     change = draft_change(admin, [minutes_to_integer])
     expect admin.get("{change}/trial").int_at("repairs_needed") == 0
     fields = `{"title":"Tea","minutes":"a few"}`
@@ -67,7 +67,7 @@ test "content that came after the trial still has to convert" {
 }
 
 test "only the losses that an administrator saw can be accepted" {
-  with_articles((admin, ann) => {
+  with_articles((admin, ann, _) => {
     entry = new_entry(ann, `{"title":"Tea","byline":"Ann"}`)
     draft = new_draft(ann, `{"byline":"Bo"}`)
     change = draft_change(admin, [remove_byline])
@@ -88,7 +88,7 @@ test "only the losses that an administrator saw can be accepted" {
 }
 
 test "what a draft loses is set aside until its author clears it" {
-  with_articles((admin, ann) => {
+  with_articles((admin, ann, _) => {
     draft = new_draft(ann, `{"title":"Tea","byline":"Ann"}`)
     change = draft_change(admin, [remove_byline])
     expect publish_accepting(admin, change, admin.get("{change}/trial")).status() == 200
@@ -103,7 +103,7 @@ test "what a draft loses is set aside until its author clears it" {
 }
 
 test "a save that races a publication is converted or refused, and never dropped" {
-  with_articles((admin, ann) => {
+  with_articles((admin, ann, _) => {
     draft = new_draft(ann, `{"title":"Old"}`)
     change = draft_change(admin, [rename_title])
     replies = simulate(only: [], () => tasks.map_index(2, n => {
@@ -119,7 +119,7 @@ test "a save that races a publication is converted or refused, and never dropped
 }
 
 test "whatever fails, the model and the content switch together" {
-  with_articles((admin, ann) => {
+  with_articles((admin, ann, _) => {
     items = [
       new_entry(ann, `{"title":"Tea"}`),
       new_entry(ann, `{"title":"Tea"}`),

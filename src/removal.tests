@@ -4,26 +4,10 @@ import server/scenarios { TestClient, anonymous, kill, start }
 import ./model { Fields }
 import ./scenes {
   draft_change, new_draft, new_editor, new_entry, publish_latest, publish_steps, refusal, retype,
-  signed_in, with_server,
+  with_fields,
 }
 
 with scenarios
-
-// Runs a scene as an administrator and Ann. Version 1 has three text fields: name, which is
-// required, fax and born.
-fn with_people(scene: fn(TestClient, TestClient)) {
-  with_server(() => {
-    admin = signed_in("root")
-    publish_steps(admin, [
-      `{"op":"add","field":"name","kind":"text"}`,
-      `{"op":"make_required","field":"name"}`,
-      `{"op":"add","field":"fax","kind":"text"}`,
-      `{"op":"add","field":"born","kind":"text"}`,
-    ])
-
-    scene(admin, new_editor(admin, "ann"))
-  })
-}
 
 fn removal(field: Str) -> Text { `{"op":"remove","field":"` + field + `"}` }
 
@@ -52,7 +36,7 @@ fn expect_unavailable(version: Int, entry: Str) {
 }
 
 test "an older app reads on without an optional field, whose values are still losses" {
-  with_people((admin, ann) => {
+  with_fields(["name", "fax", "born"], required: ["name"], (admin, ann, _) => {
     entries: List<Text> = [
       new_entry(ann, `{"name":"Ann Lee","fax":"555"}`),
       new_entry(ann, `{"name":"Bob Ray"}`),
@@ -78,7 +62,7 @@ test "an older app reads on without an optional field, whose values are still lo
 }
 
 test "a removed field is left out whatever it was called, and the others are converted back" {
-  with_people((admin, ann) => {
+  with_fields(["name", "fax", "born"], required: ["name"], (admin, ann, _) => {
     entry = new_entry(ann, `{"name":"Ann Lee","fax":"555","born":"1970"}`)
     publish_steps(admin, [
       `{"op":"rename","field":"fax","to":"telefax"}`,
@@ -93,7 +77,7 @@ test "a removed field is left out whatever it was called, and the others are con
 }
 
 test "the other part of a split is shown alone" {
-  with_people((admin, ann) => {
+  with_fields(["name", "fax", "born"], required: ["name"], (admin, ann, _) => {
     entries: List<Text> = [new_entry(ann, `{"name":"Ann Lee"}`), new_entry(ann, `{"name":"Cher"}`)]
     publish_steps(admin, [
       `{"op":"split","field":"name","separator":" ","first":"given","second":"family"}`,
@@ -105,7 +89,7 @@ test "the other part of a split is shown alone" {
 }
 
 test "removing a required field afterward ends every version that had it" {
-  with_people((admin, ann) => {
+  with_fields(["name", "fax", "born"], required: ["name"], (admin, ann, _) => {
     entry = new_entry(ann, `{"name":"Ann Lee","fax":"555","born":"1970"}`)
     expect remove(admin, "fax") == 1
     expect_reads(1, [entry], [`{"name":"Ann Lee","born":"1970"}`])
@@ -122,7 +106,7 @@ test "removing a required field afterward ends every version that had it" {
 }
 
 test "an entry is available again once the value that didn't convert back is removed" {
-  with_people((admin, ann) => {
+  with_fields(["name", "fax", "born"], required: ["name"], (admin, ann, _) => {
     publish_steps(admin, [retype("fax", "text_list", `"separator":", "`)])
     entry = new_entry(ann, `{"name":"Cy","fax":["1, 2"]}`)
     expect_unavailable(1, entry)
@@ -133,7 +117,7 @@ test "an entry is available again once the value that didn't convert back is rem
 }
 
 test "a version that requires the field is never given an entry without it" {
-  with_people((admin, ann) => {
+  with_fields(["name", "fax", "born"], required: ["name"], (admin, ann, _) => {
     entry = new_entry(ann, `{"name":"Ann Lee","born":"1970"}`)
     publish_steps(admin, [`{"op":"make_optional","field":"name"}`])
     expect remove(admin, "name") == 1

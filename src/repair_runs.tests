@@ -120,7 +120,7 @@ fn Desk.act(edit self, action: Action, number: Int, admin: TestClient, ann: Test
 type Actions = List<Action> where it.size <= 12
 
 fn follow(actions: List<Action>, is_live: Bool, is_split: Bool) {
-  with_articles((admin, ann) => {
+  with_articles((admin, ann, _) => {
     fields = `{"title":"Tea","minutes":"a few","byline":"a few"}`
     item = if is_live { new_entry(ann, fields) } else { new_draft(ann, fields) }
     steps = steps_for("minutes", is_split, takes_detour: false)

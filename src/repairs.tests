@@ -21,7 +21,7 @@ fn withdraw_repairs(editor: TestClient, change: Str, item: Str, seen: Int) -> Re
 }
 
 test "a repair shows in the preview, and goes live only with its change" {
-  with_articles((admin, ann) => {
+  with_articles((admin, ann, _) => {
     entry = new_entry(ann, vague)
     change =
       draft_change(admin, [minutes_to_integer, `{"op":"rename","field":"minutes","to":"length"}`])
@@ -36,7 +36,7 @@ test "a repair shows in the preview, and goes live only with its change" {
 }
 
 test "a repair fills a new required field, and an older draft doesn't replace it unseen" {
-  with_articles((admin, ann) => {
+  with_articles((admin, ann, _) => {
     entry = new_entry(ann, `{"title":"Tea"}`)
     draft = revise_entry(ann, entry)
     change = draft_change(admin, [
@@ -57,7 +57,7 @@ test "a repair fills a new required field, and an older draft doesn't replace it
 }
 
 test "a repair doesn't overwrite what the author wrote after it" {
-  with_articles((admin, ann) => {
+  with_articles((admin, ann, _) => {
     draft = new_draft(ann, vague)
     change = draft_change(admin, [minutes_to_integer])
     expect repair_minutes(ann, change, draft, "3").status() == 200
@@ -71,13 +71,13 @@ test "a repair doesn't overwrite what the author wrote after it" {
 }
 
 test "others can't repair a draft, but an administrator can have its value set aside" {
-  with_articles((admin, ann) => {
-    (draft, bo) = (new_draft(ann, vague), new_editor(admin, "bo"))
+  with_articles((admin, ann, bob) => {
+    draft = new_draft(ann, vague)
     change = draft_change(admin, [minutes_to_integer])
-    expect refusal(repair_minutes(bo, change, draft, each("3", "null"))) == "403 not_author"
+    expect refusal(repair_minutes(bob, change, draft, each("3", "null"))) == "403 not_author"
     expect refusal(repair_minutes(admin, change, draft, "3")) == "403 not_author"
     expect repair_minutes(admin, change, draft, "null").text_at("findings.0.trouble") == "loss"
-    expect refusal(withdraw_repairs(bo, change, draft, 1)) == "403 not_author"
+    expect refusal(withdraw_repairs(bob, change, draft, 1)) == "403 not_author"
 
     expect refusal(admin.post("{change}/publish", `{"revision":1}`)) == "409 losses_not_accepted"
     expect publish_accepting(admin, change, admin.get("{change}/trial")).status() == 200
@@ -86,7 +86,7 @@ test "others can't repair a draft, but an administrator can have its value set a
 }
 
 test "of two repairs of one value, the second is refused, and the first can be withdrawn" {
-  with_articles((admin, ann) => {
+  with_articles((admin, ann, _) => {
     entry = new_entry(ann, vague)
     change = draft_change(admin, [minutes_to_integer])
     editors = [ann, admin]
@@ -104,7 +104,7 @@ test "of two repairs of one value, the second is refused, and the first can be w
 }
 
 test "a repair leaves another field's equal value alone, even if an equal step meets it" {
-  with_articles((admin, ann) => {
+  with_articles((admin, ann, _) => {
     entry = new_entry(ann, `{"title":"Tea","minutes":"a few","byline":"a few"}`)
     change = draft_change(admin, [
       minutes_to_integer,
@@ -124,7 +124,7 @@ test "a repair leaves another field's equal value alone, even if an equal step m
 }
 
 test "repairs are withdrawn only by someone who has seen the latest ones" {
-  with_articles((admin, ann) => {
+  with_articles((admin, ann, _) => {
     entry = new_entry(ann, vague)
     change = draft_change(admin, [minutes_to_integer])
     seen = repair_minutes(ann, change, entry, "3").int_at("repairs_revision")
@@ -140,7 +140,7 @@ test "repairs are withdrawn only by someone who has seen the latest ones" {
 }
 
 test "a repair takes another's place only if its editor has seen that one" {
-  with_articles((admin, ann) => {
+  with_articles((admin, ann, _) => {
     entry = new_entry(ann, vague)
     change = draft_change(admin, [minutes_to_integer, `{"op":"make_required","field":"minutes"}`])
 
@@ -157,7 +157,7 @@ test "a repair takes another's place only if its editor has seen that one" {
 }
 
 test "two editors repair different values of an entry at once, and both repairs stay" {
-  with_articles((admin, ann) => {
+  with_articles((admin, ann, _) => {
     entry = new_entry(ann, `{"title":"Tea","minutes":"a few","byline":"a few"}`)
     change = draft_change(admin, [
       minutes_to_integer,
@@ -176,7 +176,7 @@ test "two editors repair different values of an entry at once, and both repairs 
 }
 
 test "a repair doesn't follow its step to another field that has an equal value" {
-  with_articles((admin, ann) => {
+  with_articles((admin, ann, _) => {
     entry = new_entry(ann, `{"title":"Tea","minutes":"a few","byline":"a few"}`)
     change = draft_change(admin, [minutes_to_integer])
     expect repair_minutes(ann, change, entry, "3").status() == 200
@@ -197,7 +197,7 @@ test "a repair doesn't follow its step to another field that has an equal value"
 }
 
 test "a repair of a name's missing part isn't added to another name" {
-  with_articles((admin, ann) => {
+  with_articles((admin, ann, _) => {
     entry = new_entry(ann, `{"title":"Tea","byline":"Cher"}`)
     change = draft_change(admin, [
       `{"op":"split","field":"byline","separator":" ","first":"given","second":"family"}`,
@@ -212,7 +212,7 @@ test "a repair of a name's missing part isn't added to another name" {
 }
 
 test "a repair that has lapsed doesn't replace an equal value that's written later" {
-  with_articles((admin, ann) => {
+  with_articles((admin, ann, _) => {
     item = if each(true, false) { new_entry(ann, vague) } else { new_draft(ann, vague) }
     change = draft_change(admin, [minutes_to_integer])
     expect repair_minutes(ann, change, item, "3").status() == 200

@@ -7,7 +7,7 @@ with scenarios
 const minutes_to_integer = `{"op":"change_type","field":"minutes","to":"integer"}`
 
 test "a trial covers every entry and draft, and changes none" {
-  with_articles((admin, ann) => {
+  with_articles((admin, ann, _) => {
     fine = new_entry(ann, `{"title":"Tea","minutes":"5"}`)
     lossy = new_entry(ann, `{"title":"Milk","minutes":"05"}`)
     stuck = new_draft(ann, `{"minutes":"a few"}`)
@@ -28,7 +28,7 @@ test "a trial covers every entry and draft, and changes none" {
 }
 
 test "a trial's pages list each troubled item once" {
-  with_articles((admin, ann) => {
+  with_articles((admin, ann, _) => {
     fields = `{"title":"Tea","minutes":"a few"}`
     troubled = [new_entry(ann, fields), new_draft(ann, fields), new_entry(ann, fields)]
     change = draft_change(admin, [minutes_to_integer])
@@ -43,7 +43,7 @@ test "a trial's pages list each troubled item once" {
 }
 
 test "a trial covers each type that has steps and no other, in the order of their paths" {
-  with_articles((admin, ann) => {
+  with_articles((admin, ann, _) => {
     add_note = `[{"op":"add","field":"note","kind":"text"}]`
     types = ["a", "a1", "a_b", "b"]
     new_types = types.map(name => "{json.quote(name)}:{add_note}").join(",")
@@ -69,7 +69,7 @@ test "a trial covers each type that has steps and no other, in the order of thei
 }
 
 test "a trial lists every finding of an item, beside one that's been repaired" {
-  with_articles((admin, ann) => {
+  with_articles((admin, ann, _) => {
     entry = new_entry(ann, `{"title":"Tea","byline":"Ann","minutes":"a few"}`)
     removals = ["byline", "title"].map(name => `{"op":"remove","field":"` + name + `"}`)
     change = draft_change(admin, [minutes_to_integer, removals[0], removals[1]])
@@ -84,7 +84,7 @@ test "a trial lists every finding of an item, beside one that's been repaired" {
 }
 
 test "a later page's fingerprint doesn't accept a loss that came to an earlier page unseen" {
-  with_articles((admin, ann) => {
+  with_articles((admin, ann, _) => {
     for _ in 0..2 { _ = new_entry(ann, `{"title":"Tea","byline":"Ann"}`) }
     change = draft_change(admin, [`{"op":"remove","field":"byline"}`])
     first = admin.get("{change}/trial?limit=1")
@@ -103,7 +103,7 @@ type Place = first | second | third
 data Edit { entry: Place, has_byline: Bool }
 
 test "the last page of a trial accepts only losses that its pages showed" (edits: [Edit?; 2]) {
-  with_articles((admin, ann) => {
+  with_articles((admin, ann, _) => {
     var bylines: List<Text?> = ["A", "B", "C"]
     entries = ["A", "B", "C"].map(name => new_entry(ann, `{"title":"T","byline":"` + name + `"}`))
     change = draft_change(admin, [`{"op":"remove","field":"byline"}`])

@@ -36,30 +36,24 @@ pub fn publish_steps(admin: TestClient, steps: [Str]) {
   expect admin.post("{draft_change(admin, steps)}/publish", `{"revision":1}`).status() == 200
 }
 
-// Runs a scene as an administrator and the editor Ann. In version 1 of the model, an article has
-// three text fields: title, which is required, byline and minutes.
-pub fn with_articles(scene: fn(TestClient, TestClient)) {
-  with_server(() => {
-    admin = signed_in("root")
-    publish_steps(admin, [
-      `{"op":"add","field":"title","kind":"text"}`,
-      `{"op":"make_required","field":"title"}`,
-      `{"op":"add","field":"byline","kind":"text"}`,
-      `{"op":"add","field":"minutes","kind":"text"}`,
-    ])
-
-    scene(admin, new_editor(admin, "ann"))
-  })
-}
-
-// Runs a scene as an administrator, Ann and Bob, where an article has just these optional texts.
-pub fn with_fields(names: [Str], scene: fn(TestClient, TestClient, TestClient)) {
+// Runs a scene as an administrator, Ann and Bob. In version 1 of the model, an article has just
+// these fields, which are all texts.
+pub fn with_fields(
+  names: [Str],
+  required: [Str] = [],
+  scene: fn(TestClient, TestClient, TestClient),
+) {
   with_server(() => {
     admin = signed_in("root")
     additions = names.map(name => `{"op":"add","kind":"text","field":"` + name + `"}`)
-    publish_steps(admin, [additions.join(",")])
+    publish_steps(admin, [(additions + required.map(name => tighten(name))).join(",")])
     scene(admin, new_editor(admin, "ann"), new_editor(admin, "bob"))
   })
+}
+
+// The fields that most scenes use.
+pub fn with_articles(scene: fn(TestClient, TestClient, TestClient)) {
+  with_fields(["title", "byline", "minutes"], required: ["title"], scene)
 }
 
 // Starts a draft of an article in the latest model, and returns its path.
