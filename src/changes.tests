@@ -1,19 +1,18 @@
 import json
 import tasks
 import server/scenarios { TestClient, anonymous, kill, start }
+import ./sample_steps { add_title, minutes_to_integer, tighten }
 import ./scenes {
-  draft_change, new_draft, new_editor, new_entry, rewrite, publish_steps, refusal, signed_in,
+  draft_change, new_draft, new_editor, new_entry, publish_steps, refusal, rewrite, signed_in,
   with_fields, with_server,
 }
 
 with scenarios
 
-const add_title = `{"op":"add","field":"title","kind":"text"}`
-
 test "a drafted change shows the new model, and leaves the published one alone" {
   with_server(() => {
     admin = signed_in("root")
-    change = draft_change(admin, [add_title, `{"op":"make_required","field":"title"}`])
+    change = draft_change(admin, [add_title, tighten("title")])
     ann = new_editor(admin, "ann")
     expect ann.get(change).json_at("types")
       == `{"article":{"title":{"kind":"text","required":true}}}`
@@ -61,8 +60,6 @@ test "there are at most 200 types, and 100 open changes" {
     expect refusal(admin.post("/changes", most)) == "409 too_many_changes"
   })
 }
-
-const minutes_to_integer = `{"op":"change_type","field":"minutes","to":"integer"}`
 
 fn abandon_at(
   sender: TestClient,

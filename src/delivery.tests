@@ -1,4 +1,5 @@
 import server/scenarios { anonymous }
+import ./sample_steps { loosen, remove_field, rename, split_byline }
 import ./scenes {
   draft_change, new_entry, publish_accepting, publish_steps, refusal, with_articles,
 }
@@ -8,10 +9,8 @@ with scenarios
 test "an older app reads entries through several versions" {
   with_articles((admin, ann, _) => {
     before = new_entry(ann, `{"title":"Tea","byline":"Ann Lee"}`)
-    publish_steps(admin, [
-      `{"op":"split","field":"byline","separator":" ","first":"given","second":"family"}`,
-    ])
-    publish_steps(admin, [`{"op":"rename","field":"family","to":"surname"}`])
+    publish_steps(admin, [split_byline])
+    publish_steps(admin, [rename("family", "surname")])
     after = new_entry(ann, `{"title":"Milk","given":"Bo","surname":"Ek"}`)
 
     app = anonymous()
@@ -29,7 +28,7 @@ test "an older app reads entries through several versions" {
 
 test "an entry that doesn't fit the old shape is refused, and named in a list" {
   with_articles((admin, ann, _) => {
-    publish_steps(admin, [`{"op":"make_optional","field":"title"}`])
+    publish_steps(admin, [loosen("title")])
     _ = new_entry(ann, `{"title":"Tea"}`)
     untitled = new_entry(ann, `{}`)
     expect refusal(anonymous().get("{untitled}?model_version=1")) == "409 entry_not_reversible"
@@ -43,7 +42,7 @@ test "an entry that doesn't fit the old shape is refused, and named in a list" {
 test "an app that knows a required field is refused once that's removed" {
   with_articles((admin, ann, _) => {
     entry = new_entry(ann, `{"title":"Tea","byline":"Ann"}`)
-    change = draft_change(admin, [`{"op":"remove","field":"title"}`])
+    change = draft_change(admin, [remove_field("title")])
     expect publish_accepting(admin, change, admin.get("{change}/trial")).status() == 200
     for path in [entry, "/entries/article"] {
       expect refusal(anonymous().get("{path}?model_version=1")) == "410 not_reversible"

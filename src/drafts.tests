@@ -1,6 +1,7 @@
 import tasks
 import server/scenarios { anonymous }
-import ./scenes { new_draft, new_editor, publish_steps, refusal, rewrite, with_articles }
+import ./sample_steps { add_field }
+import ./scenes { new_draft, publish_steps, refusal, rewrite, with_articles }
 
 with scenarios
 
@@ -86,7 +87,7 @@ test "of two saves from the same revision, one is refused" {
 
 test "fields that were written for an earlier shape are refused" {
   with_articles((admin, ann, _) => {
-    publish_steps(admin, [`{"op":"add","field":"summary","kind":"text"}`])
+    publish_steps(admin, [add_field("summary")])
     other = admin.post("/changes", `{"steps":{"event":[{"op":"add","field":"day","kind":"date"}]}}`)
     expect admin.post("/changes/{other.text_at("id")}/publish", `{"revision":1}`).status() == 200
 

@@ -1,6 +1,6 @@
 import tasks
 import server/scenarios { anonymous, kill, start }
-import ./scenes { new_draft, new_editor, new_entry, refusal, revise_entry, with_articles }
+import ./scenes { new_draft, new_entry, refusal, revise_entry, with_articles }
 
 with scenarios
 

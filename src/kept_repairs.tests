@@ -1,9 +1,10 @@
 // What becomes of a repair while its change is edited and other repairs are saved.
 import tasks
 import server/scenarios { TestClient }
+import ./sample_steps { retype, split, tighten }
 import ./scenes {
   draft_change, entries_with, has_fields, new_entry, outcomes, publish_latest, refusal, repair,
-  resend_steps, retype, send_repair, tighten, with_fields,
+  resend_steps, send_repair, with_fields,
 }
 
 with scenarios
@@ -25,7 +26,7 @@ test "a repair beats its step's default, whether that's added, dropped or change
   })
 }
 
-const split_by = `{"op":"split","field":"by","separator":" ","first":"given","second":"family"}`
+const split_by = split("by", "given", "family")
 
 test "a default that would undo a later step's repair is refused" {
   with_fields(["title", "by", "on", "n"], (admin, ann, _) => {
@@ -49,9 +50,9 @@ test "a default that would undo a later step's repair is refused" {
 test "a repair stays with its step when an equal step for another field comes or goes" {
   with_fields(["title", "by", "on", "n"], (admin, ann, _) => {
     entry = new_entry(ann, `{"title":"A"}`)
-    split = `{"op":"split","field":"by","separator":" ","first":"given","second":"by"}`
-    whole = tighten("by", `"Staff"`) + "," + split
-    (first, step, then) = each((split, 1, whole), (whole, 2, split))
+    keeping_name = split("by", "given", "by")
+    whole = tighten("by", `"Staff"`) + "," + keeping_name
+    (first, step, then) = each((keeping_name, 1, whole), (whole, 2, keeping_name))
     change = draft_change(admin, [first, tighten("by")])
     expect send_repair(ann, change, entry, step, "null", `"Lee"`).status() == 200
 

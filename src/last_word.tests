@@ -4,7 +4,8 @@ import json
 import server/scenarios { TestClient }
 import ./conversion { Finding }
 import ./model { Fields }
-import ./scenes { draft_change, new_draft, new_entry, resend_steps, retype, send_repair, tighten }
+import ./sample_steps { add_field, loosen, rename, retype, tighten }
+import ./scenes { draft_change, new_draft, new_entry, resend_steps, send_repair }
 
 // Each field has one step. `saw` is what that meets, as JSON.
 table Slot | saw: Str {
@@ -58,8 +59,6 @@ fn Line.step(self, slot: Slot) -> Text {
   }
 }
 
-fn rename(from: Str, to: Str) -> Text { `{"op":"rename","field":"` + from + `","to":"` + to + `"}` }
-
 // The field's own step comes last.
 fn Line.steps(self, slot: Slot) -> List<Text> {
   var steps = List<Text>()
@@ -67,7 +66,7 @@ fn Line.steps(self, slot: Slot) -> List<Text> {
   if @has_namesake {
     steps += [
       rename(slot.name, "spare"),
-      `{"op":"add","kind":"text","field":"` + slot.name + `"}`,
+      add_field(slot.name),
       Line { options: :first }.step(slot),
       rename(slot.name, "other_{slot.name}"),
       rename("spare", slot.name),
@@ -130,7 +129,7 @@ fn Record.has_finding(self, slot: Slot) -> Bool {
 }
 
 fn Record.steps_through(self, last: Slot) -> List<Text> {
-  opening: List<Text> = [`{"op":"make_optional","field":"on"}`]  // A change needs a step.
+  opening: List<Text> = [loosen("on")]  // A change needs a step.
   opening + Slot.all[..Int(last) + 1].flat_map(slot => @lines[Int(slot)].steps(slot))
 }
 

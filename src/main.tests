@@ -3,6 +3,7 @@ import server/access_test { Customer }
 import server/request_search
 import server/scenarios { anonymous, fill_in_path, served_routes }
 import server/two_worlds
+import ./sample_steps { minutes_to_integer, remove_field }
 import ./scenes
 
 test "a new server has the empty model" with scenarios {
@@ -25,13 +26,13 @@ fn set_up_editor(name: Str) -> Customer {
     `{"revision":1,"model_version":1,"fields":{"title":"Draft by ` + name + `"}}`,
   )
 
-  change = scenes.draft_change(admin, [`{"op":"change_type","field":"minutes","to":"integer"}`])
+  change = scenes.draft_change(admin, [minutes_to_integer])
   repair =
     `{"revision":1,"item_revision":1,"step":0,"saw":"a few","value":3,"item":"` + entry + `"}`
   _ = editor.post("{change}/repairs", repair)
   _ = editor.get("{change}/preview?item={entry}")
   _ = editor.get("{change}/values?type=article&step=0")
-  other = scenes.draft_change(admin, [`{"op":"remove","field":"byline"}`])
+  other = scenes.draft_change(admin, [remove_field("byline")])
   _ = admin.put(
     other,
     `{"revision":1,"steps":{"article":[{"op":"rename","field":"title","to":"headline"}]}}`,
@@ -77,7 +78,7 @@ test "a stranger can't tell that there's a draft, a change or a repair" with sce
   two_worlds.run(start_server, worlds => {
     (admin, ann) = (scenes.signed_in("root"), scenes.signed_in("ann"))
     entry = scenes.new_entry(ann, `{"title":"Tea","minutes":"a few"}`)
-    change = scenes.draft_change(admin, [`{"op":"change_type","field":"minutes","to":"integer"}`])
+    change = scenes.draft_change(admin, [minutes_to_integer])
     (path, body) = match secret {
       "draft" =>
         ("/drafts", `{"content_type":"article","model_version":1,"fields":{"title":"Scoop"}}`)
@@ -105,7 +106,7 @@ test "no route publishes a loss without its trial's fingerprint" with scenarios 
   scenes.with_fields(["name", "fax"], (admin, ann, _) => {
     fields = `{"name":"Ann","fax":"555"}`
     entry = scenes.new_entry(ann, fields)
-    change = scenes.draft_change(admin, [`{"op":"remove","field":"fax"}`])
+    change = scenes.draft_change(admin, [remove_field("fax")])
     trial = admin.get("{change}/trial")
     bodies: List<Text> = ["", `{}`, `{"revision":1}`, `{"revision":1,"accept_losses":"all"}`]
     for (method, pattern) in served_routes() {

@@ -2,9 +2,9 @@
 import json
 import server/scenarios { TestClient, anonymous, kill, start }
 import ./model { Fields }
+import ./sample_steps { add_field, remove_field, rename, retype }
 import ./scenes {
-  draft_change, new_editor, new_entry, publish_latest, publish_steps, refusal, revise_entry,
-  with_articles,
+  draft_change, new_entry, publish_latest, publish_steps, refusal, revise_entry, with_articles,
 }
 
 type Editor = ann | bob
@@ -72,8 +72,6 @@ fn Newsroom.shown(self, layout: Layout, edition: Int) -> Fields {
   layout.fields(edition).filter((name, _) => name != "minutes" or has_minutes)
 }
 
-fn rename(from: Str, to: Str) -> Text { `{"op":"rename","field":"` + from + `","to":"` + to + `"}` }
-
 fn Newsroom.change_model(edit self, admin: TestClient, steps: [Str], take layout: Layout) {
   publish_steps(admin, steps)
   for who in @drafts.keys() {
@@ -132,17 +130,14 @@ fn Newsroom.act(edit self, action: Action, edition: Int, admin: TestClient, edit
     }
     :retype => {
       kind = if layout.has_number { "text" } else { "integer" }
-      step = `{"op":"change_type","field":"minutes","to":"` + kind + `"}`
+      step = retype("minutes", kind)
       @change_model(admin, [step], Layout { ..layout, has_number: not layout.has_number })
     }
     :add_field => {
-      @change_model(admin, [`{"op":"add","kind":"date","field":"f` + "{edition}" + `"}`], layout)
+      @change_model(admin, [add_field("f{edition}", "date")], layout)
     }
     :replace_minutes => {
-      change = draft_change(admin, [
-        `{"op":"remove","field":"minutes"}`,
-        `{"op":"add","field":"minutes","kind":"text"}`,
-      ])
+      change = draft_change(admin, [remove_field("minutes"), add_field("minutes")])
       expect publish_latest(admin, change).status() == 200
       for _, edit draft in @drafts {
         if draft.edition < layout.minutes_since { continue }

@@ -1,9 +1,9 @@
 // Takes each option of a change of type through a trial, a publication and an older app's reads.
 import json
 import server/scenarios { TestClient, anonymous }
+import ./sample_steps { retype, tighten }
 import ./scenes {
-  draft_change, entries_with, outcomes, publish_latest, refusal, repair, resend_steps, retype,
-  with_fields,
+  draft_change, entries_with, outcomes, publish_latest, refusal, repair, resend_steps, with_fields,
 }
 
 with scenarios
@@ -153,9 +153,7 @@ test "a row is always a loss, and its result isn't converted further" {
 test "a row gives a value up, except where a live entry needs one" {
   with_fields(["minutes"], (admin, ann, _) => {
     is_required = each(true, false)
-    if is_required {
-      scenes.publish_steps(admin, [`{"op":"make_required","field":"minutes"}`])
-    }
+    if is_required { scenes.publish_steps(admin, [tighten("minutes")]) }
 
     items = entries_with(ann, "minutes", ["0"]) + [scenes.new_draft(ann, `{"minutes":"0"}`)]
     step = retype("minutes", "integer", `"values":[{"from":"0","to":null}]`)

@@ -1,13 +1,12 @@
 import tasks
 import server/scenarios { anonymous, power_loss, start }
+import ./sample_steps { add_title, minutes_to_integer, remove_field, rename }
 import ./scenes {
   draft_change, new_draft, new_editor, new_entry, publish_accepting, publish_steps, refusal,
   revise_entry, signed_in, with_articles, with_server,
 }
 
 with scenarios
-
-const add_title = `{"op":"add","field":"title","kind":"text"}`
 
 test "an administrator publishes the revision of a change that they've seen" {
   with_server(() => {
@@ -36,9 +35,8 @@ test "a change that another has overtaken needs its steps sent again" {
   })
 }
 
-const rename_title = `{"op":"rename","field":"title","to":"headline"}`
-const remove_byline = `{"op":"remove","field":"byline"}`
-const minutes_to_integer = `{"op":"change_type","field":"minutes","to":"integer"}`
+const rename_title = rename("title", "headline")
+const remove_byline = remove_field("byline")
 
 test "a draft is converted along with its entry, and stays a draft" {
   with_articles((admin, ann, _) => {

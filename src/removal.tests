@@ -2,18 +2,16 @@
 import json
 import server/scenarios { TestClient, anonymous, kill, start }
 import ./model { Fields }
+import ./sample_steps { loosen, remove_field, rename, retype, split }
 import ./scenes {
-  draft_change, new_draft, new_editor, new_entry, publish_latest, publish_steps, refusal, retype,
-  with_fields,
+  draft_change, new_draft, new_entry, publish_latest, publish_steps, refusal, with_fields,
 }
 
 with scenarios
 
-fn removal(field: Str) -> Text { `{"op":"remove","field":"` + field + `"}` }
-
 // Publishes the removal, and returns how many losses that accepted.
 fn remove(admin: TestClient, field: Str) -> Int {
-  publish_latest(admin, draft_change(admin, [removal(field)])).int_at("losses_accepted")
+  publish_latest(admin, draft_change(admin, [remove_field(field)])).int_at("losses_accepted")
 }
 
 // That version has just these entries, each at revision 1, both by id and in its list.
@@ -42,7 +40,7 @@ test "an older app reads on without an optional field, whose values are still lo
       new_entry(ann, `{"name":"Bob Ray"}`),
     ]
     draft = new_draft(ann, `{"name":"Cy","fax":"777"}`)
-    change = draft_change(admin, [removal("fax")])
+    change = draft_change(admin, [remove_field("fax")])
     expect admin.get("{change}/trial").int_at("losses") == 2
     expect refusal(admin.post("{change}/publish", `{"revision":1}`)) == "409 losses_not_accepted"
     expect_reads(1, entries, [`{"name":"Ann Lee","fax":"555"}`, `{"name":"Bob Ray"}`])
@@ -64,10 +62,7 @@ test "an older app reads on without an optional field, whose values are still lo
 test "a removed field is left out whatever it was called, and the others are converted back" {
   with_fields(["name", "fax", "born"], required: ["name"], (admin, ann, _) => {
     entry = new_entry(ann, `{"name":"Ann Lee","fax":"555","born":"1970"}`)
-    publish_steps(admin, [
-      `{"op":"rename","field":"fax","to":"telefax"}`,
-      retype("born", "integer"),
-    ])
+    publish_steps(admin, [rename("fax", "telefax"), retype("born", "integer")])
     expect remove(admin, "telefax") == 1
     expect_reads(1, [entry], [`{"name":"Ann Lee","born":"1970"}`])
     for version in [2, 3] {
@@ -79,9 +74,7 @@ test "a removed field is left out whatever it was called, and the others are con
 test "the other part of a split is shown alone" {
   with_fields(["name", "fax", "born"], required: ["name"], (admin, ann, _) => {
     entries: List<Text> = [new_entry(ann, `{"name":"Ann Lee"}`), new_entry(ann, `{"name":"Cher"}`)]
-    publish_steps(admin, [
-      `{"op":"split","field":"name","separator":" ","first":"given","second":"family"}`,
-    ])
+    publish_steps(admin, [split("name", "given", "family")])
     expect remove(admin, "family") == 1
     expect_reads(1, entries, [`{"name":"Ann"}`, `{"name":"Cher"}`])
     expect_reads(2, entries, [`{"given":"Ann"}`, `{"given":"Cher"}`])
@@ -119,7 +112,7 @@ test "an entry is available again once the value that didn't convert back is rem
 test "a version that requires the field is never given an entry without it" {
   with_fields(["name", "fax", "born"], required: ["name"], (admin, ann, _) => {
     entry = new_entry(ann, `{"name":"Ann Lee","born":"1970"}`)
-    publish_steps(admin, [`{"op":"make_optional","field":"name"}`])
+    publish_steps(admin, [loosen("name")])
     expect remove(admin, "name") == 1
     expect_unavailable(1, entry)
     expect_reads(2, [entry], [`{"born":"1970"}`])

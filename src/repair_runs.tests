@@ -1,8 +1,9 @@
 // Runs generated repairs, edits and new steps on the server, and checks where each repair lands.
 import json
 import server/scenarios { TestClient }
+import ./sample_steps { rename, retype, split }
 import ./scenes {
-  draft_change, new_draft, new_entry, outcomes, publish_latest, publish_steps, retype, rewrite,
+  draft_change, new_draft, new_entry, outcomes, publish_latest, publish_steps, rewrite,
   with_articles,
 }
 
@@ -42,15 +43,13 @@ fn Desk.name_of(self, field: Original) -> Text {
   if @is_swapped { field.other().name } else { field.name }
 }
 
-fn rename(from: Str, to: Str) -> Text { `{"op":"rename","field":"` + from + `","to":"` + to + `"}` }
-
 fn steps_for(name: Str, is_split: Bool, takes_detour: Bool) -> List<Text> {
   if takes_detour {
     return [rename(name, "spare")] + steps_for("spare", is_split, false)
   }
 
-  split = `{"op":"split","separator":"|","first":"count","second":"rest","field":"` + name + `"}`
-  [if is_split { split } else { rename(name, "count") }, retype("count", "integer")]
+  first = if is_split { split(name, "count", "rest", "|") } else { rename(name, "count") }
+  [first, retype("count", "integer")]
 }
 
 fn Desk.write(self, author: TestClient, title: Str) {

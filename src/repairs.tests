@@ -1,13 +1,15 @@
 import tasks
 import server/scenarios { Reply, TestClient, anonymous }
+import ./sample_steps {
+  add_field, minutes_to_integer, rename, require_family, retype, split_byline, tighten,
+}
 import ./scenes {
-  draft_change, new_draft, new_editor, new_entry, publish_accepting, refusal, revise_entry, rewrite,
-  with_articles, with_fields, entries_with, outcomes, publish_latest, resend_steps, retype,
+  draft_change, entries_with, new_draft, new_entry, outcomes, publish_accepting, publish_latest,
+  refusal, resend_steps, revise_entry, rewrite, with_articles, with_fields,
 }
 
 with scenarios
 
-const minutes_to_integer = `{"op":"change_type","field":"minutes","to":"integer"}`
 const vague = `{"title":"Tea","minutes":"a few"}`
 
 // Repairs the "a few" that a change's first step can't convert.
@@ -23,8 +25,7 @@ fn withdraw_repairs(editor: TestClient, change: Str, item: Str, seen: Int) -> Re
 test "a repair shows in the preview, and goes live only with its change" {
   with_articles((admin, ann, _) => {
     entry = new_entry(ann, vague)
-    change =
-      draft_change(admin, [minutes_to_integer, `{"op":"rename","field":"minutes","to":"length"}`])
+    change = draft_change(admin, [minutes_to_integer, rename("minutes", "length")])
     expect refusal(repair_minutes(ann, change, entry, `"3"`)) == "422 bad_repair"
     expect repair_minutes(ann, change, entry, "3").int_at("findings.size") == 0
     expect ann.get("{change}/preview?item={entry}").int_at("fields.length") == 3
@@ -39,10 +40,7 @@ test "a repair fills a new required field, and an older draft doesn't replace it
   with_articles((admin, ann, _) => {
     entry = new_entry(ann, `{"title":"Tea"}`)
     draft = revise_entry(ann, entry)
-    change = draft_change(admin, [
-      `{"op":"add","field":"day","kind":"date"}`,
-      `{"op":"make_required","field":"day"}`,
-    ])
+    change = draft_change(admin, [add_field("day", "date"), tighten("day")])
     body = `{"revision":1,"item_revision":1,"step":1,"item":"` + entry + `","value":`
     expect refusal(admin.post("{change}/repairs", "{body}null}")) == "422 bad_repair"
     expect admin.post("{change}/repairs", body + `"2027-03-01"}`).status() == 200
@@ -108,8 +106,8 @@ test "a repair leaves another field's equal value alone, even if an equal step m
     entry = new_entry(ann, `{"title":"Tea","minutes":"a few","byline":"a few"}`)
     change = draft_change(admin, [
       minutes_to_integer,
-      `{"op":"rename","field":"minutes","to":"length"}`,
-      `{"op":"rename","field":"byline","to":"minutes"}`,
+      rename("minutes", "length"),
+      rename("byline", "minutes"),
       minutes_to_integer,
     ])
     expect repair_minutes(ann, change, entry, "3").int_at("findings.size") == 1
@@ -142,7 +140,7 @@ test "repairs are withdrawn only by someone who has seen the latest ones" {
 test "a repair takes another's place only if its editor has seen that one" {
   with_articles((admin, ann, _) => {
     entry = new_entry(ann, vague)
-    change = draft_change(admin, [minutes_to_integer, `{"op":"make_required","field":"minutes"}`])
+    change = draft_change(admin, [minutes_to_integer, tighten("minutes")])
 
     // Ann gives the value up, or fills the gap that it leaves.
     answer = each(`"step":0,"saw":"a few","value":null}`, `"step":1,"value":5}`)
@@ -159,10 +157,7 @@ test "a repair takes another's place only if its editor has seen that one" {
 test "two editors repair different values of an entry at once, and both repairs stay" {
   with_articles((admin, ann, _) => {
     entry = new_entry(ann, `{"title":"Tea","minutes":"a few","byline":"a few"}`)
-    change = draft_change(admin, [
-      minutes_to_integer,
-      `{"op":"change_type","field":"byline","to":"integer"}`,
-    ])
+    change = draft_change(admin, [minutes_to_integer, retype("byline", "integer")])
     editors = [ann, admin]
     replies = simulate(only: [], () => tasks.map_index(2, n => {
       opening = `{"revision":1,"item_revision":1,"saw":"a few","item":"` + entry + `","step":`
@@ -182,10 +177,7 @@ test "a repair doesn't follow its step to another field that has an equal value"
     expect repair_minutes(ann, change, entry, "3").status() == 200
 
     // The byline becomes `minutes`, in this change or in one that's published first.
-    renames = [
-      `{"op":"rename","field":"minutes","to":"length"}`,
-      `{"op":"rename","field":"byline","to":"minutes"}`,
-    ]
+    renames = [rename("minutes", "length"), rename("byline", "minutes")]
     var steps: List<Str> = [minutes_to_integer]
     if each(true, false) { scenes.publish_steps(admin, renames) } else { steps = renames + steps }
     body = `{"revision":1,"steps":{"article":[` + steps.join(",") + "]}}"
@@ -199,10 +191,7 @@ test "a repair doesn't follow its step to another field that has an equal value"
 test "a repair of a name's missing part isn't added to another name" {
   with_articles((admin, ann, _) => {
     entry = new_entry(ann, `{"title":"Tea","byline":"Cher"}`)
-    change = draft_change(admin, [
-      `{"op":"split","field":"byline","separator":" ","first":"given","second":"family"}`,
-      `{"op":"make_required","field":"family"}`,
-    ])
+    change = draft_change(admin, [split_byline, require_family])
     repair = `{"revision":1,"item_revision":1,"step":1,"value":"Sarkisian","item":"` + entry + `"}`
     expect admin.post("{change}/repairs", repair).status() == 200
 
@@ -232,10 +221,7 @@ fn repair_tbc(editor: TestClient, change: Str, item: Str, seen: Int, value_json:
 test "a repair is refused if its entry has changed since its editor read it" {
   with_fields(["byline"], (admin, ann, bob) => {
     entry = new_entry(ann, `{"byline":"Cher"}`)
-    change = draft_change(admin, [
-      `{"op":"split","field":"byline","separator":" ","first":"given","second":"family"}`,
-      `{"op":"make_required","field":"family"}`,
-    ])
+    change = draft_change(admin, [split_byline, require_family])
     (trial, preview) = (ann.get("{change}/trial"), ann.get("{change}/preview?item={entry}"))
     rewrite(bob, entry, `{"byline":"Madonna"}`)
 
@@ -276,10 +262,7 @@ test "giving a value up names the draft's revision too, and a saved repair outla
 test "a repair that races an edit of its field is refused or ended, and never used" {
   with_fields(["byline"], (admin, ann, bob) => {
     entry = new_entry(ann, `{"byline":"Cher"}`)
-    change = draft_change(admin, [
-      `{"op":"split","field":"byline","separator":" ","first":"given","second":"family"}`,
-      `{"op":"make_required","field":"family"}`,
-    ])
+    change = draft_change(admin, [split_byline, require_family])
     draft = revise_entry(bob, entry)
     rewrite(bob, draft, `{"byline":"Madonna"}`)
     repair = `{"revision":1,"step":1,"item_revision":1,"value":"Sarkisian","item":"` + entry + `"}`
@@ -363,7 +346,7 @@ test "a repair answers only one of two steps that differ in their options" {
 test "options that would undo a later step's repair are refused until it's withdrawn" {
   with_fields(["minutes"], (admin, ann, _) => {
     entries = entries_with(ann, "minutes", ["TBC"])
-    required = `{"op":"make_required","field":"minutes"}`
+    required = tighten("minutes")
     given_up = retype("minutes", "integer", `"values":[{"from":"TBC","to":null}]`)
     change = draft_change(admin, [minutes_to_integer, required])
     filling = `{"revision":1,"item_revision":1,"step":1,"value":5,"item":"` + entries[0] + `"}`
@@ -372,7 +355,7 @@ test "options that would undo a later step's repair are refused until it's withd
 
     // It makes no difference if a step is added at the same time.
     zero = retype("minutes", "integer", `"values":[{"from":"TBC","to":0}]`)
-    opening = each("", `{"op":"add","field":"note","kind":"text"},`) + zero
+    opening = each("", add_field("note") + ",") + zero
     refused = resend_steps(admin, change, [opening, required])
     expect refusal(refused) == "409 repair_in_use" and refused.text_at("field") == entries[0]
     expect outcomes(ann, change, entries, "minutes") == ["loss 5"]
@@ -403,11 +386,6 @@ test "a repair that races new options is refused or kept" {
   })
 }
 
-const split_byline =
-  `{"op":"split","field":"byline","separator":" ","first":"given","second":"family"}`
-
-const require_family = `{"op":"make_required","field":"family"}`
-
 test "a publication's repair or row ends other changes' repairs that come from its field" {
   with_fields(["byline"], (admin, ann, bob) => {
     is_by_row = each(true, false)
@@ -419,7 +397,7 @@ test "a publication's repair or row ends other changes' repairs that come from i
       if is_by_row {
         retype("byline", "text", `"values":[{"from":"Cher","to":"Madonna"}]`)
       } else {
-        `{"op":"make_required","field":"byline"}`
+        tighten("byline")
       },
     ])
     if not is_by_row { scenes.repair(bob, other, entry, `"Madonna"`) }
@@ -447,9 +425,9 @@ test "a row ends the repairs of just the items and the field that it's used on" 
 
     // The row leaves the value as it was, in a field that has another name by then.
     other = draft_change(admin, [
-      `{"op":"rename","field":"minutes","to":"length"}`,
+      rename("minutes", "length"),
       retype("length", "text", `"values":[{"from":"TBC","to":"TBC"}]`),
-      `{"op":"rename","field":"length","to":"minutes"}`,
+      rename("length", "minutes"),
     ])
     expect publish_latest(admin, other).status() == 200
     expect resend_steps(admin, first, [minutes_to_integer, retype("pages", "integer")]).status()
@@ -463,7 +441,7 @@ test "a row ends the repairs of just the items and the field that it's used on" 
 test "a publication's separator or default ends no repair" {
   with_fields(["byline"], (admin, ann, _) => {
     (fields, steps) = each(
-      (`{}`, `{"op":"make_required","field":"byline","default":"Staff"}`),
+      (`{}`, tighten("byline", `"Staff"`)),
       (
         `{"byline":"Cher,"}`,
         retype("byline", "text_list", `"separator":","`) + "," + retype("byline", "text"),

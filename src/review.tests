@@ -1,10 +1,9 @@
 import json
 import server/scenarios { anonymous }
+import ./sample_steps { minutes_to_integer, remove_field }
 import ./scenes { draft_change, new_draft, new_entry, revise_entry, with_articles }
 
 with scenarios
-
-const minutes_to_integer = `{"op":"change_type","field":"minutes","to":"integer"}`
 
 test "a trial covers every entry and draft, and changes none" {
   with_articles((admin, ann, _) => {
@@ -71,8 +70,8 @@ test "a trial covers each type that has steps and no other, in the order of thei
 test "a trial lists every finding of an item, beside one that's been repaired" {
   with_articles((admin, ann, _) => {
     entry = new_entry(ann, `{"title":"Tea","byline":"Ann","minutes":"a few"}`)
-    removals = ["byline", "title"].map(name => `{"op":"remove","field":"` + name + `"}`)
-    change = draft_change(admin, [minutes_to_integer, removals[0], removals[1]])
+    change =
+      draft_change(admin, [minutes_to_integer, remove_field("byline"), remove_field("title")])
     repair =
       `{"revision":1,"item_revision":1,"step":0,"saw":"a few","value":3,"item":"` + entry + `"}`
     expect ann.post("{change}/repairs", repair).status() == 200
@@ -86,7 +85,7 @@ test "a trial lists every finding of an item, beside one that's been repaired" {
 test "a later page's fingerprint doesn't accept a loss that came to an earlier page unseen" {
   with_articles((admin, ann, _) => {
     for _ in 0..2 { _ = new_entry(ann, `{"title":"Tea","byline":"Ann"}`) }
-    change = draft_change(admin, [`{"op":"remove","field":"byline"}`])
+    change = draft_change(admin, [remove_field("byline")])
     first = admin.get("{change}/trial?limit=1")
 
     // Drafts come before entries, so this belongs on the page that has been read.
@@ -106,7 +105,7 @@ test "the last page of a trial accepts only losses that its pages showed" (edits
   with_articles((admin, ann, _) => {
     var bylines: List<Text?> = ["A", "B", "C"]
     entries = ["A", "B", "C"].map(name => new_entry(ann, `{"title":"T","byline":"` + name + `"}`))
-    change = draft_change(admin, [`{"op":"remove","field":"byline"}`])
+    change = draft_change(admin, [remove_field("byline")])
 
     var page = admin.get("{change}/trial?limit=1"), shown = copy page.body
     for at, planned in edits {

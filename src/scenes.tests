@@ -4,6 +4,7 @@ import server/scenarios { Reply, TestClient, anonymous, as_user }
 import ./main
 import ./conversion { Finding }
 import ./model { Fields }
+import ./sample_steps { add_field, tighten }
 
 pub fn with_server(scene: fn()) {
   scenarios.run(main.main, settings: ["ADMIN_NAME=root", "ADMIN_PASSWORD=root passphrase"], scene)
@@ -45,7 +46,7 @@ pub fn with_fields(
 ) {
   with_server(() => {
     admin = signed_in("root")
-    additions = names.map(name => `{"op":"add","kind":"text","field":"` + name + `"}`)
+    additions = names.map(name => add_field(name))
     publish_steps(admin, [(additions + required.map(name => tighten(name))).join(",")])
     scene(admin, new_editor(admin, "ann"), new_editor(admin, "bob"))
   })
@@ -111,18 +112,6 @@ pub fn publish_latest(admin: TestClient, change: Str) -> Reply {
 pub fn resend_steps(admin: TestClient, change: Str, steps: [Str]) -> Reply {
   opening = `{"revision":` + admin.get(change).json_at("revision")
   admin.put(change, opening + `,"steps":{"article":[` + steps.join(",") + "]}}")
-}
-
-// A change of type. `options` are its other members, as JSON.
-pub fn retype(field: Str, to: Str, options: Str = "") -> Text {
-  opening = `{"op":"change_type","field":"` + field + `","to":` + json.quote(to)
-  if options.is_empty() { "{opening}}" } else { "{opening},{options}}" }
-}
-
-// A step that makes the field required.
-pub fn tighten(field: Str, default_json: Str = "") -> Text {
-  opening = `{"op":"make_required","field":` + json.quote(field)
-  if default_json.is_empty() { "{opening}}" } else { opening + `,"default":` + "{default_json}}" }
 }
 
 // Publishes an article for each of the texts, and returns their paths.

@@ -1,7 +1,8 @@
 import server/scenarios { Reply, anonymous }
+import ./sample_steps { loosen, retype, tighten }
 import ./scenes {
   draft_change, entries_with, new_draft, publish_latest, publish_steps, refusal, repair,
-  resend_steps, retype, with_fields,
+  resend_steps, with_fields,
 }
 
 with scenarios
@@ -16,7 +17,7 @@ fn groups_in(page: Reply) -> List<Text> {
 
 test "the groups show what's left as rows are added" {
   with_fields(["minutes"], (admin, ann, _) => {
-    publish_steps(admin, [`{"op":"make_required","field":"minutes"}`])
+    publish_steps(admin, [tighten("minutes")])
     entries = entries_with(ann, "minutes", ["5 min", "TBC", "07", "TBC", "8"])
     draft = new_draft(ann, `{"minutes":"TBC"}`)
     change = draft_change(admin, [retype("minutes", "integer")])
@@ -61,7 +62,7 @@ test "the groups are only for the team, and for a step of a current change" {
       expect ann.get("{path}?{query}").status() == 400
     }
 
-    publish_steps(admin, [`{"op":"make_optional","field":"minutes"}`])
+    publish_steps(admin, [loosen("minutes")])
     expect refusal(ann.get("{path}?type=article&step=0")) == "409 outdated_change"
   })
 }
