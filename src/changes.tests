@@ -3,8 +3,8 @@ import tasks
 import server/scenarios { TestClient, anonymous, kill, start }
 import ./sample_steps { add_title, minutes_to_integer, tighten }
 import ./scenes {
-  draft_change, new_draft, new_editor, new_entry, publish_steps, refusal, rewrite, signed_in,
-  with_fields, with_server,
+  Revisions, draft_change, new_draft, new_editor, new_entry, publish_steps, refusal, resend_steps,
+  rewrite, send_repair, send_repair_at, signed_in, with_fields, with_server, withdraw_repairs,
 }
 
 with scenarios
@@ -70,24 +70,12 @@ fn abandon_at(
   sender.delete("{change}?revision={revision}&repairs_revision={repairs_revision}")
 }
 
-// Replaces the "TBC" that a change's first step can't convert.
-fn repair_tbc(editor: TestClient, change: Str, item: Str) -> scenarios.Reply {
-  body = json.object()
-    .put("revision", editor.get(change).int_at("revision"))
-    .put("item", item)
-    .put("item_revision", editor.get(item).int_at("revision"))
-    .put("step", 0)
-    .put("saw", "TBC")
-    .put("value", 5)
-  editor.post("{change}/repairs", body.finish())
-}
-
 test "a change is abandoned only by someone who has seen that it has repairs" {
   with_fields(["minutes"], (admin, ann, _) => {
     entry = new_entry(ann, `{"minutes":"TBC"}`)
     change = draft_change(admin, [minutes_to_integer])
     untouched = admin.get(change)
-    expect repair_tbc(ann, change, entry).status() == 200
+    expect send_repair(ann, change, entry, 0, `"TBC"`, "5").status() == 200
 
     for query in ["?revision=1", "?repairs_revision=1", ""] {
       expect admin.delete("{change}{query}").status() == 400
@@ -128,10 +116,9 @@ test "of a repair and an abandonment that hasn't seen it, one is refused" {
   with_fields(["minutes"], (admin, ann, _) => {
     entry = new_entry(ann, `{"minutes":"TBC"}`)
     change = draft_change(admin, [minutes_to_integer])
-    repair =
-      `{"revision":1,"item_revision":1,"step":0,"saw":"TBC","value":5,"item":"` + entry + `"}`
     replies = simulate(only: [], () => tasks.map_index(2, n => {
-      if n == 0 { abandon_at(admin, change, 1, 0) } else { ann.post("{change}/repairs", repair) }
+      if n == 0 { return abandon_at(admin, change, 1, 0) }
+      send_repair_at(ann, change, entry, 0, `"TBC"`, "5", Revisions { change: 1, item: 1 })
     }))
 
     statuses = replies.map(reply => reply.status()) + [ann.get(change).status()]
@@ -166,10 +153,12 @@ test "a change's repairs_revision rises just when one of its items' does" (actio
     for number, action in actions {
       before = changes.map(change => repairs_revisions(ann, change, items))
       match action {
-        :repair(change, item) => _ = repair_tbc(ann, changes[Int(change)], items[Int(item)])
+        :repair(change, item) => {
+          _ = send_repair(ann, changes[Int(change)], items[Int(item)], 0, `"TBC"`, "5")
+        }
         :withdraw_repairs(change, item) => {
-          query = "item={items[Int(item)]}&repairs_revision={before[Int(change)].1[Int(item)]}"
-          expect ann.delete("{changes[Int(change)]}/repairs?{query}").status() == 204
+          seen = before[Int(change)].1[Int(item)]
+          expect withdraw_repairs(ann, changes[Int(change)], items[Int(item)], seen).status() == 204
         }
         :rewrite(item, is_vague) => {
           minutes = if is_vague { "TBC" } else { "7" }
@@ -177,10 +166,7 @@ test "a change's repairs_revision rises just when one of its items' does" (actio
           rewrite(ann, items[Int(item)], fields.finish())
         }
         :resend_steps(which) => {
-          change = changes[Int(which)]
-          opening = `{"revision":` + ann.get(change).json_at("revision")
-          steps = opening + `,"steps":{"article":[` + minutes_to_integer + "]}}"
-          expect admin.put(change, steps).status() == 200
+          expect resend_steps(admin, changes[Int(which)], [minutes_to_integer]).status() == 200
         }
         :crash => {
           kill()

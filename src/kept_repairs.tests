@@ -3,8 +3,8 @@ import tasks
 import server/scenarios { TestClient }
 import ./sample_steps { retype, split, tighten }
 import ./scenes {
-  draft_change, entries_with, has_fields, new_entry, outcomes, publish_latest, refusal, repair,
-  resend_steps, send_repair, with_fields,
+  Revisions, draft_change, entries_with, has_fields, new_entry, outcomes, publish_latest, refusal,
+  repair, resend_steps, send_repair, send_repair_at, with_fields,
 }
 
 with scenarios
@@ -219,8 +219,9 @@ test "of two editors who replace a repair at once, one is refused" {
     change = draft_change(admin, [retype("n", "integer")])
     repair(admin, change, entry, "9")
     editors = [ann, bob]
+    named = Revisions { change: 1, item: 1, repairs: 1 }
     replies = simulate(only: [], () => tasks.map_index(2, n => {
-      send_repair(editors[n], change, entry, 0, `"TBC"`, "{n}", seen: 1)
+      send_repair_at(editors[n], change, entry, 0, `"TBC"`, "{n}", named)
     }))
 
     first = if replies[0].status() == 200 { 0 } else { 1 }
@@ -236,10 +237,10 @@ test "only its author replaces a repair that gave a draft a value" {
     repair(ann, change, draft, "1790")
 
     // The 403 comes before any revision is looked at.
-    late = `{"revision":1,"item_revision":0,"step":1,"value":null,"saw":` + saw + `,"item":"`
+    late = Revisions { change: 1, item: 0 }
     for other in [admin, bob] {
       expect refusal(send_repair(other, change, draft, 1, saw, "null", seen: 1)) == "403 not_author"
-      expect refusal(other.post("{change}/repairs", late + draft + `"}`)) == "403 not_author"
+      expect refusal(send_repair_at(other, change, draft, 1, saw, "null", late)) == "403 not_author"
     }
 
     expect send_repair(ann, change, draft, 1, saw, "1970", seen: 1).int_at("fields.n") == 1970

@@ -5,7 +5,7 @@ import server/scenarios { TestClient }
 import ./conversion { Finding }
 import ./model { Fields }
 import ./sample_steps { add_field, loosen, rename, retype, tighten }
-import ./scenes { draft_change, new_draft, new_entry, resend_steps, send_repair }
+import ./scenes { draft_change, new_draft, new_entry, resend_steps, send_repair, withdraw_repairs }
 
 // Each field has one step. `saw` is what that meets, as JSON.
 table Slot | saw: Str {
@@ -200,8 +200,7 @@ fn Record.act(edit self, action: Action, number: Int, admin: TestClient, ann: Te
       @repair(if sender is :admin { admin } else { ann }, sender, slot, value, seen)
     }
     :withdraw => {
-      query = "item={@item}&repairs_revision={@repairs_revision}"
-      expect ann.delete("{@change}/repairs?{query}").status() == 204
+      expect withdraw_repairs(ann, @change, @item, @repairs_revision).status() == 204
       for edit line in @lines { line.said = none }
       @repairs_revision += 1
     }

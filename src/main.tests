@@ -4,7 +4,7 @@ import server/request_search
 import server/scenarios { anonymous, fill_in_path, served_routes }
 import server/two_worlds
 import ./sample_steps { minutes_to_integer, remove_field }
-import ./scenes
+import ./scenes { Revisions, a_few, vague }
 
 test "a new server has the empty model" with scenarios {
   scenes.with_server(() => {
@@ -27,9 +27,7 @@ fn set_up_editor(name: Str) -> Customer {
   )
 
   change = scenes.draft_change(admin, [minutes_to_integer])
-  repair =
-    `{"revision":1,"item_revision":1,"step":0,"saw":"a few","value":3,"item":"` + entry + `"}`
-  _ = editor.post("{change}/repairs", repair)
+  _ = scenes.send_repair_at(editor, change, entry, 0, a_few, "3", Revisions { change: 1, item: 1 })
   _ = editor.get("{change}/preview?item={entry}")
   _ = editor.get("{change}/values?type=article&step=0")
   other = scenes.draft_change(admin, [remove_field("byline")])
@@ -77,7 +75,7 @@ test "a stranger can't tell that there's a draft, a change or a repair" with sce
   secret = each("draft", "revision", "change", "repair")
   two_worlds.run(start_server, worlds => {
     (admin, ann) = (scenes.signed_in("root"), scenes.signed_in("ann"))
-    entry = scenes.new_entry(ann, `{"title":"Tea","minutes":"a few"}`)
+    entry = scenes.new_entry(ann, vague)
     change = scenes.draft_change(admin, [minutes_to_integer])
     (path, body) = match secret {
       "draft" =>
@@ -86,7 +84,7 @@ test "a stranger can't tell that there's a draft, a change or a repair" with sce
       "change" => ("/changes", `{"steps":{"event":[{"op":"add","field":"day","kind":"date"}]}}`)
       else => (
         "{change}/repairs",
-        `{"revision":1,"item_revision":1,"step":0,"saw":"a few","value":3,"item":"` + entry + `"}`,
+        scenes.repair_body(entry, 0, a_few, "3", Revisions { change: 1, item: 1 }),
       )
     }
 

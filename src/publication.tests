@@ -3,7 +3,7 @@ import server/scenarios { anonymous, power_loss, start }
 import ./sample_steps { add_title, minutes_to_integer, remove_field, rename }
 import ./scenes {
   draft_change, new_draft, new_editor, new_entry, publish_accepting, publish_steps, refusal,
-  revise_entry, signed_in, with_articles, with_server,
+  revise_entry, signed_in, vague, with_articles, with_server,
 }
 
 with scenarios
@@ -57,10 +57,9 @@ test "content that came after the trial still has to convert" {
   with_articles((admin, ann, _) => {
     change = draft_change(admin, [minutes_to_integer])
     expect admin.get("{change}/trial").int_at("repairs_needed") == 0
-    fields = `{"title":"Tea","minutes":"a few"}`
-    item = if each(true, false) { new_entry(ann, fields) } else { new_draft(ann, fields) }
+    item = if each(true, false) { new_entry(ann, vague) } else { new_draft(ann, vague) }
     expect refusal(admin.post("{change}/publish", `{"revision":1}`)) == "409 repairs_needed"
-    expect ann.get(item).json_at("fields") == fields and ann.get(item).int_at("model_version") == 1
+    expect ann.get(item).json_at("fields") == vague and ann.get(item).int_at("model_version") == 1
   })
 }
 

@@ -3,7 +3,7 @@ import json
 import server/scenarios { TestClient }
 import ./sample_steps { rename, retype, split }
 import ./scenes {
-  draft_change, new_draft, new_entry, outcomes, publish_latest, publish_steps, rewrite,
+  draft_change, new_draft, new_entry, outcomes, publish_latest, publish_steps, rewrite, send_repair,
   with_articles,
 }
 
@@ -73,14 +73,8 @@ fn Desk.count(self) -> Int? { @repairs.get(@aimed_at) }
 fn Desk.act(edit self, action: Action, number: Int, admin: TestClient, ann: TestClient) {
   match action {
     :repair => if @count() is none and not @is_outdated {
-      body = json.object()
-        .put("revision", @revision)
-        .put("item", @item)
-        .put("item_revision", ann.get(@item).int_at("revision"))
-        .put("step", @steps.size - 1)
-        .put("saw", @texts[Int(@aimed_at)])
-        .put("value", number)
-      expect ann.post("{@change}/repairs", body.finish()).status() == 200
+      saw = json.quote(@texts[Int(@aimed_at)])
+      expect send_repair(ann, @change, @item, @steps.size - 1, saw, "{number}").status() == 200
       @repairs[@aimed_at] = number
     }
     :aim_at(field, takes_detour) => {

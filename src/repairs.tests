@@ -4,30 +4,19 @@ import ./sample_steps {
   add_field, minutes_to_integer, rename, require_family, retype, split_byline, tighten,
 }
 import ./scenes {
-  draft_change, entries_with, new_draft, new_entry, outcomes, publish_accepting, publish_latest,
-  refusal, resend_steps, revise_entry, rewrite, with_articles, with_fields,
+  Revisions, a_few, draft_change, entries_with, new_draft, new_entry, outcomes, publish_accepting,
+  publish_latest, refusal, repair, resend_steps, revise_entry, rewrite, send_repair, send_repair_at,
+  vague, with_articles, with_fields, withdraw_repairs,
 }
 
 with scenarios
-
-const vague = `{"title":"Tea","minutes":"a few"}`
-
-// Repairs the "a few" that a change's first step can't convert.
-fn repair_minutes(editor: TestClient, change: Str, item: Str, value_json: Str) -> Reply {
-  opening = `{"revision":1,"item_revision":1,"step":0,"saw":"a few","item":"` + item
-  editor.post("{change}/repairs", opening + `","value":` + "{value_json}}")
-}
-
-fn withdraw_repairs(editor: TestClient, change: Str, item: Str, seen: Int) -> Reply {
-  editor.delete("{change}/repairs?item={item}&repairs_revision={seen}")
-}
 
 test "a repair shows in the preview, and goes live only with its change" {
   with_articles((admin, ann, _) => {
     entry = new_entry(ann, vague)
     change = draft_change(admin, [minutes_to_integer, rename("minutes", "length")])
-    expect refusal(repair_minutes(ann, change, entry, `"3"`)) == "422 bad_repair"
-    expect repair_minutes(ann, change, entry, "3").int_at("findings.size") == 0
+    expect refusal(send_repair(ann, change, entry, 0, a_few, `"3"`)) == "422 bad_repair"
+    expect send_repair(ann, change, entry, 0, a_few, "3").int_at("findings.size") == 0
     expect ann.get("{change}/preview?item={entry}").int_at("fields.length") == 3
     expect anonymous().get(entry).json_at("fields") == vague
 
@@ -41,9 +30,8 @@ test "a repair fills a new required field, and an older draft doesn't replace it
     entry = new_entry(ann, `{"title":"Tea"}`)
     draft = revise_entry(ann, entry)
     change = draft_change(admin, [add_field("day", "date"), tighten("day")])
-    body = `{"revision":1,"item_revision":1,"step":1,"item":"` + entry + `","value":`
-    expect refusal(admin.post("{change}/repairs", "{body}null}")) == "422 bad_repair"
-    expect admin.post("{change}/repairs", body + `"2027-03-01"}`).status() == 200
+    expect refusal(send_repair(admin, change, entry, 1, "", "null")) == "422 bad_repair"
+    expect send_repair(admin, change, entry, 1, "", `"2027-03-01"`).status() == 200
     expect admin.post("{change}/publish", `{"revision":1}`).status() == 200
     expect anonymous().get(entry).text_at("fields.day") == "2027-03-01"
 
@@ -58,7 +46,7 @@ test "a repair doesn't overwrite what the author wrote after it" {
   with_articles((admin, ann, _) => {
     draft = new_draft(ann, vague)
     change = draft_change(admin, [minutes_to_integer])
-    expect repair_minutes(ann, change, draft, "3").status() == 200
+    expect send_repair(ann, change, draft, 0, a_few, "3").status() == 200
     (typed, expected) = each(("a few", 3), ("12", 12))
     edits = `{"revision":1,"model_version":1,"fields":{"title":"Milk","minutes":"` + typed + `"}}`
     expect ann.put(draft, edits).status() == 200
@@ -72,9 +60,10 @@ test "others can't repair a draft, but an administrator can have its value set a
   with_articles((admin, ann, bob) => {
     draft = new_draft(ann, vague)
     change = draft_change(admin, [minutes_to_integer])
-    expect refusal(repair_minutes(bob, change, draft, each("3", "null"))) == "403 not_author"
-    expect refusal(repair_minutes(admin, change, draft, "3")) == "403 not_author"
-    expect repair_minutes(admin, change, draft, "null").text_at("findings.0.trouble") == "loss"
+    expect refusal(send_repair(bob, change, draft, 0, a_few, each("3", "null"))) == "403 not_author"
+    expect refusal(send_repair(admin, change, draft, 0, a_few, "3")) == "403 not_author"
+    expect send_repair(admin, change, draft, 0, a_few, "null").text_at("findings.0.trouble")
+      == "loss"
     expect refusal(withdraw_repairs(bob, change, draft, 1)) == "403 not_author"
 
     expect refusal(admin.post("{change}/publish", `{"revision":1}`)) == "409 losses_not_accepted"
@@ -88,16 +77,16 @@ test "of two repairs of one value, the second is refused, and the first can be w
     entry = new_entry(ann, vague)
     change = draft_change(admin, [minutes_to_integer])
     editors = [ann, admin]
-    replies = simulate(
-      only: [],
-      () => tasks.map_index(2, n => repair_minutes(editors[n], change, entry, "{n}")),
-    )
+    named = Revisions { change: 1, item: 1 }
+    replies = simulate(only: [], () => tasks.map_index(2, n => {
+      send_repair_at(editors[n], change, entry, 0, a_few, "{n}", named)
+    }))
 
     first = if replies[0].status() == 200 { 0 } else { 1 }
     expect refusal(replies[1 - first]) == "409 stale_revision"
     expect ann.get("{change}/preview?item={entry}").int_at("fields.minutes") == first
     expect withdraw_repairs(ann, change, entry, 1).status() == 204
-    expect repair_minutes(ann, change, entry, "9").int_at("fields.minutes") == 9
+    expect send_repair_at(ann, change, entry, 0, a_few, "9", named).int_at("fields.minutes") == 9
   })
 }
 
@@ -110,12 +99,10 @@ test "a repair leaves another field's equal value alone, even if an equal step m
       rename("byline", "minutes"),
       minutes_to_integer,
     ])
-    expect repair_minutes(ann, change, entry, "3").int_at("findings.size") == 1
+    expect send_repair(ann, change, entry, 0, a_few, "3").int_at("findings.size") == 1
     expect refusal(admin.post("{change}/publish", `{"revision":1}`)) == "409 repairs_needed"
 
-    second =
-      `{"revision":1,"item_revision":1,"step":3,"saw":"a few","value":4,"item":"` + entry + `"}`
-    expect ann.post("{change}/repairs", second).status() == 200
+    expect send_repair(ann, change, entry, 3, a_few, "4").status() == 200
     expect admin.post("{change}/publish", `{"revision":1}`).status() == 200
     expect ann.get(entry).json_at("fields") == `{"title":"Tea","length":3,"minutes":4}`
   })
@@ -125,9 +112,10 @@ test "repairs are withdrawn only by someone who has seen the latest ones" {
   with_articles((admin, ann, _) => {
     entry = new_entry(ann, vague)
     change = draft_change(admin, [minutes_to_integer])
-    seen = repair_minutes(ann, change, entry, "3").int_at("repairs_revision")
+    named = Revisions { change: 1, item: 1 }
+    seen = send_repair_at(ann, change, entry, 0, a_few, "3", named).int_at("repairs_revision")
     expect withdraw_repairs(admin, change, entry, seen).status() == 204
-    expect repair_minutes(admin, change, entry, "4").status() == 200
+    expect send_repair_at(admin, change, entry, 0, a_few, "4", named).status() == 200
 
     expect refusal(withdraw_repairs(ann, change, entry, seen)) == "409 stale_revision"
     expect ann.delete("{change}/repairs?item={entry}").status() == 400
@@ -143,14 +131,16 @@ test "a repair takes another's place only if its editor has seen that one" {
     change = draft_change(admin, [minutes_to_integer, tighten("minutes")])
 
     // Ann gives the value up, or fills the gap that it leaves.
-    answer = each(`"step":0,"saw":"a few","value":null}`, `"step":1,"value":5}`)
-    opening = `{"revision":1,"item_revision":1,"item":"` + entry + `",`
-    hers = ann.post("{change}/repairs", opening + answer)
-    expect refusal(repair_minutes(admin, change, entry, "3")) == "409 stale_revision"
+    (step, saw, value) = each((0, a_few, "null"), (1, "", "5"))
+    unaware = Revisions { change: 1, item: 1 }
+    hers = send_repair_at(ann, change, entry, step, saw, value, unaware)
+    expect refusal(send_repair_at(admin, change, entry, 0, a_few, "3", unaware))
+      == "409 stale_revision"
     expect ann.get("{change}/preview?item={entry}").body == hers.body
 
-    knowing = opening + `"repairs_revision":1,"step":0,"saw":"a few","value":3}`
-    expect admin.post("{change}/repairs", knowing).int_at("fields.minutes") == 3
+    knowing = Revisions { ..unaware, repairs: 1 }
+    expect send_repair_at(admin, change, entry, 0, a_few, "3", knowing).int_at("fields.minutes")
+      == 3
   })
 }
 
@@ -160,8 +150,7 @@ test "two editors repair different values of an entry at once, and both repairs 
     change = draft_change(admin, [minutes_to_integer, retype("byline", "integer")])
     editors = [ann, admin]
     replies = simulate(only: [], () => tasks.map_index(2, n => {
-      opening = `{"revision":1,"item_revision":1,"saw":"a few","item":"` + entry + `","step":`
-      editors[n].post("{change}/repairs", "{opening}{n}" + `,"value":` + "{n}}")
+      send_repair_at(editors[n], change, entry, n, a_few, "{n}", Revisions { change: 1, item: 1 })
     }))
 
     expect replies.all(reply => reply.status() == 200)
@@ -174,14 +163,13 @@ test "a repair doesn't follow its step to another field that has an equal value"
   with_articles((admin, ann, _) => {
     entry = new_entry(ann, `{"title":"Tea","minutes":"a few","byline":"a few"}`)
     change = draft_change(admin, [minutes_to_integer])
-    expect repair_minutes(ann, change, entry, "3").status() == 200
+    expect send_repair(ann, change, entry, 0, a_few, "3").status() == 200
 
     // The byline becomes `minutes`, in this change or in one that's published first.
     renames = [rename("minutes", "length"), rename("byline", "minutes")]
     var steps: List<Str> = [minutes_to_integer]
     if each(true, false) { scenes.publish_steps(admin, renames) } else { steps = renames + steps }
-    body = `{"revision":1,"steps":{"article":[` + steps.join(",") + "]}}"
-    expect admin.put(change, body).status() == 200
+    expect resend_steps(admin, change, steps).status() == 200
 
     expect admin.get("{change}/trial").int_at("repairs_needed") == 1
     expect refusal(admin.post("{change}/publish", `{"revision":2}`)) == "409 repairs_needed"
@@ -192,8 +180,7 @@ test "a repair of a name's missing part isn't added to another name" {
   with_articles((admin, ann, _) => {
     entry = new_entry(ann, `{"title":"Tea","byline":"Cher"}`)
     change = draft_change(admin, [split_byline, require_family])
-    repair = `{"revision":1,"item_revision":1,"step":1,"value":"Sarkisian","item":"` + entry + `"}`
-    expect admin.post("{change}/repairs", repair).status() == 200
+    expect send_repair(admin, change, entry, 1, "", `"Sarkisian"`).status() == 200
 
     rewrite(ann, entry, `{"title":"Tea","byline":"Madonna"}`)
     expect admin.get("{change}/trial").int_at("repairs_needed") == 1
@@ -204,18 +191,12 @@ test "a repair that has lapsed doesn't replace an equal value that's written lat
   with_articles((admin, ann, _) => {
     item = if each(true, false) { new_entry(ann, vague) } else { new_draft(ann, vague) }
     change = draft_change(admin, [minutes_to_integer])
-    expect repair_minutes(ann, change, item, "3").status() == 200
+    expect send_repair(ann, change, item, 0, a_few, "3").status() == 200
 
     rewrite(ann, item, `{"title":"Tea","minutes":"12"}`)
     rewrite(ann, item, vague)
     expect admin.get("{change}/trial").int_at("repairs_needed") == 1
   })
-}
-
-// Replaces the "TBC" that a change's first step can't convert.
-fn repair_tbc(editor: TestClient, change: Str, item: Str, seen: Int, value_json: Str) -> Reply {
-  body = `{"revision":1,"step":0,"saw":"TBC","item":"` + item + `","item_revision":` + "{seen}"
-  editor.post("{change}/repairs", body + `,"value":` + "{value_json}}")
 }
 
 test "a repair is refused if its entry has changed since its editor read it" {
@@ -225,15 +206,17 @@ test "a repair is refused if its entry has changed since its editor read it" {
     (trial, preview) = (ann.get("{change}/trial"), ann.get("{change}/preview?item={entry}"))
     rewrite(bob, entry, `{"byline":"Madonna"}`)
 
-    opening = `{"revision":1,"step":1,"item":"` + entry + `",`
-    expect ann.post("{change}/repairs", opening + `"value":"Sarkisian"}`).status() == 400
+    unnamed = `{"revision":1,"step":1,"value":"Sarkisian","item":"` + entry + `"}`
+    expect ann.post("{change}/repairs", unnamed).status() == 400
     expect trial.int_at("items.0.item_revision") == 1 and preview.int_at("item_revision") == 1
-    late = ann.post("{change}/repairs", opening + `"item_revision":1,"value":"Sarkisian"}`)
+    late =
+      send_repair_at(ann, change, entry, 1, "", `"Sarkisian"`, Revisions { change: 1, item: 1 })
     expect refusal(late) == "409 stale_revision"
 
     again = ann.get("{change}/trial")
     expect again.int_at("repairs_needed") == 1 and again.int_at("items.0.item_revision") == 2
-    informed = ann.post("{change}/repairs", opening + `"item_revision":2,"value":"Ciccone"}`)
+    informed =
+      send_repair_at(ann, change, entry, 1, "", `"Ciccone"`, Revisions { change: 1, item: 2 })
     expect informed.status() == 200
     expect admin.post("{change}/publish", `{"revision":1}`).status() == 200
     expect ann.get(entry).json_at("fields") == `{"given":"Madonna","family":"Ciccone"}`
@@ -245,13 +228,18 @@ test "giving a value up names the draft's revision too, and a saved repair outla
     draft = new_draft(ann, `{"title":"A","minutes":"TBC"}`)
     change = draft_change(admin, [minutes_to_integer])
     rewrite(ann, draft, `{"title":"B","minutes":"TBC"}`)
-    expect refusal(repair_tbc(admin, change, draft, each(1, 3), "null")) == "409 stale_revision"
+    stale = Revisions { change: 1, item: each(1, 3) }
+    expect refusal(send_repair_at(admin, change, draft, 0, `"TBC"`, "null", stale))
+      == "409 stale_revision"
     for seen in 1..=2 {
-      expect refusal(repair_tbc(bob, change, draft, seen, "null")) == "403 not_author"
+      named = Revisions { change: 1, item: seen }
+      expect refusal(send_repair_at(bob, change, draft, 0, `"TBC"`, "null", named))
+        == "403 not_author"
     }
 
     expect ann.get("{change}/trial").int_at("items.0.item_revision") == 2
-    expect repair_tbc(ann, change, draft, 2, "5").int_at("item_revision") == 2
+    latest = Revisions { change: 1, item: 2 }
+    expect send_repair_at(ann, change, draft, 0, `"TBC"`, "5", latest).int_at("item_revision") == 2
     rewrite(ann, draft, `{"title":"C","minutes":"TBC"}`)
     preview = ann.get("{change}/preview?item={draft}")
     expect preview.json_at("fields") == `{"title":"C","minutes":5}`
@@ -265,10 +253,9 @@ test "a repair that races an edit of its field is refused or ended, and never us
     change = draft_change(admin, [split_byline, require_family])
     draft = revise_entry(bob, entry)
     rewrite(bob, draft, `{"byline":"Madonna"}`)
-    repair = `{"revision":1,"step":1,"item_revision":1,"value":"Sarkisian","item":"` + entry + `"}`
     replies = simulate(only: [], () => tasks.map_index(2, n => {
       if n == 0 { return bob.post("{draft}/publish", `{"revision":2}`) }
-      ann.post("{change}/repairs", repair)
+      send_repair_at(ann, change, entry, 1, "", `"Sarkisian"`, Revisions { change: 1, item: 1 })
     }))
 
     expect replies[0].status() == 200
@@ -282,7 +269,7 @@ test "a repair that's ended by an edit leaves the preview, and its change shows 
     fields = `{"minutes":"TBC"}`
     item = if each(true, false) { new_entry(ann, fields) } else { new_draft(ann, fields) }
     change = draft_change(admin, [minutes_to_integer])
-    expect repair_tbc(ann, change, item, 1, "5").status() == 200
+    expect send_repair(ann, change, item, 0, `"TBC"`, "5").status() == 200
     repaired = ann.get(change).int_at("repairs_revision")
 
     rewrite(ann, item, `{"minutes":"7"}`)
@@ -297,7 +284,7 @@ test "a repair beats the options that its step is given later" {
   with_fields(["on"], (admin, ann, _) => {
     entries = entries_with(ann, "on", ["01/05/2026", "01/05/2026"])
     change = draft_change(admin, [retype("on", "date")])
-    scenes.repair(ann, change, entries[0], `"2026-01-05"`)
+    repair(ann, change, entries[0], `"2026-01-05"`)
     (rows, losses, second) = each(
       ("", 0, "2026-05-01"),
       (`,"values":[{"from":"01/05/2026","to":"2026-12-31"}]`, 1, "2026-12-31"),
@@ -324,8 +311,8 @@ test "a repair of a row's loss outlasts the row, though the value now converts e
   with_fields(["minutes"], (admin, ann, _) => {
     entries = entries_with(ann, "minutes", ["8", "8", "8"])
     change = draft_change(admin, [retype("minutes", "integer", `"values":[{"from":"8","to":80}]`)])
-    scenes.repair(ann, change, entries[0], "9")
-    scenes.repair(ann, change, entries[1], "null")
+    repair(ann, change, entries[0], "9")
+    repair(ann, change, entries[1], "null")
     expect resend_steps(admin, change, [minutes_to_integer]).status() == 200
     expect outcomes(ann, change, entries, "minutes") == ["9", "loss", "8"]
   })
@@ -338,7 +325,7 @@ test "a repair answers only one of two steps that differ in their options" {
       retype("section", "text", `"values":[{"from":"x","to":"y"}]`),
       retype("section", "text", `"values":[{"from":"a","to":"b"},{"from":"c","to":"d"}]`),
     ])
-    scenes.repair(ann, change, entries[0], `"c"`)
+    repair(ann, change, entries[0], `"c"`)
     expect outcomes(ann, change, entries, "section") == [`"c"`]
   })
 }
@@ -349,8 +336,7 @@ test "options that would undo a later step's repair are refused until it's withd
     required = tighten("minutes")
     given_up = retype("minutes", "integer", `"values":[{"from":"TBC","to":null}]`)
     change = draft_change(admin, [minutes_to_integer, required])
-    filling = `{"revision":1,"item_revision":1,"step":1,"value":5,"item":"` + entries[0] + `"}`
-    expect ann.post("{change}/repairs", filling).status() == 200
+    expect send_repair(ann, change, entries[0], 1, "", "5").status() == 200
     expect resend_steps(admin, change, [given_up, required]).status() == 200
 
     // It makes no difference if a step is added at the same time.
@@ -376,7 +362,7 @@ test "a repair that races new options is refused or kept" {
         return admin.put(change, `{"revision":1,"steps":{"article":[` + zero + "]}}")
       }
 
-      repair_tbc(ann, change, entries[0], 1, "5")
+      send_repair_at(ann, change, entries[0], 0, `"TBC"`, "5", Revisions { change: 1, item: 1 })
     }))
 
     expect replies[0].status() == 200
@@ -391,7 +377,7 @@ test "a publication's repair or row ends other changes' repairs that come from i
     is_by_row = each(true, false)
     entry = new_entry(ann, if is_by_row { `{"byline":"Cher"}` } else { `{}` })
     first = draft_change(admin, [split_byline, require_family])
-    scenes.repair(ann, first, entry, `"Sarkisian"`)
+    repair(ann, first, entry, `"Sarkisian"`)
 
     other = draft_change(admin, [
       if is_by_row {
@@ -400,7 +386,7 @@ test "a publication's repair or row ends other changes' repairs that come from i
         tighten("byline")
       },
     ])
-    if not is_by_row { scenes.repair(bob, other, entry, `"Madonna"`) }
+    if not is_by_row { repair(bob, other, entry, `"Madonna"`) }
     expect publish_latest(admin, other).status() == 200
     expect ann.get(first).int_at("repairs_revision") == 2
 
@@ -420,7 +406,7 @@ test "a row ends the repairs of just the items and the field that it's used on" 
     ]
     first = draft_change(admin, [minutes_to_integer, retype("pages", "integer")])
     for item in items {
-      for value in ["5", "6"] { scenes.repair(ann, first, item, value) }
+      for value in ["5", "6"] { repair(ann, first, item, value) }
     }
 
     // The row leaves the value as it was, in a field that has another name by then.
@@ -449,7 +435,7 @@ test "a publication's separator or default ends no repair" {
     )
     entry = new_entry(ann, fields)
     first = draft_change(admin, [split_byline, require_family])
-    scenes.repair(ann, first, entry, `"Sarkisian"`)
+    repair(ann, first, entry, `"Sarkisian"`)
     expect publish_latest(admin, draft_change(admin, [steps])).status() == 200
     expect ann.get(first).int_at("repairs_revision") == 1
   })
@@ -462,10 +448,9 @@ test "a repair that races another change's row is refused or ended, and never us
     row = retype("byline", "text", `"values":[{"from":"Cher","to":"Madonna"}]`)
     other = draft_change(admin, [row])
     trial = admin.get("{other}/trial")
-    repair = `{"revision":1,"step":1,"item_revision":1,"value":"Sarkisian","item":"` + entry + `"}`
     replies = simulate(only: [], () => tasks.map_index(2, n => {
       if n == 0 { return publish_accepting(admin, other, trial) }
-      ann.post("{first}/repairs", repair)
+      send_repair_at(ann, first, entry, 1, "", `"Sarkisian"`, Revisions { change: 1, item: 1 })
     }))
 
     expect replies[0].status() == 200

@@ -1,7 +1,9 @@
 import json
 import server/scenarios { anonymous }
 import ./sample_steps { minutes_to_integer, remove_field }
-import ./scenes { draft_change, new_draft, new_entry, revise_entry, with_articles }
+import ./scenes {
+  a_few, draft_change, new_draft, new_entry, revise_entry, send_repair, vague, with_articles,
+}
 
 with scenarios
 
@@ -28,8 +30,7 @@ test "a trial covers every entry and draft, and changes none" {
 
 test "a trial's pages list each troubled item once" {
   with_articles((admin, ann, _) => {
-    fields = `{"title":"Tea","minutes":"a few"}`
-    troubled = [new_entry(ann, fields), new_draft(ann, fields), new_entry(ann, fields)]
+    troubled = [new_entry(ann, vague), new_draft(ann, vague), new_entry(ann, vague)]
     change = draft_change(admin, [minutes_to_integer])
 
     var from = ""
@@ -72,9 +73,7 @@ test "a trial lists every finding of an item, beside one that's been repaired" {
     entry = new_entry(ann, `{"title":"Tea","byline":"Ann","minutes":"a few"}`)
     change =
       draft_change(admin, [minutes_to_integer, remove_field("byline"), remove_field("title")])
-    repair =
-      `{"revision":1,"item_revision":1,"step":0,"saw":"a few","value":3,"item":"` + entry + `"}`
-    expect ann.post("{change}/repairs", repair).status() == 200
+    expect send_repair(ann, change, entry, 0, a_few, "3").status() == 200
 
     tried = admin.get("{change}/trial")
     expect tried.int_at("losses") == 2 and tried.int_at("items.0.findings.size") == 2

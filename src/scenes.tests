@@ -66,6 +66,10 @@ pub fn new_draft(author: TestClient, fields: Str) -> Text {
   "/drafts/{reply.text_at("id")}"
 }
 
+// An article whose minutes can't become an integer, and the value that a repair of it names.
+pub const vague = `{"title":"Tea","minutes":"a few"}`
+pub const a_few = `"a few"`
+
 // Publishes a new article, and returns its path.
 pub fn new_entry(author: TestClient, fields: Str) -> Text {
   reply = author.post("{new_draft(author, fields)}/publish", `{"revision":1}`)
@@ -151,15 +155,50 @@ pub fn send_repair(
   value_json: Str,
   seen: Int? = none,
 ) -> Reply {
+  latest = Revisions {
+    change: editor.get(change).int_at("revision"),
+    item: editor.get(item).int_at("revision"),
+    repairs: seen,
+  }
+
+  send_repair_at(editor, change, item, step, saw_json, value_json, latest)
+}
+
+// A repair's `revision`, `item_revision` and `repairs_revision`.
+pub data Revisions { change: Int, item: Int, repairs: Int? = none }
+
+// Looks nothing up, so it's the one for a test of a race or of a stale revision.
+pub fn send_repair_at(
+  editor: TestClient,
+  change: Str,
+  item: Str,
+  step: Int,
+  saw_json: Str,
+  value_json: Str,
+  named: Revisions,
+) -> Reply {
+  editor.post("{change}/repairs", repair_body(item, step, saw_json, value_json, named))
+}
+
+// `saw` is left out if `saw_json` is empty.
+pub fn repair_body(item: Str, step: Int, saw_json: Str, value_json: Str, named: Revisions) -> Text {
   var body = json.object()
-    .put("revision", editor.get(change).int_at("revision"))
+    .put("revision", named.change)
     .put("item", item)
-    .put("item_revision", editor.get(item).int_at("revision"))
+    .put("item_revision", named.item)
     .put("step", step)
-    .put("saw", json.decode<json.RawJson>(saw_json))
-    .put("value", json.decode<json.RawJson>(value_json))
-  if seen is some(revision) { body = body.put("repairs_revision", revision) }
-  editor.post("{change}/repairs", body.finish())
+    .put("value", raw(value_json))
+  if not saw_json.is_empty() { body = body.put("saw", raw(saw_json)) }
+  if named.repairs is some(revision) { body = body.put("repairs_revision", revision) }
+  body.finish()
+}
+
+fn raw(text: Str) -> json.RawJson {
+  json.try_decode<json.RawJson>(text) else panic("it's not JSON")
+}
+
+pub fn withdraw_repairs(editor: TestClient, change: Str, item: Str, seen: Int) -> Reply {
+  editor.delete("{change}/repairs?item={item}&repairs_revision={seen}")
 }
 
 // Whether a preview, an entry or a draft has just these fields, in any order.
