@@ -1,10 +1,11 @@
+// Sending, replacing and withdrawing repairs: who may, and which revisions they have to name.
 import tasks
-import server/scenarios { Reply, TestClient, anonymous }
+import server/scenarios { anonymous }
 import ./sample_steps {
   add_field, minutes_to_integer, rename, require_family, retype, split_byline, tighten,
 }
 import ./scenes {
-  Revisions, a_few, draft_change, entries_with, new_draft, new_entry, outcomes, publish_accepting,
+  Revisions, a_few, draft_change, has_fields, new_draft, new_entry, outcomes, publish_accepting,
   publish_latest, refusal, repair, resend_steps, revise_entry, rewrite, send_repair, send_repair_at,
   vague, with_articles, with_fields, withdraw_repairs,
 }
@@ -42,20 +43,6 @@ test "a repair fills a new required field, and an older draft doesn't replace it
   })
 }
 
-test "a repair doesn't overwrite what the author wrote after it" {
-  with_articles((admin, ann, _) => {
-    draft = new_draft(ann, vague)
-    change = draft_change(admin, [minutes_to_integer])
-    expect send_repair(ann, change, draft, 0, a_few, "3").status() == 200
-    (typed, expected) = each(("a few", 3), ("12", 12))
-    edits = `{"revision":1,"model_version":1,"fields":{"title":"Milk","minutes":"` + typed + `"}}`
-    expect ann.put(draft, edits).status() == 200
-
-    expect admin.post("{change}/publish", `{"revision":1}`).status() == 200
-    expect ann.get(draft).json_at("fields") == `{"title":"Milk","minutes":` + "{expected}}"
-  })
-}
-
 test "others can't repair a draft, but an administrator can have its value set aside" {
   with_articles((admin, ann, bob) => {
     draft = new_draft(ann, vague)
@@ -69,133 +56,6 @@ test "others can't repair a draft, but an administrator can have its value set a
     expect refusal(admin.post("{change}/publish", `{"revision":1}`)) == "409 losses_not_accepted"
     expect publish_accepting(admin, change, admin.get("{change}/trial")).status() == 200
     expect ann.get(draft).text_at("set_aside.0.value") == "a few"
-  })
-}
-
-test "of two repairs of one value, the second is refused, and the first can be withdrawn" {
-  with_articles((admin, ann, _) => {
-    entry = new_entry(ann, vague)
-    change = draft_change(admin, [minutes_to_integer])
-    editors = [ann, admin]
-    named = Revisions { change: 1, item: 1 }
-    replies = simulate(only: [], () => tasks.map_index(2, n => {
-      send_repair_at(editors[n], change, entry, 0, a_few, "{n}", named)
-    }))
-
-    first = if replies[0].status() == 200 { 0 } else { 1 }
-    expect refusal(replies[1 - first]) == "409 stale_revision"
-    expect ann.get("{change}/preview?item={entry}").int_at("fields.minutes") == first
-    expect withdraw_repairs(ann, change, entry, 1).status() == 204
-    expect send_repair_at(ann, change, entry, 0, a_few, "9", named).int_at("fields.minutes") == 9
-  })
-}
-
-test "a repair leaves another field's equal value alone, even if an equal step meets it" {
-  with_articles((admin, ann, _) => {
-    entry = new_entry(ann, `{"title":"Tea","minutes":"a few","byline":"a few"}`)
-    change = draft_change(admin, [
-      minutes_to_integer,
-      rename("minutes", "length"),
-      rename("byline", "minutes"),
-      minutes_to_integer,
-    ])
-    expect send_repair(ann, change, entry, 0, a_few, "3").int_at("findings.size") == 1
-    expect refusal(admin.post("{change}/publish", `{"revision":1}`)) == "409 repairs_needed"
-
-    expect send_repair(ann, change, entry, 3, a_few, "4").status() == 200
-    expect admin.post("{change}/publish", `{"revision":1}`).status() == 200
-    expect ann.get(entry).json_at("fields") == `{"title":"Tea","length":3,"minutes":4}`
-  })
-}
-
-test "repairs are withdrawn only by someone who has seen the latest ones" {
-  with_articles((admin, ann, _) => {
-    entry = new_entry(ann, vague)
-    change = draft_change(admin, [minutes_to_integer])
-    named = Revisions { change: 1, item: 1 }
-    seen = send_repair_at(ann, change, entry, 0, a_few, "3", named).int_at("repairs_revision")
-    expect withdraw_repairs(admin, change, entry, seen).status() == 204
-    expect send_repair_at(admin, change, entry, 0, a_few, "4", named).status() == 200
-
-    expect refusal(withdraw_repairs(ann, change, entry, seen)) == "409 stale_revision"
-    expect ann.delete("{change}/repairs?item={entry}").status() == 400
-    latest = ann.get("{change}/preview?item={entry}")
-    expect latest.int_at("fields.minutes") == 4
-    expect withdraw_repairs(ann, change, entry, latest.int_at("repairs_revision")).status() == 204
-  })
-}
-
-test "a repair takes another's place only if its editor has seen that one" {
-  with_articles((admin, ann, _) => {
-    entry = new_entry(ann, vague)
-    change = draft_change(admin, [minutes_to_integer, tighten("minutes")])
-
-    // Ann gives the value up, or fills the gap that it leaves.
-    (step, saw, value) = each((0, a_few, "null"), (1, "", "5"))
-    unaware = Revisions { change: 1, item: 1 }
-    hers = send_repair_at(ann, change, entry, step, saw, value, unaware)
-    expect refusal(send_repair_at(admin, change, entry, 0, a_few, "3", unaware))
-      == "409 stale_revision"
-    expect ann.get("{change}/preview?item={entry}").body == hers.body
-
-    knowing = Revisions { ..unaware, repairs: 1 }
-    expect send_repair_at(admin, change, entry, 0, a_few, "3", knowing).int_at("fields.minutes")
-      == 3
-  })
-}
-
-test "two editors repair different values of an entry at once, and both repairs stay" {
-  with_articles((admin, ann, _) => {
-    entry = new_entry(ann, `{"title":"Tea","minutes":"a few","byline":"a few"}`)
-    change = draft_change(admin, [minutes_to_integer, retype("byline", "integer")])
-    editors = [ann, admin]
-    replies = simulate(only: [], () => tasks.map_index(2, n => {
-      send_repair_at(editors[n], change, entry, n, a_few, "{n}", Revisions { change: 1, item: 1 })
-    }))
-
-    expect replies.all(reply => reply.status() == 200)
-    repaired = ann.get("{change}/preview?item={entry}")
-    expect repaired.int_at("fields.minutes") == 0 and repaired.int_at("fields.byline") == 1
-  })
-}
-
-test "a repair doesn't follow its step to another field that has an equal value" {
-  with_articles((admin, ann, _) => {
-    entry = new_entry(ann, `{"title":"Tea","minutes":"a few","byline":"a few"}`)
-    change = draft_change(admin, [minutes_to_integer])
-    expect send_repair(ann, change, entry, 0, a_few, "3").status() == 200
-
-    // The byline becomes `minutes`, in this change or in one that's published first.
-    renames = [rename("minutes", "length"), rename("byline", "minutes")]
-    var steps: List<Str> = [minutes_to_integer]
-    if each(true, false) { scenes.publish_steps(admin, renames) } else { steps = renames + steps }
-    expect resend_steps(admin, change, steps).status() == 200
-
-    expect admin.get("{change}/trial").int_at("repairs_needed") == 1
-    expect refusal(admin.post("{change}/publish", `{"revision":2}`)) == "409 repairs_needed"
-  })
-}
-
-test "a repair of a name's missing part isn't added to another name" {
-  with_articles((admin, ann, _) => {
-    entry = new_entry(ann, `{"title":"Tea","byline":"Cher"}`)
-    change = draft_change(admin, [split_byline, require_family])
-    expect send_repair(admin, change, entry, 1, "", `"Sarkisian"`).status() == 200
-
-    rewrite(ann, entry, `{"title":"Tea","byline":"Madonna"}`)
-    expect admin.get("{change}/trial").int_at("repairs_needed") == 1
-  })
-}
-
-test "a repair that has lapsed doesn't replace an equal value that's written later" {
-  with_articles((admin, ann, _) => {
-    item = if each(true, false) { new_entry(ann, vague) } else { new_draft(ann, vague) }
-    change = draft_change(admin, [minutes_to_integer])
-    expect send_repair(ann, change, item, 0, a_few, "3").status() == 200
-
-    rewrite(ann, item, `{"title":"Tea","minutes":"12"}`)
-    rewrite(ann, item, vague)
-    expect admin.get("{change}/trial").int_at("repairs_needed") == 1
   })
 }
 
@@ -247,215 +107,181 @@ test "giving a value up names the draft's revision too, and a saved repair outla
   })
 }
 
-test "a repair that races an edit of its field is refused or ended, and never used" {
-  with_fields(["byline"], (admin, ann, bob) => {
-    entry = new_entry(ann, `{"byline":"Cher"}`)
-    change = draft_change(admin, [split_byline, require_family])
-    draft = revise_entry(bob, entry)
-    rewrite(bob, draft, `{"byline":"Madonna"}`)
+test "two editors repair different values of an entry at once, and both repairs stay" {
+  with_articles((admin, ann, _) => {
+    entry = new_entry(ann, `{"title":"Tea","minutes":"a few","byline":"a few"}`)
+    change = draft_change(admin, [minutes_to_integer, retype("byline", "integer")])
+    editors = [ann, admin]
     replies = simulate(only: [], () => tasks.map_index(2, n => {
-      if n == 0 { return bob.post("{draft}/publish", `{"revision":2}`) }
-      send_repair_at(ann, change, entry, 1, "", `"Sarkisian"`, Revisions { change: 1, item: 1 })
+      send_repair_at(editors[n], change, entry, n, a_few, "{n}", Revisions { change: 1, item: 1 })
     }))
 
-    expect replies[0].status() == 200
-    expect replies[1].status() == 200 or refusal(replies[1]) == "409 stale_revision"
-    expect ann.get("{change}/preview?item={entry}").json_at("fields") == `{"given":"Madonna"}`
+    expect replies.all(reply => reply.status() == 200)
+    repaired = ann.get("{change}/preview?item={entry}")
+    expect repaired.int_at("fields.minutes") == 0 and repaired.int_at("fields.byline") == 1
   })
 }
 
-test "a repair that's ended by an edit leaves the preview, and its change shows that" {
-  with_fields(["minutes"], (admin, ann, _) => {
-    fields = `{"minutes":"TBC"}`
-    item = if each(true, false) { new_entry(ann, fields) } else { new_draft(ann, fields) }
+test "a repair whose step is out of the change outlasts the repair of another field" {
+  with_fields(["title", "by", "on", "n"], (admin, ann, bob) => {
+    (fields, is_live) = (`{"on":"01/05/2026","n":"x"}`, each(true, false))
+    item = if is_live { new_entry(ann, fields) } else { new_draft(ann, fields) }
+    change = draft_change(admin, [retype("on", "date"), retype("n", "integer")])
+    repair(ann, change, item, `"2026-01-05"`)
+    expect resend_steps(admin, change, [retype("n", "integer")]).status() == 200
+    if is_live { repair(bob, change, item, "1") } else { repair(admin, change, item, "null") }
+    scenarios.kill()
+    scenarios.start([])
+
+    dated = retype("on", "date", `"date_formats":["DD/MM/YYYY"]`)
+    expect resend_steps(admin, change, [dated, retype("n", "integer")]).status() == 200
+    expected = if is_live { `{"on":"2026-01-05","n":1}` } else { `{"on":"2026-01-05"}` }
+    preview = ann.get("{change}/preview?item={item}")
+    expect has_fields(preview, expected)
+    expect preview.json_at("findings")
+      == if is_live { "[]" } else { `[{"trouble":"loss","step":1,"field":"n","value":"x"}]` }
+
+    expect publish_latest(admin, change).status() == 200
+    expect has_fields(ann.get(item), expected)
+  })
+}
+
+test "of two repairs of one value, the second is refused, and the first can be withdrawn" {
+  with_articles((admin, ann, _) => {
+    entry = new_entry(ann, vague)
     change = draft_change(admin, [minutes_to_integer])
-    expect send_repair(ann, change, item, 0, `"TBC"`, "5").status() == 200
-    repaired = ann.get(change).int_at("repairs_revision")
+    editors = [ann, admin]
+    named = Revisions { change: 1, item: 1 }
+    replies = simulate(only: [], () => tasks.map_index(2, n => {
+      send_repair_at(editors[n], change, entry, 0, a_few, "{n}", named)
+    }))
 
-    rewrite(ann, item, `{"minutes":"7"}`)
-    rewrite(ann, item, fields)
-    expect ann.get("{change}/trial").int_at("repairs_needed") == 1
-    expect ann.get("{change}/preview?item={item}").int_at("repairs.size") == 0
-    expect ann.get(change).int_at("repairs_revision") > repaired
+    first = if replies[0].status() == 200 { 0 } else { 1 }
+    expect refusal(replies[1 - first]) == "409 stale_revision"
+    expect ann.get("{change}/preview?item={entry}").int_at("fields.minutes") == first
+    expect withdraw_repairs(ann, change, entry, 1).status() == 204
+    expect send_repair_at(ann, change, entry, 0, a_few, "9", named).int_at("fields.minutes") == 9
   })
 }
 
-test "a repair beats the options that its step is given later" {
-  with_fields(["on"], (admin, ann, _) => {
-    entries = entries_with(ann, "on", ["01/05/2026", "01/05/2026"])
-    change = draft_change(admin, [retype("on", "date")])
-    repair(ann, change, entries[0], `"2026-01-05"`)
-    (rows, losses, second) = each(
-      ("", 0, "2026-05-01"),
-      (`,"values":[{"from":"01/05/2026","to":"2026-12-31"}]`, 1, "2026-12-31"),
-    )
-    step = retype("on", "date", `"date_formats":["DD/MM/YYYY"]` + rows)
-    expect resend_steps(admin, change, [step]).status() == 200
+test "a repair takes another's place only if its editor has seen that one" {
+  with_articles((admin, ann, _) => {
+    entry = new_entry(ann, vague)
+    change = draft_change(admin, [minutes_to_integer, tighten("minutes")])
 
-    for _ in 0..2 {
-      trial = ann.get("{change}/trial")
-      expect trial.int_at("repairs_needed") == 0 and trial.int_at("losses") == losses
-      preview = ann.get("{change}/preview?item={entries[0]}")
-      expect preview.text_at("repairs.0.value") == "2026-01-05"
-      expect preview.int_at("repairs_revision") == 1
-      scenarios.kill()
-      scenarios.start([])
+    // Ann gives the value up, or fills the gap that it leaves.
+    (step, saw, value) = each((0, a_few, "null"), (1, "", "5"))
+    unaware = Revisions { change: 1, item: 1 }
+    hers = send_repair_at(ann, change, entry, step, saw, value, unaware)
+    expect refusal(send_repair_at(admin, change, entry, 0, a_few, "3", unaware))
+      == "409 stale_revision"
+    expect ann.get("{change}/preview?item={entry}").body == hers.body
+
+    knowing = Revisions { ..unaware, repairs: 1 }
+    expect send_repair_at(admin, change, entry, 0, a_few, "3", knowing).int_at("fields.minutes")
+      == 3
+  })
+}
+
+test "a repair that another leaves unused is kept, and comes back when that one is replaced" {
+  with_fields(["title", "by", "on", "n"], (admin, ann, _) => {
+    draft = new_draft(ann, `{"n":"07"}`)
+    change = draft_change(admin, [retype("n", "integer"), retype("n", "boolean")])
+    expect send_repair(ann, change, draft, 1, "7", "true").status() == 200
+    expect refusal(send_repair(admin, change, draft, 0, `"07"`, "null")) == "409 stale_revision"
+    expect send_repair(admin, change, draft, 0, `"07"`, "null", seen: 1).status() == 200
+    expect outcomes(ann, change, [draft], "n") == ["loss"]
+
+    expect send_repair(ann, change, draft, 0, `"07"`, "7", seen: 2).status() == 200
+    expect outcomes(ann, change, [draft], "n") == ["true"]
+  })
+}
+
+test "a mistyped repair is replaced by sending it again with the latest repairs_revision" {
+  with_fields(["title", "by", "on", "n"], (admin, ann, bob) => {
+    entry = new_entry(ann, `{"on":"soon","n":"about 1970"}`)
+    change = draft_change(admin, [retype("on", "date"), retype("n", "integer")])
+    repair(bob, change, entry, `"2026-03-01"`)
+    repair(ann, change, entry, "1790")
+
+    saw = `"about 1970"`
+    stale: List<Int?> = [none, 1]
+    for seen in stale {
+      expect refusal(send_repair(ann, change, entry, 1, saw, "1970", seen)) == "409 stale_revision"
     }
 
-    expect publish_latest(admin, change).int_at("losses_accepted") == losses
-    expect entries.map(entry => ann.get(entry).text_at("fields.on")) == ["2026-01-05", second]
+    expect refusal(send_repair(ann, change, entry, 1, saw, `"x"`, seen: 2)) == "422 bad_repair"
+    expect send_repair(ann, change, entry, 1, saw, "1970", seen: 2).status() == 200
+    preview = ann.get("{change}/preview?item={entry}")
+    expect has_fields(preview, `{"on":"2026-03-01","n":1970}`)
+    expect preview.int_at("repairs.size") == 2 and preview.int_at("repairs_revision") == 3
+
+    for (step, other) in [(1, `"about 1971"`), (0, saw), (-1, saw), (2, saw)] {
+      expect refusal(send_repair(ann, change, entry, step, other, "1970", seen: 3))
+        == "409 no_such_finding"
+    }
   })
 }
 
-test "a repair of a row's loss outlasts the row, though the value now converts exactly" {
-  with_fields(["minutes"], (admin, ann, _) => {
-    entries = entries_with(ann, "minutes", ["8", "8", "8"])
-    change = draft_change(admin, [retype("minutes", "integer", `"values":[{"from":"8","to":80}]`)])
-    repair(ann, change, entries[0], "9")
-    repair(ann, change, entries[1], "null")
-    expect resend_steps(admin, change, [minutes_to_integer]).status() == 200
-    expect outcomes(ann, change, entries, "minutes") == ["9", "loss", "8"]
-  })
-}
-
-test "a repair answers only one of two steps that differ in their options" {
-  with_fields(["section"], (admin, ann, _) => {
-    entries = entries_with(ann, "section", ["a"])
-    change = draft_change(admin, [
-      retype("section", "text", `"values":[{"from":"x","to":"y"}]`),
-      retype("section", "text", `"values":[{"from":"a","to":"b"},{"from":"c","to":"d"}]`),
-    ])
-    repair(ann, change, entries[0], `"c"`)
-    expect outcomes(ann, change, entries, "section") == [`"c"`]
-  })
-}
-
-test "options that would undo a later step's repair are refused until it's withdrawn" {
-  with_fields(["minutes"], (admin, ann, _) => {
-    entries = entries_with(ann, "minutes", ["TBC"])
-    required = tighten("minutes")
-    given_up = retype("minutes", "integer", `"values":[{"from":"TBC","to":null}]`)
-    change = draft_change(admin, [minutes_to_integer, required])
-    expect send_repair(ann, change, entries[0], 1, "", "5").status() == 200
-    expect resend_steps(admin, change, [given_up, required]).status() == 200
-
-    // It makes no difference if a step is added at the same time.
-    zero = retype("minutes", "integer", `"values":[{"from":"TBC","to":0}]`)
-    opening = each("", add_field("note") + ",") + zero
-    refused = resend_steps(admin, change, [opening, required])
-    expect refusal(refused) == "409 repair_in_use" and refused.text_at("field") == entries[0]
-    expect outcomes(ann, change, entries, "minutes") == ["loss 5"]
-
-    expect withdraw_repairs(admin, change, entries[0], 1).status() == 204
-    expect resend_steps(admin, change, [opening, required]).status() == 200
-    expect outcomes(ann, change, entries, "minutes") == ["loss 0"]
-  })
-}
-
-test "a repair that races new options is refused or kept" {
-  with_fields(["minutes"], (admin, ann, _) => {
-    entries = entries_with(ann, "minutes", ["TBC"])
-    change = draft_change(admin, [minutes_to_integer])
-    zero = retype("minutes", "integer", `"values":[{"from":"TBC","to":0}]`)
+test "of two editors who replace a repair at once, one is refused" {
+  with_fields(["title", "by", "on", "n"], (admin, ann, bob) => {
+    entry = new_entry(ann, `{"n":"TBC"}`)
+    change = draft_change(admin, [retype("n", "integer")])
+    repair(admin, change, entry, "9")
+    editors = [ann, bob]
+    named = Revisions { change: 1, item: 1, repairs: 1 }
     replies = simulate(only: [], () => tasks.map_index(2, n => {
-      if n == 0 {
-        return admin.put(change, `{"revision":1,"steps":{"article":[` + zero + "]}}")
-      }
-
-      send_repair_at(ann, change, entries[0], 0, `"TBC"`, "5", Revisions { change: 1, item: 1 })
+      send_repair_at(editors[n], change, entry, 0, `"TBC"`, "{n}", named)
     }))
 
-    expect replies[0].status() == 200
-    is_saved = replies[1].status() == 200
-    expect is_saved or refusal(replies[1]) == "409 stale_revision"
-    expect outcomes(ann, change, entries, "minutes") == [if is_saved { "5" } else { "loss 0" }]
+    first = if replies[0].status() == 200 { 0 } else { 1 }
+    expect refusal(replies[1 - first]) == "409 stale_revision"
+    expect outcomes(ann, change, [entry], "n") == ["{first}"]
   })
 }
 
-test "a publication's repair or row ends other changes' repairs that come from its field" {
-  with_fields(["byline"], (admin, ann, bob) => {
-    is_by_row = each(true, false)
-    entry = new_entry(ann, if is_by_row { `{"byline":"Cher"}` } else { `{}` })
-    first = draft_change(admin, [split_byline, require_family])
-    repair(ann, first, entry, `"Sarkisian"`)
+test "only its author replaces a repair that gave a draft a value" {
+  with_fields(["title", "by", "on", "n"], (admin, ann, bob) => {
+    (draft, saw) = (new_draft(ann, `{"n":"about 1970"}`), `"about 1970"`)
+    change = draft_change(admin, [retype("on", "date"), retype("n", "integer")])
+    repair(ann, change, draft, "1790")
 
-    other = draft_change(admin, [
-      if is_by_row {
-        retype("byline", "text", `"values":[{"from":"Cher","to":"Madonna"}]`)
-      } else {
-        tighten("byline")
-      },
-    ])
-    if not is_by_row { repair(bob, other, entry, `"Madonna"`) }
-    expect publish_latest(admin, other).status() == 200
-    expect ann.get(first).int_at("repairs_revision") == 2
-
-    expect resend_steps(admin, first, [split_byline, require_family]).status() == 200
-    expect ann.get("{first}/trial").int_at("repairs_needed") == 1
-    preview = ann.get("{first}/preview?item={entry}")
-    expect preview.json_at("fields") == `{"given":"Madonna"}` and preview.json_at("repairs") == "[]"
-  })
-}
-
-test "a row ends the repairs of just the items and the field that it's used on" {
-  with_fields(["minutes", "pages"], (admin, ann, _) => {
-    items = [
-      new_entry(ann, `{"minutes":"TBC","pages":"TBC"}`),
-      new_draft(ann, `{"minutes":"TBC","pages":"TBC"}`),
-      new_entry(ann, `{"minutes":"a few","pages":"TBC"}`),
-    ]
-    first = draft_change(admin, [minutes_to_integer, retype("pages", "integer")])
-    for item in items {
-      for value in ["5", "6"] { repair(ann, first, item, value) }
+    // The 403 comes before any revision is looked at.
+    late = Revisions { change: 1, item: 0 }
+    for other in [admin, bob] {
+      expect refusal(send_repair(other, change, draft, 1, saw, "null", seen: 1)) == "403 not_author"
+      expect refusal(send_repair_at(other, change, draft, 1, saw, "null", late)) == "403 not_author"
     }
 
-    // The row leaves the value as it was, in a field that has another name by then.
-    other = draft_change(admin, [
-      rename("minutes", "length"),
-      retype("length", "text", `"values":[{"from":"TBC","to":"TBC"}]`),
-      rename("length", "minutes"),
-    ])
-    expect publish_latest(admin, other).status() == 200
-    expect resend_steps(admin, first, [minutes_to_integer, retype("pages", "integer")]).status()
-      == 200
-    expect outcomes(ann, first, items, "minutes") == ["needs_repair", "needs_repair", "5"]
-    expect outcomes(ann, first, items, "pages") == ["needs_repair 6", "needs_repair 6", "6"]
-    expect ann.get(first).int_at("repairs_revision") == 8
+    expect send_repair(ann, change, draft, 1, saw, "1970", seen: 1).int_at("fields.n") == 1970
   })
 }
 
-test "a publication's separator or default ends no repair" {
-  with_fields(["byline"], (admin, ann, _) => {
-    (fields, steps) = each(
-      (`{}`, tighten("byline", `"Staff"`)),
-      (
-        `{"byline":"Cher,"}`,
-        retype("byline", "text_list", `"separator":","`) + "," + retype("byline", "text"),
-      ),
-    )
-    entry = new_entry(ann, fields)
-    first = draft_change(admin, [split_byline, require_family])
-    repair(ann, first, entry, `"Sarkisian"`)
-    expect publish_latest(admin, draft_change(admin, [steps])).status() == 200
-    expect ann.get(first).int_at("repairs_revision") == 1
+test "a repair can't be replaced while its step meets another value" {
+  with_fields(["title", "by", "on", "n"], (admin, ann, _) => {
+    entry = new_entry(ann, `{"n":"TBC"}`)
+    change = draft_change(admin, [retype("n", "integer")])
+    repair(ann, change, entry, "5")
+    seven = retype("n", "text", `"values":[{"from":"TBC","to":"7"}]`)
+    expect resend_steps(admin, change, [seven, retype("n", "integer")]).status() == 200
+    expect refusal(send_repair(ann, change, entry, 1, `"TBC"`, "6", seen: 1))
+      == "409 no_such_finding"
   })
 }
 
-test "a repair that races another change's row is refused or ended, and never used" {
-  with_fields(["byline"], (admin, ann, _) => {
-    entry = new_entry(ann, `{"byline":"Cher"}`)
-    first = draft_change(admin, [split_byline, require_family])
-    row = retype("byline", "text", `"values":[{"from":"Cher","to":"Madonna"}]`)
-    other = draft_change(admin, [row])
-    trial = admin.get("{other}/trial")
-    replies = simulate(only: [], () => tasks.map_index(2, n => {
-      if n == 0 { return publish_accepting(admin, other, trial) }
-      send_repair_at(ann, first, entry, 1, "", `"Sarkisian"`, Revisions { change: 1, item: 1 })
-    }))
+test "repairs are withdrawn only by someone who has seen the latest ones" {
+  with_articles((admin, ann, _) => {
+    entry = new_entry(ann, vague)
+    change = draft_change(admin, [minutes_to_integer])
+    named = Revisions { change: 1, item: 1 }
+    seen = send_repair_at(ann, change, entry, 0, a_few, "3", named).int_at("repairs_revision")
+    expect withdraw_repairs(admin, change, entry, seen).status() == 204
+    expect send_repair_at(admin, change, entry, 0, a_few, "4", named).status() == 200
 
-    expect replies[0].status() == 200
-    expect replies[1].status() == 200 or refusal(replies[1]) == "409 outdated_change"
-    expect resend_steps(admin, first, [split_byline, require_family]).status() == 200
-    expect ann.get("{first}/preview?item={entry}").json_at("fields") == `{"given":"Madonna"}`
+    expect refusal(withdraw_repairs(ann, change, entry, seen)) == "409 stale_revision"
+    expect ann.delete("{change}/repairs?item={entry}").status() == 400
+    latest = ann.get("{change}/preview?item={entry}")
+    expect latest.int_at("fields.minutes") == 4
+    expect withdraw_repairs(ann, change, entry, latest.int_at("repairs_revision")).status() == 204
   })
 }
