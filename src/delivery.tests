@@ -1,7 +1,8 @@
 import server/scenarios { anonymous }
-import ./sample_steps { loosen, remove_field, rename, split_byline }
+import ./sample_steps { loosen, remove_field, rename, retype, split_byline }
 import ./scenes {
-  draft_change, new_entry, publish_accepting, publish_steps, refusal, with_articles,
+  draft_change, entries_with, new_entry, publish_accepting, publish_steps, refusal, with_articles,
+  with_fields,
 }
 
 with scenarios
@@ -48,5 +49,14 @@ test "an app that knows a required field is refused once that's removed" {
       expect refusal(anonymous().get("{path}?model_version=1")) == "410 not_reversible"
       expect anonymous().get("{path}?model_version=2").status() == 200
     }
+  })
+}
+
+test "steps that cancel out are still undone one by one" {
+  with_fields(["title", "by", "on", "n"], (admin, ann, _) => {
+    publish_steps(admin, [retype("n", "integer"), retype("n", "text")])
+    entries = entries_with(ann, "n", ["12", "abc"])
+    expect anonymous().get("{entries[0]}?model_version=1").json_at("fields") == `{"n":"12"}`
+    expect refusal(anonymous().get("{entries[1]}?model_version=1")) == "409 entry_not_reversible"
   })
 }

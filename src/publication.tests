@@ -1,9 +1,9 @@
 import tasks
 import server/scenarios { anonymous, power_loss, start }
-import ./sample_steps { add_title, minutes_to_integer, remove_field, rename }
+import ./sample_steps { add_title, minutes_to_integer, remove_field, rename, retype }
 import ./scenes {
-  draft_change, new_draft, new_editor, new_entry, publish_accepting, publish_steps, refusal,
-  revise_entry, signed_in, vague, with_articles, with_server,
+  draft_change, entries_with, new_draft, new_editor, new_entry, publish_accepting, publish_steps,
+  refusal, repair, revise_entry, signed_in, vague, with_articles, with_fields, with_server,
 }
 
 with scenarios
@@ -132,5 +132,20 @@ test "whatever fails, the model and the content switch together" {
     expected = if is_published { `{"headline":"Tea"}` } else { `{"title":"Tea"}` }
     for item in items { expect ann.get(item).json_at("fields") == expected }
     expect ann.get(change).status() == if is_published { 404 } else { 200 }
+  })
+}
+
+test "a repair raises its entry's revision only if the entry's fields change" {
+  with_fields(["title", "by", "on", "n"], (admin, ann, _) => {
+    entries = entries_with(ann, "title", ["Tech", "Tech"])
+    change =
+      draft_change(admin, [retype("title", "text", `"values":[{"from":"Tech","to":"tech"}]`)])
+    repair(ann, change, entries[0], `"Tech"`)
+    repair(ann, change, entries[1], `"Science"`)
+    expect ann.get("{change}/trial").int_at("losses") == 0
+
+    expect admin.post("{change}/publish", `{"revision":1}`).status() == 200
+    expect entries.map(entry => ann.get(entry).text_at("fields.title")) == ["Tech", "Science"]
+    expect entries.map(entry => ann.get(entry).int_at("revision")) == [1, 2]
   })
 }

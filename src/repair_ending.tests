@@ -1,11 +1,13 @@
 // Which edits and publications end a repair, and which don't.
 import tasks
 import server/scenarios
-import ./sample_steps { minutes_to_integer, rename, require_family, retype, split_byline, tighten }
+import ./sample_steps {
+  loosen, minutes_to_integer, rename, require_family, retype, split_byline, tighten,
+}
 import ./scenes {
-  Revisions, a_few, draft_change, new_draft, new_entry, outcomes, publish_accepting, publish_latest,
-  refusal, repair, resend_steps, revise_entry, rewrite, send_repair, send_repair_at, vague,
-  with_articles, with_fields,
+  Revisions, a_few, draft_change, has_fields, new_draft, new_entry, outcomes, publish_accepting,
+  publish_latest, publish_steps, refusal, repair, resend_steps, revise_entry, rewrite, send_repair,
+  send_repair_at, vague, with_articles, with_fields, withdraw_repairs,
 }
 
 with scenarios
@@ -165,5 +167,43 @@ test "a repair that races another change's row is refused or ended, and never us
     expect replies[1].status() == 200 or refusal(replies[1]) == "409 outdated_change"
     expect resend_steps(admin, first, [split_byline, require_family]).status() == 200
     expect ann.get("{first}/preview?item={entry}").json_at("fields") == `{"given":"Madonna"}`
+  })
+}
+
+test "a draft's repair doesn't go with it when it's published as an entry" {
+  with_fields(["title", "by", "on", "n"], (admin, ann, _) => {
+    draft = new_draft(ann, `{"n":"TBC"}`)
+    change = draft_change(admin, [retype("n", "integer")])
+    repair(ann, change, draft, "5")
+    entry = "/entries/article/{ann.post("{draft}/publish", `{"revision":1}`).text_at("id")}"
+
+    preview = ann.get("{change}/preview?item={entry}")
+    expect preview.int_at("repairs.size") == 0 and preview.int_at("repairs_revision") == 0
+    expect preview.json_at("findings")
+      == `[{"trouble":"needs_repair","step":0,"field":"n","value":"TBC"}]`
+    expect ann.get(change).int_at("repairs_revision") == 1
+    expect refusal(publish_latest(admin, change)) == "409 repairs_needed"
+  })
+}
+
+test "an outdated change's repairs are out of reach, and come back with its steps" {
+  with_fields(["title", "by", "on", "n"], (admin, ann, _) => {
+    entry = new_entry(ann, `{"n":"TBC"}`)
+    change = draft_change(admin, [retype("n", "integer")])
+    repair(ann, change, entry, "5")
+    publish_steps(admin, [loosen("title")])
+
+    for reply in [
+      ann.get("{change}/trial"),
+      ann.get("{change}/preview?item={entry}"),
+      send_repair(ann, change, entry, 0, `"TBC"`, "6", seen: 1),
+      withdraw_repairs(ann, change, entry, 1),
+    ] {
+      expect refusal(reply) == "409 outdated_change"
+    }
+
+    expect resend_steps(admin, change, [retype("n", "integer")]).status() == 200
+    preview = ann.get("{change}/preview?item={entry}")
+    expect has_fields(preview, `{"n":5}`) and preview.int_at("repairs_revision") == 1
   })
 }

@@ -2,7 +2,7 @@
 // repair_options_generated.tests has generated runs.
 import tasks
 import server/scenarios
-import ./sample_steps { add_field, minutes_to_integer, retype, split, tighten }
+import ./sample_steps { add_field, minutes_to_integer, require_family, retype, split, tighten }
 import ./scenes {
   Revisions, draft_change, entries_with, has_fields, new_entry, outcomes, publish_latest,
   publish_steps, refusal, repair, resend_steps, send_repair, send_repair_at, with_fields,
@@ -226,5 +226,24 @@ test "a row that a repair depends on can't be dropped along with options that no
     with_row = retype("on", "date", `"values":[` + row + "]")
     expect resend_steps(admin, change, [with_row, tighten("on")]).status() == 200
     expect outcomes(ann, change, [entry], "on") == [`loss "1987-06-05"`]
+  })
+}
+
+test "a split's separator isn't an option, so a new one may leave a later repair unused" {
+  with_fields(["title", "by", "on", "n"], (admin, ann, _) => {
+    entry = new_entry(ann, `{"by":"Lee,Ann"}`)
+    change = draft_change(admin, [split("by", "given", "family"), require_family])
+    expect send_repair(ann, change, entry, 1, "", `"Ray"`).status() == 200
+
+    for (separator, fields, in_use) in [
+      (",", `{"given":"Lee","family":"Ann"}`, 0),
+      (" ", `{"given":"Lee,Ann","family":"Ray"}`, 1),
+    ] {
+      step = split("by", "given", "family", separator)
+      expect resend_steps(admin, change, [step, require_family]).status() == 200
+      preview = ann.get("{change}/preview?item={entry}")
+      expect has_fields(preview, fields) and preview.int_at("findings.size") == 0
+      expect preview.int_at("repairs.size") == in_use and preview.int_at("repairs_revision") == 1
+    }
   })
 }

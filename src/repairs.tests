@@ -2,7 +2,8 @@
 import tasks
 import server/scenarios { anonymous }
 import ./sample_steps {
-  add_field, minutes_to_integer, rename, require_family, retype, split_byline, tighten,
+  add_field, minutes_to_integer, remove_field, rename, require_family, retype, split_byline,
+  tighten,
 }
 import ./scenes {
   Revisions, a_few, draft_change, has_fields, new_draft, new_entry, outcomes, publish_accepting,
@@ -40,6 +41,21 @@ test "a repair fills a new required field, and an older draft doesn't replace it
     edits = `{"revision":1,"model_version":2,"fields":{"title":"Tea","day":"2027-04-01"}}`
     expect ann.put(draft, edits).status() == 200
     expect refusal(ann.post("{draft}/publish", `{"revision":2}`)) == "409 entry_changed"
+  })
+}
+
+test "a repair can answer a loss from a change of type, but not one from a removal" {
+  with_fields(["title", "by", "on", "n"], (admin, ann, _) => {
+    entry = new_entry(ann, `{"by":"Ann","n":"07"}`)
+    change = draft_change(admin, [remove_field("by"), retype("n", "integer")])
+    for value in [`"Bob"`, "null"] {
+      expect refusal(send_repair(ann, change, entry, 0, `"Ann"`, value)) == "422 bad_repair"
+    }
+
+    expect send_repair(ann, change, entry, 1, `"07"`, "7").status() == 200
+    preview = ann.get("{change}/preview?item={entry}")
+    expect has_fields(preview, `{"n":7}`)
+    expect preview.json_at("findings") == `[{"trouble":"loss","step":0,"field":"by","value":"Ann"}]`
   })
 }
 

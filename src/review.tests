@@ -2,7 +2,8 @@ import json
 import server/scenarios { anonymous }
 import ./sample_steps { minutes_to_integer, remove_field }
 import ./scenes {
-  a_few, draft_change, new_draft, new_entry, revise_entry, send_repair, vague, with_articles,
+  a_few, draft_change, new_draft, new_entry, publish_accepting, revise_entry, rewrite, send_repair,
+  vague, with_articles, with_fields,
 }
 
 with scenarios
@@ -112,7 +113,7 @@ test "the last page of a trial accepts only losses that its pages showed" (edits
       if planned is some(it) {
         byline: Text? = if it.has_byline { "New {at}" } else { none }
         fields = json.object().put("title", "T").put("byline", byline else "")
-        scenes.rewrite(ann, entries[Int(it.entry)], fields.finish())
+        rewrite(ann, entries[Int(it.entry)], fields.finish())
         bylines[Int(it.entry)] = byline
       }
 
@@ -125,7 +126,31 @@ test "the last page of a trial accepts only losses that its pages showed" (edits
       return
     }
 
-    expect scenes.publish_accepting(admin, change, page).status() == 200
+    expect publish_accepting(admin, change, page).status() == 200
     for byline in bylines { expect shown.contains(json.quote(byline else continue)) }
+  })
+}
+
+test "a page of the trial or of its groups ends early once its values are large" {
+  set_time_limit(120s)
+  with_fields(["title", "by", "on", "n"], (admin, ann, _) => {
+    for letter in ["a", "b", "c", "d", "e", "f"] {
+      _ = new_draft(ann, json.object().put("title", letter.repeat(900_000)).finish())
+    }
+
+    change = draft_change(admin, [remove_field("title")])
+    first = admin.get("{change}/trial?limit=200")
+    second = admin.get("{change}/trial?limit=200&from={first.text_at("next")}")
+    expect first.int_at("items.size") == 5 and first.int_at("losses") == 6
+    expect second.int_at("items.size") == 1 and second.int_at("losses") == 6
+    expect second.json_at("next") == "null"
+
+    path = "{change}/values?type=article&step=0&limit=200"
+    groups = admin.get(path)
+    rest = admin.get("{path}&from={groups.text_at("next")}")
+    expect groups.int_at("groups.size") == 5 and rest.int_at("groups.size") == 1
+    expect rest.json_at("next") == "null"
+
+    expect publish_accepting(admin, change, second).int_at("losses_accepted") == 6
   })
 }

@@ -1,5 +1,5 @@
 import server/scenarios { anonymous }
-import ./scenes { new_editor, signed_in, with_server }
+import ./scenes { new_draft, new_editor, refusal, signed_in, with_articles, with_server }
 
 with scenarios
 
@@ -32,5 +32,27 @@ test "an editor replaces the password that they were given" {
     expect anonymous().post("/login", `{"name":"ann","password":"ann passphrase"}`).status() == 401
     expect anonymous().post("/login", `{"name":"ann","password":"known only to me"}`).status()
       == 200
+  })
+}
+
+test "signing out ends only that session" {
+  with_articles((_, ann, _) => {
+    other = signed_in("ann")
+    expect ann.post("/logout", "").status() == 204
+    expect ann.get("/drafts").status() == 401 and other.get("/drafts").status() == 200
+  })
+}
+
+test "a disabled editor keeps their name and their drafts, which an administrator may discard" {
+  with_articles((admin, _, bob) => {
+    draft = new_draft(bob, `{}`)
+    members = json.decode<MemberList>(admin.get("/members").body).members
+    id = members.first_where(member => member.name == "bob")?.id else panic("Bob is a member")
+    expect admin.delete("/members/{id}").status() == 204
+
+    expect refusal(admin.post("/members", `{"name":"bob","password":"a new passphrase"}`))
+      == "409 taken"
+    expect admin.get(draft).text_at("author") == id
+    expect admin.delete("{draft}?revision=1").status() == 204
   })
 }
