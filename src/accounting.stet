@@ -1,7 +1,8 @@
 // What a conversion owes each value that it's given. Only claims use this.
 import ./casts { read_exactly, read_value, write_back }
-import ./conversion { Conversion, Finding, Repair, Status }
+import ./conversion { Conversion, Finding, Status }
 import ./model { Fields, Shape, Value }
+import ./repair_matching { Repair, greatest_occurrence, least_occurrence }
 import ./steps { Plan, Step }
 
 // An item's fields before each step, and after the last.
@@ -72,12 +73,13 @@ pub spec fn accounts_for_step(
     and every name: Text { name == step.field() or after.get(name) == before.get(name) }
 }
 
-// It names this value, this field and this step, whatever the step's options are.
+// It names this value, this field and this step, whatever the step's options are. This is what
+// `Repair.answers` is checked against, so it mustn't call that.
 pub spec fn is_made_for(repair: Repair, plan: Plan, at: Int, value: Value?) -> Bool {
   0 <= at < plan.steps.size
     and repair.step.is_same_as(plan.steps[at])
     and repair.saw == value
-    and plan.least_occurrence(at) <= repair.occurrence <= plan.occurrence(at)
+    and least_occurrence(plan, at) <= repair.occurrence <= greatest_occurrence(plan, at)
     and repair.field_origin() == plan.origin(at)
 }
 

@@ -7,6 +7,7 @@ import ./casts { read_exactly, read_value }
 import ./dates
 import ./model { Field, Fields, Shape, Value, is_complete, is_well_typed }
 import ./origin { Origin }
+import ./repair_matching { Repair, find_answer }
 import ./steps { ChangeType, Plan, Split, Step }
 
 // A live entry has to end up with its required fields. A draft doesn't, and is given no defaults.
@@ -24,66 +25,6 @@ pub data Finding is Json {
   field: Text,
   value: Value?,
   becomes: Value?,
-}
-
-// An editor's answer to a finding: where `step` meets the value `saw`, the field is to get `value`.
-// With no `value` it's left empty, which is a loss. A repair names the step and the value, and not
-// their positions or revisions, so it outlasts edits to anything else. A step may come to meet
-// another field of the same name, so `origin` says which field it's for. Of several equal steps,
-// `occurrence` are passed over, and it's for the next that works on that field. `repairs.lapse`
-// removes it when that field is edited.
-pub data Repair is Json {
-  step: Step,  // without its options
-  occurrence: Int = 0,
-  saw: Value?,
-  value: Value?,
-  origin: Origin? = none,
-}
-
-// A repair that was saved with no origin is for the first field to be added under its step's name.
-pub fn Repair.field_origin(self) -> Origin { @origin else Origin { added_as: @step.field() } }
-
-// Whether this is for the plan's step at that position, where its field holds `value`.
-pub fn Repair.answers(self, plan: Plan, at: Int, value: Value?) -> Bool {
-  require 0 <= at < plan.steps.size
-
-  @step.is_same_as(plan.steps[at])
-    and @saw == value
-    and plan.least_occurrence(at) <= @occurrence <= plan.occurrence(at)
-    and @field_origin() == plan.origin(at)
-}
-
-// Whether the two differ at most in what they give the field.
-pub fn Repair.is_for_same_value(self, other: Repair) -> Bool {
-  @step == other.step
-    and @occurrence == other.occurrence
-    and @origin == other.origin
-    and @saw == other.saw
-}
-
-// A repair can't reach past the step that it was made for.
-pub proof fn a_repair_answers_one_step(
-  repair: Repair,
-  plan: Plan,
-  at: Int,
-  later: Int,
-  first: Value?,
-  second: Value?,
-) {
-  require 0 <= at < later < plan.steps.size
-  claim not plan.steps[at].is_same_as(plan.steps[later])
-    or plan.occurrence(at) != plan.occurrence(later)
-  claim not (repair.answers(plan, at, first) and repair.answers(plan, later, second))
-}
-
-// Whether the shape after the repair's step allows what it leaves in the field.
-pub fn Repair.fits(self, shape: Shape, status: Status) -> Bool {
-  field = shape.get(@step.field()) else return false
-  if @value is some(value) {
-    field.kind.accepts(value)
-  } else {
-    status is :draft or not field.required
-  }
 }
 
 pub data Conversion { fields: Fields, findings: List<Finding>, repairs_used: List<Repair> = [] }
@@ -193,8 +134,8 @@ fn take_step(plan: Plan, at: Int, status: Status, repairs: [Repair], edit done: 
   var trouble = apply(step, plan.shapes[at], status, edit done.fields)
   if trouble is none and step is not :change_type(_) | :make_required(_) { return }
 
-  // Once equal steps have been dropped, two repairs may answer this one. The newer is used.
-  if repairs.last_where(it => it.answers(plan, at, value)) is some(repair) {
+  if find_answer(repairs, plan, at, value) is some(found) {
+    repair = repairs[found]
     if repair.fits(plan.shapes[at + 1], status) {
       done.repairs_used.push(repair)
       if repair.value is some(replacement) {

@@ -83,27 +83,3 @@ test "giving a value up is a loss, and isn't allowed where the value is required
   expect convert(required, :live, fields, repairs).findings[0].trouble is :needs_repair
   expect convert(required, :draft, fields, repairs).findings[0].trouble is :loss
 }
-
-test "a repair with no origin isn't used for a field that has taken its name" {
-  renames = [
-    `{"op":"rename","field":"minutes","to":"spare"}`,
-    `{"op":"rename","field":"name","to":"minutes"}`,
-  ]
-  plan = plan_of([renames[0], renames[1], to_integer])
-  converted = convert(plan, :live, fields_of(`{"name":"few"}`), [minutes_repair(:integer(3))])
-  expect converted.repairs_used.is_empty() and converted.findings[0].trouble is :needs_repair
-}
-
-test "a stored repair is used whether or not an earlier step for another field was counted" {
-  earlier = `{"op":"make_required","field":"name","default":"Staff"}`
-  repair = Repair {
-    step: json.decode<Step>(require_name),
-    occurrence: each(0, 1),
-    saw: none,
-    value: :text("Lee"),
-    origin: Origin { added_as: "name", parts: [:second] },
-  }
-
-  converted = convert(plan_of([earlier, split_name, require_name]), :live, Fields(), [repair])
-  expect converted.fields == fields_of(`{"given":"Staff","name":"Lee"}`)
-}

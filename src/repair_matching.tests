@@ -1,5 +1,7 @@
 // Which step and field a repair answers. repair_matching_generated.tests has generated runs.
 import server/scenarios
+import ./conversion { Conversion }
+import ./model { Fields }
 import ./sample_steps { minutes_to_integer, rename, retype, split, tighten }
 import ./scenes {
   a_few, draft_change, entries_with, new_entry, outcomes, publish_steps, refusal, repair,
@@ -67,4 +69,37 @@ test "a repair answers only one of two steps that differ in their options" {
     repair(ann, change, entries[0], `"c"`)
     expect outcomes(ann, change, entries, "section") == [`"c"`]
   })
+}
+
+// No route saves a repair as older programs did, so the last tests convert an entry directly.
+fn convert_with(stored: Repair, steps: [Str], fields_json: Str) -> Conversion {
+  shape = json.decode<Shape>(`{"name":{"kind":"text"},"minutes":{"kind":"text"}}`)
+  plan = Plan(shape, steps.map(step => json.decode<Step>(step)))
+  conversion.convert(plan, :live, json.decode<Fields>(fields_json), [stored])
+}
+
+test "a repair with no origin isn't used for a field that has taken its name" {
+  stored = Repair {
+    step: json.decode<Step>(minutes_to_integer),
+    saw: :text("few"),
+    value: :integer(3),
+  }
+
+  steps = [rename("minutes", "spare"), rename("name", "minutes"), minutes_to_integer]
+  converted = convert_with(stored, steps, `{"name":"few"}`)
+  expect converted.repairs_used.is_empty() and converted.findings[0].trouble is :needs_repair
+}
+
+test "a stored repair is used whether or not an earlier step for another field was counted" {
+  stored = Repair {
+    step: json.decode<Step>(tighten("name")),
+    occurrence: each(0, 1),
+    saw: none,
+    value: :text("Lee"),
+    origin: Origin { added_as: "name", parts: [:second] },
+  }
+
+  steps = [tighten("name", `"Staff"`), split("name", "given", "name"), tighten("name")]
+  expect convert_with(stored, steps, `{}`).fields
+    == json.decode<Fields>(`{"given":"Staff","name":"Lee"}`)
 }

@@ -4,11 +4,12 @@ import error
 import json { Json }
 import server/http { Request, Response, SignedIn }
 import server/verbs { Verbs }
-import ./conversion { Conversion, Finding, Repair }
+import ./conversion { Conversion, Finding }
 import ./drafts
 import ./migration { Migration }
 import ./model { Fields, Value }
 import ./origin { Origin }
+import ./repair_matching { Repair, find_answer }
 import ./state {
   Change, RepairTable, Repairs, State, admin_role, database, ends_its_repairs, require_revision,
 }
@@ -104,7 +105,7 @@ data NewRepair is Json {
 // The position of the item's repair for the same step and value, whether or not that's in use.
 fn NewRepair.replaces(self, list: [Repair], plan: Plan) -> Int? {
   if not (0 <= @step < plan.steps.size) { return none }
-  list.find_last_where(earlier => earlier.answers(plan, @step, @saw))
+  find_answer(list, plan, @step, @saw)
 }
 
 fn add(caller: SignedIn<Text>, request: Request, id: Str, new: NewRepair) -> Response {
@@ -184,9 +185,7 @@ fn save_repair(
     fail error.conflict("That step has no trouble with that value now.", code: "no_such_finding")
   }
 
-  (occurrence, origin) = (subject.plan.least_occurrence(new.step), subject.plan.origin(new.step))
-  step = subject.plan.steps[new.step].without_options()
-  repair = Repair { step, occurrence, saw: new.saw, value, origin }
+  repair = Repair(subject.plan, new.step, new.saw, value)
   if not repair.fits(subject.plan.shapes[new.step + 1], subject.item.status) {
     fail error.new(422, "The field can't have that value after the step.", code: "bad_repair")
   }

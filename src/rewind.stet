@@ -3,7 +3,7 @@ part round_trip
 
 import ./accounting { Stages, accounts_for_all, fills, has_trouble, is_carried }
 import ./casts { for_older_app, read_value, write_back }
-import ./conversion { Conversion, Repair }
+import ./conversion { Conversion }
 import ./model { Fields, Shape, Value }
 import ./steps { Plan, Split, Step }
 

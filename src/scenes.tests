@@ -182,13 +182,10 @@ pub fn send_repair_at(
 
 // `saw` is left out if `saw_json` is empty.
 pub fn repair_body(item: Str, step: Int, saw_json: Str, value_json: Str, named: Revisions) -> Text {
-  var body = json.object()
-    .put("revision", named.change)
-    .put("item", item)
-    .put("item_revision", named.item)
-    .put("step", step)
-    .put("value", raw(value_json))
+  var body =
+    json.object().put("revision", named.change).put("item_revision", named.item).put("step", step)
   if not saw_json.is_empty() { body = body.put("saw", raw(saw_json)) }
+  body = body.put("value", raw(value_json)).put("item", item)
   if named.repairs is some(revision) { body = body.put("repairs_revision", revision) }
   body.finish()
 }

@@ -2,11 +2,11 @@
 import error
 import server/saved_state { Tx }
 import server/store
-import ./conversion { Repair }
 import ./migration { Migration, Steps }
 import ./model { Fields, Model, Shape, Value }
 import ./origin { Origin }
 import ./publication { is_publication }
+import ./repair_matching { Repair }
 import ./steps { Step }
 import ./trial { Item }
 

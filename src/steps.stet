@@ -218,46 +218,6 @@ pub fn Plan.with_earlier_options(self, earlier: [Step]) -> List<Step> {
   steps
 }
 
-// How many steps before the one at this position are equal to it, options aside.
-pub fn Plan.occurrence(self, at: Int) -> Int {
-  require 0 <= at < @steps.size
-
-  @steps[..at].count(step => step.is_same_as(@steps[at]))
-}
-
-proof fn equal_steps_count_up(plan: Plan, at: Int, later: Int) {
-  require 0 <= at < later < plan.steps.size
-  claim if plan.steps[at].is_same_as(plan.steps[later]) {
-    plan.occurrence(at) < plan.occurrence(later)
-  }
-}
-
-// Like `occurrence`, but it counts only as far as the last of them that works on the same field, so
-// it's 0 if they all work on others that had the field's name.
-pub fn Plan.least_occurrence(self, at: Int) -> Int {
-  require 0 <= at < @steps.size
-  claim result <= @occurrence(at)
-  claim every earlier in 0..at {
-    if @steps[earlier].is_same_as(@steps[at]) and @origin(earlier) == @origin(at) {
-      @occurrence(earlier) < result
-    }
-  }
-
-  for earlier in reverse 0..at {
-    if @steps[earlier].is_same_as(@steps[at]) and @origin(earlier) == @origin(at) {
-      prove every first in 0..earlier {
-        if @steps[first].is_same_as(@steps[at]) { @occurrence(first) < @occurrence(earlier) }
-      } by {
-        equal_steps_count_up(self, first, earlier)
-      }
-
-      return @occurrence(earlier) + 1
-    }
-  }
-
-  0
-}
-
 // Where the field that the step at this position works on came from.
 pub fn Plan.origin(self, at: Int) -> Origin {
   require 0 <= at < @steps.size
