@@ -6,7 +6,7 @@ import server/http { Created, Reply, Request, Response, SignedIn, Staff }
 import server/verbs { Verbs }
 import ./migration { Steps }
 import ./model { Model }
-import ./repairs
+import ./repair_options
 import ./state { Change, State, database, require_revision }
 
 pub fn add_routes(edit router: http.Router<Text>) {
@@ -108,7 +108,7 @@ fn save_steps(edit state: State, id: Str, new: NewSteps) -> ChangeView {
   }
 
   reply = view(state, id, change)
-  repairs.require_still_used(state, id, earlier, change)
+  repair_options.require_still_used(state, id, earlier, change)
   state.changes.put(id, change)
   reply
 }

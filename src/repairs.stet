@@ -11,7 +11,7 @@ import ./model { Fields, Value }
 import ./origin { Origin }
 import ./repair_matching { Repair, find_answer }
 import ./state {
-  Change, RepairTable, Repairs, State, admin_role, database, ends_its_repairs, require_revision,
+  RepairTable, Repairs, State, admin_role, database, ends_its_repairs, require_revision,
 }
 import ./steps { Plan }
 import ./trial { Item, Tried }
@@ -220,34 +220,6 @@ fn clear_repairs(edit state: State, change_id: Str, item_id: Str, seen: Int) {
 
   require_revision(state.repairs_revision(change_id, item_id), seen)
   state.repairs.put((change_id, item_id), Repairs { list: [], revision: seen + 1 })
-}
-
-// Call this before a change's steps are replaced. A step's own repairs beat its options, but new
-// options can also alter the value that a later step meets, which a repair may have been made for.
-// Fails with 409 if they would take such a repair out of use.
-pub fn require_still_used(state: State, id: Str, earlier: Change, edited: Change) {
-  if state.change_repairs_revision(id) == 0 { return }
-
-  now = state.migration(edited)
-  var unedited = copy edited
-  for content_type, earlier_steps in earlier.steps {
-    if now.plans.get(content_type) is some(plan) {
-      unedited.steps[content_type] = plan.with_earlier_options(earlier_steps)
-    }
-  }
-
-  if unedited == edited { return }
-
-  was = state.migration(unedited)
-  for item in trial.affected_items(state, now) {
-    if not state.repairs.has((id, item.id)) { continue }
-    if not was.plans.has(item.content_type) { panic("both have steps for the same types") }
-    still_used = trial.convert_item(state, id, now, item).repairs_used
-    if not trial.convert_item(state, id, was, item).repairs_used.all(it => still_used.has(it)) {
-      failure = error.conflict("These options would undo a repair.", code: "repair_in_use")
-      fail error.with_field(failure, item.path())
-    }
-  }
 }
 
 // Call this when an editor replaces an item's fields. In every open change, it ends the repairs

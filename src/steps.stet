@@ -82,16 +82,6 @@ pub fn Step.without_options(self) -> Step {
   }
 }
 
-// Drops the options that were written for a field of another kind. Formats and a separator are only
-// for a text, but some rows may still fit.
-fn Step.without_outgrown_options(self, shape: Shape) -> Step {
-  if @misfit(shape) is none { return self }
-  :change_type(change) = self else return @without_options()
-  rows = change.values else return @without_options()
-  fitting = rows.filter(row => row.fits(shape[change.field].kind, change.to))
-  :change_type(ChangeType { field: change.field, to: change.to, values: Rows.of(fitting) })
-}
-
 // Why a step can't be taken from some shape.
 pub type Misfit =
   | no_such_field
@@ -140,7 +130,7 @@ fn ChangeType.misfit(self, from: Kind) -> Misfit? {
   if (try @values).all(row => row.fits(from, @to)) { none } else { :bad_row }
 }
 
-fn Row.fits(self, from: Kind, to: Kind) -> Bool {
+pub fn Row.fits(self, from: Kind, to: Kind) -> Bool {
   from.accepts(@from) and if @becomes() is some(value) { to.accepts(value) } else { true }
 }
 
@@ -205,18 +195,6 @@ pub fn Plan.new(start: Shape, steps: [Step], earlier: [Step] = []) -> Plan {
 }
 
 pub fn Plan.final_shape(self) -> read Shape { @shapes[@steps.size] }
-
-// Returns the steps, with each that's among the earlier ones given the options that it had there,
-// as far as those fit its field now.
-pub fn Plan.with_earlier_options(self, earlier: [Step]) -> List<Step> {
-  var steps = copy @steps, unmatched = copy earlier
-  for at, step in @steps {
-    found = unmatched.find_where(it => it.is_same_as(step)) else continue
-    steps[at] = unmatched.remove(found).without_outgrown_options(@shapes[at])
-  }
-
-  steps
-}
 
 // Where the field that the step at this position works on came from.
 pub fn Plan.origin(self, at: Int) -> Origin {
