@@ -6,7 +6,7 @@ import server/saved_state { Tx }
 import server/verbs { Verbs }
 import ./model { Fields, Name, Value }
 import ./paging { PageSize }
-import ./repairs
+import ./repair_ending
 import ./state { Base, Draft, SetAside, State, admin_role, database, require_revision }
 
 pub fn add_routes(edit router: http.Router<Text>) {
@@ -168,7 +168,7 @@ fn save_edits(edit state: State, tx: Tx, id: Str, edits: Edits) -> DraftView {
 
   var draft = own_draft(state, tx, id, edits.revision)
   fields = checked_fields(state, draft.content_type, edits.model_version, edits.fields)
-  repairs.lapse(edit state, draft.content_type, id, draft.fields, fields)
+  repair_ending.end_for_edit(edit state, draft.content_type, id, draft.fields, fields)
   draft.fields = fields
   if edits.clear_set_aside { draft.set_aside.clear() }
   draft.revision = edits.revision + 1

@@ -7,7 +7,7 @@ import server/verbs { Verbs }
 import ./delivery { EntryView }
 import ./drafts
 import ./model
-import ./repairs
+import ./repair_ending
 import ./state { Base, Draft, Entry, State, database, require_revision }
 
 pub fn add_routes(edit router: http.Router<Text>) {
@@ -58,7 +58,7 @@ fn publish_draft(edit state: State, edit tx: Tx, id: Str, approval: Approval) ->
   reply = delivery.view(draft.content_type, entry_id, entry, state.model_version())
   key = (draft.content_type, entry_id)
   if state.entries.get(key) is some(live) {
-    repairs.lapse(edit state, draft.content_type, entry_id, live.fields, entry.fields)
+    repair_ending.end_for_edit(edit state, draft.content_type, entry_id, live.fields, entry.fields)
   }
 
   if draft.base is none { state.entries.insert(key, entry) } else { state.entries.put(key, entry) }

@@ -10,7 +10,7 @@ import ./changes
 import ./conversion { Conversion }
 import ./fingerprint
 import ./migration { Migration }
-import ./repairs
+import ./repair_ending
 import ./state { Draft, Entry, SetAside, State, Version, database, require_revision }
 import ./trial { Item, Summary, Trial, Tried }
 
@@ -58,7 +58,7 @@ fn publish_change(edit state: State, tx: Tx, id: Str, approval: Approval) -> Pub
   }
 
   claim if succeeds and (old state).is_valid() { state.is_valid() }
-  claim repairs.adds_no_repair(old state.repairs, state.repairs)
+  claim repair_ending.adds_no_repair(old state.repairs, state.repairs)
 
   spec before = state
   change = state.current_change(id)
@@ -70,7 +70,7 @@ fn publish_change(edit state: State, tx: Tx, id: Str, approval: Approval) -> Pub
 
   spec done = Publication { migration, tried }
   old_version = state.model_version()
-  repairs.lapse_settled(edit state, id, migration, kept)
+  repair_ending.end_for_publication(edit state, id, migration, kept)
   save_all(edit state, kept, old_version)
   version = Version { model: migration.model, steps: change.steps, published_at: tx.now }
   state.versions.insert(old_version + 1, version)
@@ -123,7 +123,9 @@ spec fn Publication.is_accepted_by(self, accept_losses: Text?) -> Bool {
 spec fn Publication.ends_settled_repairs(self, after: State) -> Bool {
   every id: Text {
     if after.changes.row(id) is not none {
-      every one in @tried { repairs.has_lapsed(after.repairs, id, @migration, one) }
+      every one in @tried {
+        repair_ending.are_ended_by_publication(after.repairs, id, @migration, one)
+      }
     }
   }
 }

@@ -6,15 +6,11 @@ import server/http { Request, Response, SignedIn }
 import server/verbs { Verbs }
 import ./conversion { Conversion, Finding }
 import ./drafts
-import ./migration { Migration }
 import ./model { Fields, Value }
-import ./origin { Origin }
 import ./repair_matching { Repair, find_answer }
-import ./state {
-  RepairTable, Repairs, State, admin_role, database, ends_its_repairs, require_revision,
-}
+import ./state { Repairs, State, admin_role, database, require_revision }
 import ./steps { Plan }
-import ./trial { Item, Tried }
+import ./trial { Item }
 
 pub fn add_routes(edit router: http.Router<Text>) {
   router.read("GET /changes/:id/preview", preview)
@@ -220,109 +216,4 @@ fn clear_repairs(edit state: State, change_id: Str, item_id: Str, seen: Int) {
 
   require_revision(state.repairs_revision(change_id, item_id), seen)
   state.repairs.put((change_id, item_id), Repairs { list: [], revision: seen + 1 })
-}
-
-// Call this when an editor replaces an item's fields. In every open change, it ends the repairs
-// that come from a field whose value is no longer the same.
-pub fn lapse(edit state: State, content_type: Str, item_id: Str, was: Fields, now: Fields) {
-  claim identical(state, State { ..old state, repairs: state.repairs })
-  claim ends_its_repairs(old state, state.repairs, content_type, item_id, was, now)
-
-  change_ids = state.changes.all().keys().filter(id => state.repairs.has((id, item_id)))
-  if change_ids.is_empty() { return }
-
-  history = state.steps_since(content_type, 0)
-  edited = (was.keys() + now.keys())
-    .filter(name => was.get(name) != now.get(name))
-    .map(name => Origin.of(name, history))
-  prove identical(history, (old state).steps_since(content_type, 0))
-  prove every name: Text {
-    was.get(name) == now.get(name) or edited.has(Origin.of(name, history))
-  }
-
-  for done, change_id in change_ids {
-    invariant every earlier in change_ids[..done] {
-      every repair in state.repairs.row((earlier, item_id))?.list else [] {
-        every field in edited { not repair.field_origin().comes_from(field) }
-      }
-    }
-
-    end_repairs(edit state, change_id, item_id, edited)
-  }
-
-  spec open_ids = (old state).changes.all().keys()
-  prove every id in open_ids {
-    state.repairs.row((id, item_id)) is none or change_ids.has(id)
-  }
-
-  prove every id in open_ids {
-    every repair in state.repairs.row((id, item_id))?.list else [] {
-      every field in edited { not repair.field_origin().comes_from(field) }
-    }
-  }
-
-  spec left = open_ids.flat_map(id => state.repairs.get((id, item_id))?.list else [])
-  prove every repair in left {
-    every field in edited { not repair.field_origin().comes_from(field) }
-  }
-}
-
-// Call this when a change is published. Where it uses a repair or a row on an item's field, that
-// ends the other changes' repairs that come from the field, as an edit would.
-pub fn lapse_settled(edit state: State, published_id: Str, migration: Migration, tried: [Tried]) {
-  claim identical(state, State { ..old state, repairs: state.repairs })
-  claim adds_no_repair(old state.repairs, state.repairs)
-  claim every id: Text {
-    if id != published_id and state.changes.row(id) is not none {
-      every one in tried { has_lapsed(state.repairs, id, migration, one) }
-    }
-  }
-
-  other_ids = state.changes.all().keys().filter(id => id != published_id)
-  for done, one in tried {
-    invariant adds_no_repair(old state.repairs, state.repairs)
-    invariant every id in other_ids {
-      every earlier in tried[..done] { has_lapsed(state.repairs, id, migration, earlier) }
-    }
-
-    settled = one.converted.settled_fields(migration.plans[one.item.content_type])
-    if settled.is_empty() { continue }
-    spec so_far = state.repairs
-    for at, change_id in other_ids {
-      invariant adds_no_repair(so_far, state.repairs)
-      invariant every id in other_ids[..at] { has_lapsed(state.repairs, id, migration, one) }
-
-      end_repairs(edit state, change_id, one.item.id, settled)
-    }
-  }
-}
-
-// The change has no repair of the item that comes from a field which its conversion settled.
-pub spec fn has_lapsed(
-  repairs: RepairTable,
-  change_id: Str,
-  migration: Migration,
-  tried: Tried,
-) -> Bool {
-  migration.plans.get(tried.item.content_type) is some(plan)
-    and every repair in repairs.row((change_id, tried.item.id))?.list else [] {
-      every field: Origin {
-        if tried.converted.settles(plan, field) { not repair.field_origin().comes_from(field) }
-      }
-    }
-}
-
-pub spec fn adds_no_repair(before: RepairTable, after: RepairTable) -> Bool {
-  every key: (Text, Text) {
-    every repair in after.row(key)?.list else [] { (before.row(key)?.list else []).has(repair) }
-  }
-}
-
-// Ends those of the change's repairs of the item that come from any of these fields.
-fn end_repairs(edit state: State, change_id: Str, item_id: Str, fields: [Origin]) {
-  Repairs { list, revision } = state.repairs.get((change_id, item_id)) else return
-  kept = list.filter(repair => not fields.any(field => repair.field_origin().comes_from(field)))
-  if kept.size < list.size {
-    state.repairs.put((change_id, item_id), Repairs { list: kept, revision: revision + 1 })
-  }
 }

@@ -4,8 +4,8 @@ import server/saved_state { Tx }
 import server/store
 import ./migration { Migration, Steps }
 import ./model { Fields, Model, Shape, Value }
-import ./origin { Origin }
 import ./publication { is_publication }
+import ./repair_ending
 import ./repair_matching { Repair }
 import ./steps { Step }
 import ./trial { Item }
@@ -277,12 +277,12 @@ pub State is saved_state.Stored {
 
     proved require kept_changes
 
-    kept_lapses = tx.keeps_rule(
+    kept_endings = tx.keeps_rule(
       "a repair ends when its field is edited",
       is_conversion or edits_end_repairs(before, after),
     )
 
-    proved require kept_lapses
+    proved require kept_endings
   }
 }
 
@@ -370,34 +370,16 @@ inline fn change_removals_are_informed(before: State, after: State, named: Seen?
 inline fn edits_end_repairs(before: State, after: State) -> Bool {
   after.entries.all_changes(before.entries, ((content_type, id), was, now) => {
     (some(old_entry), some(entry)) = (was, now) else return true
-    ends_its_repairs(before, after.repairs, content_type, id, old_entry.fields, entry.fields)
+    repair_ending.are_ended_by_edit(
+      before, after.repairs, content_type, id, old_entry.fields, entry.fields,
+    )
   })
     and after.drafts.all_changes(before.drafts, (id, was, now) => {
       (some(old_draft), some(draft)) = (was, now) else return true
-      ends_its_repairs(
+      repair_ending.are_ended_by_edit(
         before, after.repairs, old_draft.content_type, id, old_draft.fields, draft.fields,
       )
     })
-}
-
-// No open change is left with a repair of the item that comes from a field whose value has changed.
-pub fn ends_its_repairs(
-  before: State,
-  repairs: RepairTable,
-  content_type: Str,
-  item_id: Str,
-  was: Fields,
-  now: Fields,
-) -> Bool {
-  left = before.changes.all().keys().flat_map(id => repairs.get((id, item_id))?.list else [])
-  if left.is_empty() { return true }
-
-  history = before.steps_since(content_type, 0)
-  (was.keys() + now.keys()).all(name => {
-    if was.get(name) == now.get(name) { return true }
-    edited = Origin.of(name, history)
-    not left.any(repair => repair.field_origin().comes_from(edited))
-  })
 }
 
 // Whether a row was added with revision 1, moved on to its next revision, or removed.

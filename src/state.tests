@@ -1,6 +1,7 @@
 // These tests break each rule in `State.rules` on purpose. The routes never do, so nothing else
 // would notice if a rule were weakened or removed.
 import ./model { Field }
+import ./origin { Origin }
 import ./steps { ChangeType, Step }
 
 // Version 1 has articles, which need a title. One is live, and Ann has a draft of another. A
