@@ -1,8 +1,10 @@
 // The routes with which editors repair what a change can't convert. A repair belongs to the change,
 // so the entry or draft itself stays as it is until the change is published.
+// repair_matching.stet says which step a repair answers, and repair_ending.stet when it ends.
 import error
 import json { Json }
 import server/http { Request, Response, SignedIn }
+import server/saved_state { Tx }
 import server/verbs { Verbs }
 import ./conversion { Conversion, Finding }
 import ./drafts
@@ -109,24 +111,13 @@ fn add(caller: SignedIn<Text>, request: Request, id: Str, new: NewRepair) -> Res
   database.write(request, caller, (state, tx) => {
     require_revision(state.current_change(id).revision, new.revision)
     subject = find_subject(state, id, new.item)
-
-    // An administrator may give up a value in anyone's draft, so that an absent author can't hold
-    // up the change. The value is then set aside, and not overwritten. One that its author has
-    // repaired holds nothing up.
-    if subject.is_anothers_draft(tx.user_id) {
-      list = state.repairs_for(id, subject.item.id)
-      is_repaired = new.replaces(list, subject.plan) is some(at) and list[at].value is not none
-      if value is not none or tx.role < admin_role or is_repaired { fail drafts.not_author() }
-    }
-
-    require_revision(subject.revision, new.item_revision)
-    state.seen.put(tx.user_id, :item(subject.item, new.item_revision))
-    http.json_of(200, save_repair(edit state, id, subject, new, value))
+    http.json_of(200, save_repair(edit state, tx, id, subject, new, value))
   })
 }
 
 fn save_repair(
   edit state: State,
+  tx: Tx,
   id: Str,
   subject: Subject,
   new: NewRepair,
@@ -170,33 +161,64 @@ fn save_repair(
     state.repairs.differs_only_at(old state.repairs, (id, subject.item.id))
   }
 
-  var list = state.repairs_for(id, subject.item.id)
-  so_far = subject.convert(list)
+  key = (id, subject.item.id)
+  so_far = state.repairs.get(key) else Repairs { list: [], revision: 0 }
+  (repairs, reply) = checked_repairs(subject, tx, so_far, new, value)
+  state.seen.put(tx.user_id, :item(subject.item, new.item_revision))
+  state.repairs.put(key, repairs)
+  reply
+}
+
+// Returns the item's repairs with the new one among them, and their preview, unless it's refused.
+// The refusals are in the order that a caller meets them.
+fn checked_repairs(
+  subject: Subject,
+  tx: Tx,
+  take so_far: Repairs,
+  new: NewRepair,
+  value: Value?,
+) -> (Repairs, Preview) {
+  var list = take so_far.list
   replaced = new.replaces(list, subject.plan)
+  require_permission(subject, tx, value, replaced is some(at) and list[at].value is not none)
+  require_revision(subject.revision, new.item_revision)
 
-  // A repair whose step meets its value is either in use, or leaves a finding.
-  is_met = so_far.findings.any(finding => finding.step == new.step and finding.value == new.saw)
-    or (replaced is some(at) and so_far.repairs_used.has(list[at]))
-  if not is_met {
-    fail error.conflict("That step has no trouble with that value now.", code: "no_such_finding")
-  }
-
+  before = subject.convert(list)
+  require_met(new, before, replaced is some(at) and before.repairs_used.has(list[at]))
   repair = Repair(subject.plan, new.step, new.saw, value)
-  if not repair.fits(subject.plan.shapes[new.step + 1], subject.item.status) {
-    fail error.new(422, "The field can't have that value after the step.", code: "bad_repair")
-  }
+  require_fit(subject, new.step, repair)
 
   if replaced is some(at) { list[at].value = value } else { list.push(repair) }
-  revision = state.repairs_revision(id, subject.item.id)
-  reply = subject.preview(list, revision + 1)
+  reply = subject.preview(list, so_far.revision + 1)
 
   // It may replace a repair of the same value, or leave one of a later step with nothing to do.
-  if replaced is not none or not so_far.repairs_used.all(earlier => reply.repairs.has(earlier)) {
-    require_revision(revision, new.repairs_revision else 0)
+  if replaced is not none or not before.repairs_used.all(earlier => reply.repairs.has(earlier)) {
+    require_revision(so_far.revision, new.repairs_revision else 0)
   }
 
-  state.repairs.put((id, subject.item.id), Repairs { list, revision: revision + 1 })
-  reply
+  (Repairs { list, revision: so_far.revision + 1 }, reply)
+}
+
+// An administrator may give up a value in anyone's draft, so that an absent author can't hold up
+// the change. The value is then set aside, and not overwritten. One that its author has repaired
+// holds nothing up.
+fn require_permission(subject: Subject, tx: Tx, value: Value?, replaces_a_value: Bool) {
+  if not subject.is_anothers_draft(tx.user_id) { return }
+  if value is not none or tx.role < admin_role or replaces_a_value { fail drafts.not_author() }
+}
+
+// The step has to meet the value. If it does, it has a finding there, or uses an earlier repair.
+fn require_met(new: NewRepair, before: Conversion, replaces_one_in_use: Bool) {
+  is_found = before.findings.any(finding => finding.step == new.step and finding.value == new.saw)
+  if not is_found and not replaces_one_in_use {
+    fail error.conflict("That step has no trouble with that value now.", code: "no_such_finding")
+  }
+}
+
+fn require_fit(subject: Subject, step: Int, repair: Repair) {
+  if not repair.fits(subject.plan.shapes[step + 1], subject.item.status) {
+    fail error.new(422, "The field can't have that value after the step.", code: "bad_repair")
+  }
 }
 
 data Seen is http.Query { item: Text, repairs_revision: Int }
