@@ -1,5 +1,5 @@
 // Publishing a model change, which switches the model and all of the content in one transaction.
-part validity
+part stays_valid
 
 import error
 import json { Json }
