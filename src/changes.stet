@@ -113,13 +113,13 @@ fn save_steps(edit state: State, id: Str, new: NewSteps) -> ChangeView {
   reply
 }
 
-data Seen is http.Query { revision: Int, repairs_revision: Int }
+data Abandonment is http.Query { revision: Int, repairs_revision: Int }
 
-fn abandon(caller: Staff<Text>, request: Request, id: Str, seen: Seen) -> Response {
+fn abandon(caller: Staff<Text>, request: Request, id: Str, named: Abandonment) -> Response {
   database.write(request, caller, (state, tx) => {
-    require_revision(error.found(state.changes.get(id)).revision, seen.revision)
-    require_revision(state.change_repairs_revision(id), seen.repairs_revision)
-    state.seen.put(tx.user_id, :change(id, seen.revision, seen.repairs_revision))
+    require_revision(error.found(state.changes.get(id)).revision, named.revision)
+    require_revision(state.change_repairs_revision(id), named.repairs_revision)
+    state.seen.put(tx.user_id, :change(id, named.revision, named.repairs_revision))
     state.close_change(id)
     http.empty(204)
   })

@@ -177,15 +177,15 @@ fn save_edits(edit state: State, tx: Tx, id: Str, edits: Edits) -> DraftView {
   reply
 }
 
-data Seen is http.Query { revision: Int }
+data Discard is http.Query { revision: Int }
 
 // An administrator may do this too, to clear up after someone who has left.
-fn discard(caller: SignedIn<Text>, request: Request, id: Str, seen: Seen) -> Response {
+fn discard(caller: SignedIn<Text>, request: Request, id: Str, named: Discard) -> Response {
   database.write(request, caller, (state, tx) => {
     draft = error.found(state.drafts.get(id))
     if draft.author != tx.user_id and tx.role < admin_role { fail not_author() }
-    require_revision(draft.revision, seen.revision)
-    state.seen.put(tx.user_id, :item(draft.item(id), seen.revision))
+    require_revision(draft.revision, named.revision)
+    state.seen.put(tx.user_id, :item(draft.item(id), named.revision))
     state.drafts.remove(id)
     http.empty(204)
   })

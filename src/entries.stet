@@ -98,17 +98,17 @@ fn revise(caller: SignedIn<Text>, request: Request, content_type: Str, id: Str) 
   })
 }
 
-data Seen is http.Query { revision: Int }
+data EntryWithdrawal is http.Query { revision: Int }
 
 fn withdraw(
   caller: SignedIn<Text>,
   request: Request,
   content_type: Str,
   id: Str,
-  seen: Seen,
+  named: EntryWithdrawal,
 ) -> Response {
   database.write(request, caller, (state, _) => {
-    withdraw_entry(edit state, content_type, id, seen.revision)
+    withdraw_entry(edit state, content_type, id, named.revision)
     http.empty(204)
   })
 }

@@ -16,16 +16,16 @@ import ./entries
 import ./privacy
 import ./publication
 import ./repairs
-import ./review
 import ./state { admin_role, database }
 import ./team
-import ./values
+import ./trial_groups
+import ./trial_report
 
 fn add_routes(edit router: http.Router<Text>) {
   team.add_routes(edit router)
   changes.add_routes(edit router)
-  review.add_routes(edit router)
-  values.add_routes(edit router)
+  trial_report.add_routes(edit router)
+  trial_groups.add_routes(edit router)
   repairs.add_routes(edit router)
   publication.add_routes(edit router)
   drafts.add_routes(edit router)

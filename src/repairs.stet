@@ -221,14 +221,19 @@ fn require_fit(subject: Subject, step: Int, repair: Repair) {
   }
 }
 
-data Seen is http.Query { item: Text, repairs_revision: Int }
+data RepairsWithdrawal is http.Query { item: Text, repairs_revision: Int }
 
 // Removes all of an item's repairs, so that they can be made again.
-fn withdraw(caller: SignedIn<Text>, request: Request, id: Str, seen: Seen) -> Response {
+fn withdraw(
+  caller: SignedIn<Text>,
+  request: Request,
+  id: Str,
+  named: RepairsWithdrawal,
+) -> Response {
   database.write(request, caller, (state, tx) => {
-    subject = find_subject(state, id, seen.item)
+    subject = find_subject(state, id, named.item)
     if subject.is_anothers_draft(tx.user_id) { fail drafts.not_author() }
-    clear_repairs(edit state, id, subject.item.id, seen.repairs_revision)
+    clear_repairs(edit state, id, subject.item.id, named.repairs_revision)
     http.empty(204)
   })
 }

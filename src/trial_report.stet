@@ -1,4 +1,4 @@
-// The routes with which the team sees what a change would do to the content.
+// The route with which the team sees what a change would do to the content.
 import format
 import json { Json }
 import server/http { Request, SignedIn }
