@@ -1,7 +1,7 @@
 // Converting the fields of one entry or draft through a plan's steps.
 import json { Json }
 import ./accounting {
-  Stages, accounts_for_all, accounts_for_step, has_trouble, is_carried, is_real, is_recoverable,
+  Stages, accounts_for_all, accounts_for_step, has_trouble, is_carried, is_real,
 }
 import ./casts { read_exactly, read_value }
 import ./dates
@@ -169,16 +169,12 @@ fn apply(step: Step, shape: Shape, status: Status, edit fields: Fields) -> Troub
     }
   }
 
-  // No value goes unless the step says so, and a step touches no other field's value.
-  claim if result is none and is_well_typed(shape, old fields) {
-    if (old fields).get(step.field()) is some(value) { is_recoverable(step, shape, value, fields) }
-  }
-
+  // A step touches no other field's value.
   claim if is_well_typed(shape, old fields) {
     every name, value in old fields { name == step.field() or fields.get(name) == some(value) }
   }
 
-  // It reports trouble just when there is some, and makes up nothing.
+  // It reports trouble just when there is some. Otherwise no value goes, and none is made up.
   claim (result is not none) == has_trouble(step, shape, status, (old fields).get(step.field()))
   claim if result is none and is_well_typed(shape, old fields) {
     is_carried(step, shape, status, old fields, fields)

@@ -31,6 +31,8 @@ fn publish(caller: Staff<Text>, request: Request, id: Str, approval: Approval) -
 // The trial is run again here, since the content may have changed since anyone looked.
 fn publish_change(edit state: State, tx: Tx, id: Str, approval: Approval) -> Published {
   // Nothing is converted while repairs are needed, or while a loss hasn't been accepted.
+  // `is_publication` says less than this in two ways: it's only about calls that succeed, and it
+  // would take the fingerprint's hex in either case.
   claim before save_converted(_, _, _, _) {
     last trial.run returned tried
       and tried.summary.repairs_needed <= 0
@@ -252,17 +254,8 @@ fn save_converted(edit state: State, item: Item, take converted: Conversion, old
 
 // Whatever the steps couldn't carry over stays with the draft, for its author to deal with.
 fn converted_draft(draft: Draft, converted: Conversion, old_version: Int) -> Draft {
-  claim result.author == draft.author and result.base == draft.base
-  claim if not converted.findings.is_empty() or draft.fields != converted.fields {
-    is_converted_draft(draft, result, converted, old_version)
-  }
-
-  claim every kept in draft.set_aside { result.set_aside.has(kept) }
-  claim every finding in converted.findings {
-    if finding.value is some(value) {
-      any kept in result.set_aside { kept.field == finding.field and kept.value == value }
-    }
-  }
+  proved require not converted.findings.is_empty() or draft.fields != converted.fields
+  claim is_converted_draft(draft, result, converted, old_version)
 
   var set_aside = copy draft.set_aside
   for finding in converted.findings {

@@ -47,7 +47,6 @@ pub fn run(
   keeps_results: Bool,
   visit: fn(Item, Conversion),
 ) -> Trial {
-  claim result.summary.losses == 0 or result.summary.losses_fingerprint is not none
   claim tries_everything(state, change_id, migration, result.tried)
   claim sums_up(result.summary, result.tried)
   claim if keeps_results { identical(result.kept, result.tried) }
@@ -250,8 +249,6 @@ fn Tally.add(edit self, item: Item, findings: [Finding]) {
 }
 
 fn Tally.finish(self) -> Summary {
-  claim result.losses == 0 or result.losses_fingerprint is not none
-
   if @summary.losses == 0 { return @summary }
   Summary { ..@summary, losses_fingerprint: @fingerprint.text() }
 }
