@@ -5,7 +5,7 @@ Usage: slow/abandon.py PROGRAM [PORT]
 """
 from concurrent.futures import ProcessPoolExecutor
 
-from full_size import ITEMS, WRITERS, Client, log_in, run
+from harness import ITEMS, WRITERS, Client, log_in, run
 
 FIELDS = {f"f{number}": "a few" for number in range(200)}
 
@@ -13,8 +13,7 @@ FIELDS = {f"f{number}": "a few" for number in range(200)}
 def write_and_repair(token, change):
     client = Client(token)
     for _ in range(ITEMS // WRITERS):
-        draft = client.call("POST", "/drafts", {"content_type": "article", "model_version": 1, "fields": FIELDS}, 201)
-        item = f"/drafts/{draft['id']}"
+        item = client.new_draft(FIELDS)
         repair = {"revision": 1, "item": item, "item_revision": 1, "step": 0, "saw": "a few", "value": 3}
         client.call("POST", f"{change}/repairs", repair)
 
@@ -22,8 +21,7 @@ def write_and_repair(token, change):
 def exercise():
     token = log_in()
     admin = Client(token)
-    change = admin.draft_change([{"op": "add", "field": name, "kind": "text"} for name in FIELDS])
-    admin.call("POST", f"{change}/publish", {"revision": 1})
+    admin.publish_model(FIELDS)
     change = admin.draft_change([{"op": "change_type", "field": "f0", "to": "integer"}])
     with ProcessPoolExecutor(WRITERS) as pool:
         list(pool.map(write_and_repair, [token] * WRITERS, [change] * WRITERS))

@@ -6,7 +6,7 @@ Usage: slow/known_values.py PROGRAM [PORT]
 from concurrent.futures import ProcessPoolExecutor
 from functools import partial
 
-from full_size import ITEMS, WRITERS, Client, log_in, run
+from harness import ITEMS, WRITERS, Client, log_in, run
 
 VALUES, OPEN_CHANGES = 1000, 100
 TO_INTEGER = {"op": "change_type", "field": "minutes", "to": "integer"}
@@ -17,8 +17,7 @@ def write_and_repair(token, change, writer):
     client = Client(token)
     for number in range(writer, ITEMS, WRITERS):
         fields = {"minutes": f"{number % VALUES + 1} min", "body": f"{number} " + "word " * 400}
-        draft = client.call("POST", "/drafts", {"content_type": "article", "model_version": 1, "fields": fields}, 201)
-        item = "/entries/article/" + client.call("POST", f"/drafts/{draft['id']}/publish", {"revision": 1})["id"]
+        item = client.new_entry(fields)
         repair = {"revision": 1, "item": item, "item_revision": 1, "step": 0, "saw": fields["minutes"], "value": 0}
         client.call("POST", f"{change}/repairs", repair)
 
@@ -36,8 +35,7 @@ def all_groups(admin, change):
 def exercise():
     token = log_in()
     admin = Client(token)
-    change = admin.draft_change([{"op": "add", "field": name, "kind": "text"} for name in ["minutes", "body"]])
-    admin.call("POST", f"{change}/publish", {"revision": 1})
+    admin.publish_model(["minutes", "body"])
     repaired = admin.draft_change([TO_INTEGER])
     with ProcessPoolExecutor(WRITERS) as pool:
         list(pool.map(partial(write_and_repair, token, repaired), range(WRITERS)))

@@ -5,21 +5,16 @@ Usage: slow/many_repairs.py PROGRAM [PORT]
 """
 from concurrent.futures import ProcessPoolExecutor
 
-from full_size import ITEMS, WRITERS, Client, log_in, run
+from harness import ITEMS, WRITERS, Client, log_in, run
 
 NAMES = [f"f{number}" for number in range(199)]
 REQUIRE_BY = {"op": "make_required", "field": "by"}
 
 
-def new_entry(client, fields):
-    draft = client.call("POST", "/drafts", {"content_type": "article", "model_version": 1, "fields": fields}, 201)
-    return "/entries/article/" + client.call("POST", f"/drafts/{draft['id']}/publish", {"revision": 1})["id"]
-
-
 def write_and_repair(token, change, count):
     client = Client(token)
     for _ in range(count):
-        item = new_entry(client, {"f0": "word " * 400})
+        item = client.new_entry({"f0": "word " * 400})
         repair = {"revision": 1, "item": item, "item_revision": 1, "step": 0, "value": "Ann Lee"}
         client.call("POST", f"{change}/repairs", repair)
 
@@ -45,9 +40,8 @@ def pile_up(admin, item):
 def exercise():
     token = log_in()
     admin = Client(token)
-    change = admin.draft_change([{"op": "add", "field": name, "kind": "text"} for name in ["by", *NAMES]])
-    admin.call("POST", f"{change}/publish", {"revision": 1})
-    unrepaired = new_entry(admin, {name: "x" for name in NAMES})
+    admin.publish_model(["by", *NAMES])
+    unrepaired = admin.new_entry({name: "x" for name in NAMES})
     pile_up(admin, unrepaired)
 
     change = admin.draft_change([REQUIRE_BY])

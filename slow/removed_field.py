@@ -7,15 +7,13 @@ import time
 from concurrent.futures import ProcessPoolExecutor
 from functools import partial
 
-from full_size import ITEMS, WRITERS, Client, log_in, publish, run
+from harness import ITEMS, WRITERS, Client, log_in, run, try_and_publish
 
 
 def write_entries(token, writer):
     client = Client(token)
     for number in range(writer, ITEMS, WRITERS):
-        fields = {"name": f"No. {number}", "fax": f"555 {number}"}
-        draft = client.call("POST", "/drafts", {"content_type": "article", "model_version": 1, "fields": fields}, 201)
-        client.call("POST", f"/drafts/{draft['id']}/publish", {"revision": 1})
+        client.new_entry({"name": f"No. {number}", "fax": f"555 {number}"})
 
 
 def read_version_1(label):
@@ -35,17 +33,14 @@ def read_version_1(label):
 
 def exercise():
     token = log_in()
-    admin = Client(token)
-    additions = [{"op": "add", "field": name, "kind": "text"} for name in ["name", "fax"]]
-    change = admin.draft_change(additions + [{"op": "make_required", "field": "name"}])
-    admin.call("POST", f"{change}/publish", {"revision": 1})
+    Client(token).publish_model(["name", "fax"], [{"op": "make_required", "field": "name"}])
     with ProcessPoolExecutor(WRITERS) as pool:
         list(pool.map(partial(write_entries, token), range(WRITERS)))
 
     before = read_version_1("before")
     assert {fields["name"] for fields in before.values()} == {f"No. {number}" for number in range(ITEMS)}
 
-    publish(Client(token), "the removal", [{"op": "remove", "field": "fax"}], losses=ITEMS)
+    try_and_publish(Client(token), "the removal", [{"op": "remove", "field": "fax"}], losses=ITEMS)
     assert read_version_1("after") == {id: {"name": fields["name"]} for id, fields in before.items()}
 
 

@@ -9,7 +9,7 @@ import os
 import subprocess
 import tempfile
 
-from full_size import PROGRAM, Client, log_in, serving
+from harness import PROGRAM, Client, log_in, serving
 
 OLD_COMMIT = "f90e5c0"
 BYLINE, NAMES = "Sandra Holland and Bob Ray", ["Sandra Holland", "Bob Ray"]
@@ -38,13 +38,8 @@ def resend(admin, change, steps):
 
 
 def write_old_data(admin):
-    change = admin.draft_change([{"op": "add", "field": name, "kind": "text"} for name in ["title", "by", "name"]])
-    admin.call("POST", f"{change}/publish", {"revision": 1})
-    entries = []
-    for _ in range(2):
-        new = {"content_type": "article", "model_version": 1, "fields": {"by": BYLINE}}
-        draft = admin.call("POST", "/drafts", new, 201)
-        entries.append("/entries/article/" + admin.call("POST", f"/drafts/{draft['id']}/publish", {"revision": 1})["id"])
+    admin.publish_model(["title", "by", "name"])
+    entries = [admin.new_entry({"by": BYLINE}) for _ in range(2)]
 
     change = admin.draft_change([{"op": "change_type", "field": "by", "to": "text_list", "separator": " and "}])
     repair(admin, change, entries[0], 0, BYLINE, NAMES)
